@@ -1,0 +1,12 @@
+# Notes
+
+## Open questions about the spec
+- **What is a length?** The spec doesn't say. Lengths and positions here count Unicode code points, so a slice never cuts one in two. A limit in bytes is the same thing only for ASCII text.
+- **Should text in the middle be remembered?** The spec lists only the beginning, ending, length and possible characters. So unknown + "/" + unknown *maybe* contains a slash, though it always does.
+
+## What must always hold
+1. Any real text that the same operations produce fits the description that I got.
+2. "Always" is true of every text that fits, and "never" is true of none.
+3. If my inputs are fully known, I get the exact ordinary result, and no answer is "maybe".
+4. Alternatives keep all of the beginning and ending that they have in common.
+5. Text that grows in a loop settles, on a description that holds after any number of rounds.

@@ -1,0 +1,3 @@
+// Text that's known only by its beginning, ending, length and possible characters.
+
+pub module
