@@ -1,0 +1,196 @@
+// Sets of characters. One is kept as runs of neighbors, so a large one costs no more than a small.
+
+// A character's rank is its place among all characters. That's its code point, less the gap that
+// Unicode leaves for surrogates, so every rank belongs to a character and no run can be hollow.
+const gap_start = 0xd800
+const gap_size = 0x800
+const rank_count = 0x11_0000 - gap_size
+
+type Rank = Int where 0 <= it < rank_count
+
+// Both ends are included.
+data Run { first: Rank, last: Rank } where first <= last
+
+pub type Alphabet { runs: List<Run> }
+  claim are_apart(@runs)
+
+pub Alphabet is Equal
+
+pub data BackwardRange { first: Char, last: Char }
+
+BackwardRange is Shown {
+  fn text(self) -> Text { "{escaped(@first)} comes after {escaped(@last)}" }
+}
+
+// It's shown as in a regular expression: [0-9a-f], or [^/] if it has the very last character.
+pub Alphabet is Shown {
+  fn text(self) -> Text {
+    if not @has(char_at(rank_count - 1)) { return "[{listed(@runs)}]" }
+    "[^{listed(@complement().runs)}]"
+  }
+}
+
+// The characters that are in a text.
+pub fn Alphabet.of(text: Str) -> Alphabet {
+  claim every c: Char { result.holds(c) == text.char_list().has(c) }
+
+  Alphabet.of_chars(text.char_list())
+}
+
+pub fn Alphabet.of_chars(chars: [Char]) -> Alphabet {
+  claim every c: Char { result.holds(c) == chars.has(c) }
+
+  merged(chars.map(c => Run { first: rank_of(c), last: rank_of(c) }))
+}
+
+// Both ends are included.
+pub fn Alphabet.range(first: Char, last: Char) -> Alphabet fails BackwardRange {
+  claim fails == (first > last)
+  claim if succeeds {
+    every c: Char { result.holds(c) == (first <= c <= last) }
+  }
+
+  if first > last { fail BackwardRange { first, last } }
+  Alphabet { runs: [Run { first: rank_of(first), last: rank_of(last) }] }
+}
+
+pub fn Alphabet.empty() -> Alphabet {
+  claim every c: Char { not result.holds(c) }
+
+  Alphabet { runs: [] }
+}
+
+pub fn Alphabet.everything() -> Alphabet {
+  claim every c: Char { result.holds(c) }
+
+  Alphabet { runs: [Run { first: 0, last: rank_count - 1 }] }
+}
+
+pub fn Alphabet.has(self, c: Char) -> Bool {
+  claim result == @holds(c)
+
+  rank = rank_of(c)
+  at = @runs.partition_point(run => run.last < rank)
+  at < @runs.size and @runs[at].first <= rank
+}
+
+pub fn Alphabet.is_empty(self) -> Bool {
+  claim result == every c: Char { not @holds(c) }
+
+  prove if @runs.size > 0 { @holds(char_at(@runs[0].first)) }
+  @runs.is_empty()
+}
+
+pub fn Alphabet.union(self, other: Alphabet) -> Alphabet {
+  claim every c: Char { result.holds(c) == (@holds(c) or other.holds(c)) }
+
+  merged(@runs + other.runs)
+}
+
+// All the other characters.
+pub fn Alphabet.complement(self) -> Alphabet {
+  claim every c: Char { result.holds(c) == not @holds(c) }
+
+  var gaps = List<Run>(), next = 0
+  for at, run in @runs {
+    invariant next == if at == 0 { 0 } else { @runs[at - 1].last + 1 }
+    invariant are_apart(gaps) and every gap in gaps { gap.last + 1 < next }
+    invariant every n: Rank { spans(gaps, n) == (n < next and not spans(@runs, n)) }
+
+    if next < run.first { gaps.push(Run { first: next, last: run.first - 1 }) }
+    next = run.last + 1
+  }
+
+  if next < rank_count { gaps.push(Run { first: next, last: rank_count - 1 }) }
+  Alphabet { runs: gaps }
+}
+
+pub fn Alphabet.without(self, other: Alphabet) -> Alphabet {
+  claim every c: Char { result.holds(c) == (@holds(c) and not other.holds(c)) }
+
+  @complement().union(other).complement()
+}
+
+// Whether it has every character that `other` has.
+pub fn Alphabet.covers(self, other: Alphabet) -> Bool {
+  claim result == every c: Char {
+    if other.holds(c) { @holds(c) }
+  }
+
+  other.without(self).is_empty()
+}
+
+// Whether some character is in both.
+pub fn Alphabet.overlaps(self, other: Alphabet) -> Bool {
+  claim result == any c: Char { @holds(c) and other.holds(c) }
+
+  not @complement().covers(other)
+}
+
+// Joins the runs that overlap or touch.
+fn merged(take runs: List<Run>) -> Alphabet {
+  claim every n: Rank { spans(result.runs, n) == spans(old runs, n) }
+
+  runs.sort_by_int(run => run.first)
+  var joined = List<Run>()
+  for at, run in runs {
+    invariant are_apart(joined)
+    invariant every done in joined {
+      every i in at..runs.size { done.first <= runs[i].first }
+    }
+
+    invariant every n: Rank { spans(joined, n) == spans(runs[..at], n) }
+
+    if joined.last() is some(top) and run.first <= top.last + 1 {
+      joined[joined.size - 1] = Run { first: top.first, last: max(top.last, run.last) }
+    } else {
+      joined.push(run)
+    }
+  }
+
+  Alphabet { runs: joined }
+}
+
+fn rank_of(c: Char) -> Rank {
+  if Int(c) < gap_start { Int(c) } else { Int(c) - gap_size }
+}
+
+fn char_at(rank: Rank) -> Char {
+  claim rank_of(result) == rank
+
+  code = if rank < gap_start { rank } else { rank + gap_size }
+  Char.of(u32(code)) else panic("every rank belongs to a character")
+}
+
+fn listed(runs: [Run]) -> Text {
+  var text = ""
+  for run in runs {
+    text.add(escaped(char_at(run.first)))
+    if run.last > run.first + 1 { text.add("-") }
+    if run.last > run.first { text.add(escaped(char_at(run.last))) }
+  }
+
+  text
+}
+
+fn escaped(c: Char) -> Text {
+  if c is '\\' | '[' | ']' | '^' | '-' { return "\\{c}" }
+  if c < ' ' or c.is_unsafe_to_print() { "\\u\{{Int(c).hex(4)}}" } else { "{c}" }
+}
+
+// What `has` answers. The other modules' claims are written in terms of this.
+pub spec fn Alphabet.holds(self, c: Char) -> Bool {
+  opaque
+  spans(@runs, rank_of(c))
+}
+
+spec fn spans(runs: [Run], rank: Int) -> Bool {
+  any run in runs { run.first <= rank <= run.last }
+}
+
+// The runs are in order, with a gap between each two, so equal alphabets have equal runs.
+spec fn are_apart(runs: [Run]) -> Bool {
+  every j in 0..runs.size {
+    every i in 0..j { runs[i].last + 1 < runs[j].first }
+  }
+}
