@@ -1,4 +1,8 @@
 // Text that's known only by its beginning, ending, length and possible characters.
+//
+// A PartialText describes every real text that could stand in its place. Each operation returns a
+// description of all that the ordinary operation could make of those texts. Lengths and positions
+// count characters (Unicode code points), and not bytes.
 
 pub module
 
@@ -9,3 +13,175 @@ pub type Alphabet = alphabet.Alphabet
 pub type BackwardRange = alphabet.BackwardRange
 pub type Bounds = bounds.Bounds
 pub type BackwardBounds = bounds.BackwardBounds
+
+// The prefix and the suffix may overlap, as they do for "aba" or "ababa". In a fully known text,
+// each of them is the whole text.
+pub type PartialText {
+  prefix: List<Char>,
+  suffix: List<Char>,
+  pub readonly length: Bounds,
+  // The characters that may stand between the prefix and the suffix. Leaving those two out of it is
+  // what lets a slice of "users/" + digits be free of slashes.
+  middle: Alphabet,
+}
+  claim @prefix.size <= @length.min and @suffix.size <= @length.min
+  claim if @length.max == @prefix.size or @length.max == @suffix.size { @prefix == @suffix }
+
+// `==` compares two descriptions, and not the texts that they stand for.
+pub PartialText is Equal
+
+// An unknown piece had to have some characters, but its alphabet had none.
+pub data EmptyAlphabet {}
+
+EmptyAlphabet is Shown {
+  fn text(self) -> Text { "the alphabet is empty, and the text can't be" }
+}
+
+pub PartialText is Shown {
+  fn text(self) -> Text {
+    if @is_known() { return quoted(@prefix) }
+    var pieces = List<Text>()
+    if not @prefix.is_empty() { pieces.push(quoted(@prefix)) }
+    pieces.push("{@middle}*")
+    if not @suffix.is_empty() { pieces.push(quoted(@suffix)) }
+    "{pieces.join(" ")} (length {@length})"
+  }
+}
+
+// A text that's fully known.
+pub fn literal(text: Str) -> PartialText {
+  claim result.is_exactly(text.char_list())
+
+  spelled(text.char_list())
+}
+
+// Any text of this length that uses only this alphabet.
+pub fn unknown(length: Bounds, chars: Alphabet = Alphabet.everything()) -> PartialText
+    fails EmptyAlphabet {
+  claim fails == (length.min > 0 and chars.is_empty())
+  claim if succeeds {
+    every text: List<Char> {
+      result.describes(text) == (length.holds(text.size) and every c in text { chars.holds(c) })
+    }
+  }
+
+  if not chars.is_empty() { return shaped([], [], length, chars) }
+  if length.min > 0 { fail EmptyAlphabet {} }
+  spelled([])
+}
+
+// Whether a real text is one of those that this describes.
+pub fn PartialText.admits(self, text: Str) -> Bool {
+  claim result == @describes(text.char_list())
+
+  @admits_chars(text.char_list())
+}
+
+// The text itself, if it's fully known.
+pub fn PartialText.known(self) -> Text? {
+  if @is_known() { text_of(@prefix) } else { none }
+}
+
+// What the text is known to begin with.
+pub fn PartialText.beginning(self) -> Text { text_of(@prefix) }
+
+// What the text is known to end with. It may overlap the beginning.
+pub fn PartialText.ending(self) -> Text { text_of(@suffix) }
+
+// All the characters that the text may have, including those of its beginning and ending.
+pub fn PartialText.possible_chars(self) -> Alphabet {
+  claim every text: List<Char> {
+    if @describes(text) {
+      every c in text { result.holds(c) }
+    }
+  }
+
+  @chars_inside(0, 0)
+}
+
+fn PartialText.is_known(self) -> Bool { @length.max == @prefix.size }
+
+fn PartialText.admits_chars(self, text: [Char]) -> Bool {
+  claim result == @describes(text)
+
+  @length.has(text.size) and every at, c in text { @allows(c, at, text.size) }
+}
+
+// Whether a text that has `size` characters may have c at this position.
+fn PartialText.allows(self, c: Char, at: Int, size: Int) -> Bool {
+  require 0 <= at < size
+
+  suffix_start = size - @suffix.size
+  if at < @prefix.size and c != @prefix[at] { return false }
+  if at >= suffix_start { return c == @suffix[at - suffix_start] }
+  at < @prefix.size or @middle.has(c)
+}
+
+// The characters that the text may have apart from its first `front` and its last `back`.
+fn PartialText.chars_inside(self, front: Size, back: Size) -> Alphabet {
+  claim every text: List<Char> {
+    if @describes(text) {
+      every at in front..text.size - back { result.holds(text[at]) }
+    }
+  }
+
+  // The longest text leaves the most of its prefix and suffix outside those two ends.
+  middle_start = max(front, @prefix.size)
+  middle_from_end = max(back, @suffix.size)
+  longest = @length.cap(middle_start + middle_from_end + 1)
+  of_prefix = between(@prefix, front, longest - back)
+  of_suffix = between(@suffix, front - (longest - @suffix.size), @suffix.size - back)
+  of_ends = Alphabet.of_chars(of_prefix).union(Alphabet.of_chars(of_suffix))
+  if longest > middle_start + middle_from_end { of_ends.union(@middle) } else { of_ends }
+}
+
+// Builds a description, and notices if its two ends leave nothing unknown.
+fn shaped(
+  take prefix: List<Char>,
+  take suffix: List<Char>,
+  length: Bounds,
+  take middle: Alphabet,
+) -> PartialText {
+  proved require prefix.size <= length.min and suffix.size <= length.min
+
+  overlap = prefix.size + suffix.size - length.min
+  if length.max == length.min and overlap >= 0 { return spelled(prefix + suffix[overlap..]) }
+  PartialText { prefix, suffix, length, middle }
+}
+
+fn spelled(take text: List<Char>) -> PartialText {
+  length = Bounds.exactly(text.size)
+  PartialText { prefix: text, suffix: text, length, middle: Alphabet.empty() }
+}
+
+// The characters whose positions are in from..to, which may be empty or reach past either end.
+fn between(chars: [Char], from: Int, to: Int) -> [Char] {
+  start = from.clamp(0, chars.size)
+  chars[start..to.clamp(start, chars.size)]
+}
+
+fn text_of(chars: [Char]) -> Text {
+  var text = ""
+  for c in chars { text.push_char(c) }
+  text
+}
+
+fn quoted(chars: [Char]) -> Text {
+  "\"{text_of(chars).replace("\\", "\\\\").replace("\"", "\\\"")}\""
+}
+
+// What a description means. Every claim in the package is written in terms of this.
+pub spec fn PartialText.describes(self, text: [Char]) -> Bool {
+  suffix_start = text.size - @suffix.size
+  @length.holds(text.size)
+    and @prefix.size <= text.size
+    and suffix_start >= 0
+    and (every at in 0..@prefix.size { text[at] == @prefix[at] })
+    and (every at in suffix_start..text.size { text[at] == @suffix[at - suffix_start] })
+    and every at in @prefix.size..suffix_start { @middle.holds(text[at]) }
+}
+
+// The description is of this one text, and it's marked as fully known.
+pub spec fn PartialText.is_exactly(self, text: [Char]) -> Bool {
+  @length.max == text.size and @prefix == text and @suffix == text
+}

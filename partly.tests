@@ -1,0 +1,34 @@
+fn digits() -> Alphabet { Alphabet.of("0123456789") }
+
+test "a literal is known, and admits only itself" (text: Text, other: Text) {
+  described = literal(text)
+  expect described.known() == text
+  expect described.beginning() == text and described.ending() == text
+  expect described.length == Bounds.exactly(text.char_count())
+  expect described.possible_chars() == Alphabet.of(text)
+  expect described.admits(text) and described.admits(other) == (other == text)
+}
+
+test "an unknown piece admits any text of its length and alphabet" {
+  id = unknown(Bounds.between(2, 3), digits())
+  expect id.admits("07") and id.admits("123")
+  expect not id.admits("7") and not id.admits("1234") and not id.admits("1a")
+  expect id.known() is none and id.beginning() == "" and id.possible_chars() == digits()
+}
+
+test "a length counts characters and not bytes" {
+  expect unknown(Bounds.exactly(2)).admits("é😀")
+  expect not unknown(Bounds.exactly(2)).admits("é")
+}
+
+test "a piece with no room or no characters is the empty text" {
+  expect unknown(Bounds.exactly(0)) == literal("")
+  expect unknown(Bounds.at_most(5), Alphabet.empty()) == literal("")
+  expect unknown(Bounds.at_least(1), Alphabet.empty()) fails EmptyAlphabet {}
+  expect "{EmptyAlphabet {}}" == "the alphabet is empty, and the text can't be"
+}
+
+test "a description can be printed" {
+  expect "{literal(`a"\`)}" == `"a\"\\"`
+  expect "{unknown(Bounds.between(1, 8), digits())}" == "[0-9]* (length 1 to 8)"
+}
