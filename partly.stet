@@ -6,6 +6,8 @@
 
 pub module
 
+part src/combining
+
 import ./src/alphabet
 import ./src/bounds
 
@@ -25,7 +27,10 @@ pub type PartialText {
   middle: Alphabet,
 }
   claim @prefix.size <= @length.min and @suffix.size <= @length.min
-  claim if @length.max == @prefix.size or @length.max == @suffix.size { @prefix == @suffix }
+  // If the two ends leave nothing unknown, then each of them has been filled out.
+  claim if @length.max == @length.min and @prefix.size + @suffix.size >= @length.min {
+    @prefix.size == @length.min and @prefix == @suffix
+  }
 
 // `==` compares two descriptions, and not the texts that they stand for.
 pub PartialText is Equal
@@ -136,13 +141,18 @@ fn PartialText.chars_inside(self, front: Size, back: Size) -> Alphabet {
 }
 
 // Builds a description, and notices if its two ends leave nothing unknown.
-fn shaped(
-  take prefix: List<Char>,
-  take suffix: List<Char>,
-  length: Bounds,
-  take middle: Alphabet,
-) -> PartialText {
+fn shaped(prefix: [Char], suffix: [Char], length: Bounds, middle: Alphabet) -> PartialText {
   proved require prefix.size <= length.min and suffix.size <= length.min
+  claim every text: List<Char> {
+    if has_shape(text, prefix, suffix, length, middle) { result.describes(text) }
+  }
+
+  claim result.length == length
+  claim if length.max == length.min and prefix.size + suffix.size >= length.min {
+    result.is_exactly(prefix + suffix[prefix.size + suffix.size - length.min..])
+  } else {
+    result.prefix == prefix and result.suffix == suffix and result.middle == middle
+  }
 
   overlap = prefix.size + suffix.size - length.min
   if length.max == length.min and overlap >= 0 { return spelled(prefix + suffix[overlap..]) }
@@ -172,13 +182,23 @@ fn quoted(chars: [Char]) -> Text {
 
 // What a description means. Every claim in the package is written in terms of this.
 pub spec fn PartialText.describes(self, text: [Char]) -> Bool {
-  suffix_start = text.size - @suffix.size
-  @length.holds(text.size)
-    and @prefix.size <= text.size
+  has_shape(text, @prefix, @suffix, @length, @middle)
+}
+
+spec fn has_shape(
+  text: [Char],
+  prefix: [Char],
+  suffix: [Char],
+  length: Bounds,
+  middle: Alphabet,
+) -> Bool {
+  suffix_start = text.size - suffix.size
+  length.holds(text.size)
+    and prefix.size <= text.size
     and suffix_start >= 0
-    and (every at in 0..@prefix.size { text[at] == @prefix[at] })
-    and (every at in suffix_start..text.size { text[at] == @suffix[at - suffix_start] })
-    and every at in @prefix.size..suffix_start { @middle.holds(text[at]) }
+    and (every at in 0..prefix.size { text[at] == prefix[at] })
+    and (every at in suffix_start..text.size { text[at] == suffix[at - suffix_start] })
+    and every at in prefix.size..suffix_start { middle.holds(text[at]) }
 }
 
 // The description is of this one text, and it's marked as fully known.

@@ -32,3 +32,40 @@ test "a description can be printed" {
   expect "{literal(`a"\`)}" == `"a\"\\"`
   expect "{unknown(Bounds.between(1, 8), digits())}" == "[0-9]* (length 1 to 8)"
 }
+
+// A run of min to max digits.
+fn number(min: Size, max: Size) -> PartialText { unknown(Bounds.between(min, max), digits()) }
+
+test "joining keeps the outer ends and adds the lengths" {
+  name = join([literal("user"), literal("-"), number(1, 8), literal("."), literal("log")])
+  expect "{name}" == `"user-" [0-9]* ".log" (length 10 to 17)`
+  expect join([]) == literal("")
+}
+
+test "text between two unknown pieces goes into the middle" {
+  expect "{join([number(1, 2), literal("/"), number(1, 2)])}" == "[/-9]* (length 3 to 5)"
+}
+
+test "alternatives keep their common beginning and ending" {
+  expect "{literal("img-cat.png").either(literal("img-horse.png"))}"
+    == `"img-" [acehor-t]* ".png" (length 11 to 13)`
+  expect literal("same").either(literal("same")) == literal("same")
+}
+
+test "a common beginning and ending may overlap" {
+  both = literal("aba").either(literal("ababa"))
+  expect both.beginning() == "aba" and both.ending() == "aba"
+  expect both.admits("aba") and both.admits("ababa") and not both.admits("abaa")
+}
+
+test "alternatives don't share half of a character" {
+  expect literal("é").either(literal("è")).beginning() == ""
+}
+
+test "alternatives keep exactly what two texts have in common" (start: Text, a: Text, b: Text) {
+  left = "{start}{a}{start}"
+  right = "{start}{b}{start}"
+  both = literal(left).either(literal(right))
+  expect both.beginning() == left.common_prefix(right)
+  expect both.ending() == left.common_suffix(right)
+}

@@ -1,0 +1,93 @@
+// Ways to make one description from several.
+
+part of partly
+
+// This text, and then the next.
+pub fn PartialText.followed_by(self, next: PartialText) -> PartialText {
+  claim every a: List<Char>, b: List<Char> {
+    if @describes(a) and next.describes(b) and fits_in_memory(a + b) { result.describes(a + b) }
+  }
+
+  claim if @is_known() and next.is_known() { result.is_exactly(@prefix + next.prefix) }
+
+  // A known text extends the other's end. Otherwise the two ends that meet go into the middle.
+  prefix = if @is_known() { @prefix + next.prefix } else { copy @prefix }
+  suffix = if next.is_known() { @suffix + next.suffix } else { copy next.suffix }
+  left = @chars_inside(@prefix.size, suffix.size - next.suffix.size)
+  right = next.chars_inside(prefix.size - @prefix.size, next.suffix.size)
+  length = @length.plus(next.length)
+  middle = left.union(right)
+  prove every a: List<Char>, b: List<Char> {
+    if @describes(a) and next.describes(b) { has_shape(a + b, prefix, suffix, length, middle) }
+  }
+
+  shaped(prefix, suffix, length, middle)
+}
+
+// All the parts, one after another.
+pub fn join(parts: [PartialText]) -> PartialText {
+  claim every texts: List<List<Char>> {
+    if describe_each(parts, texts) and fits_in_memory(run_together(texts)) {
+      result.describes(run_together(texts))
+    }
+  }
+
+  decreases parts.size
+
+  if parts.size == 0 { return spelled([]) }
+  if parts.size == 1 { return parts[0] }
+
+  // Adding one part at a time would copy a long known beginning once for each part.
+  half = parts.size / 2
+  prove every texts: List<List<Char>> {
+    if describe_each(parts, texts) {
+      describe_each(parts[..half], texts[..half])
+        and describe_each(parts[half..], texts[half..])
+        and run_together(texts) == run_together(texts[..half]) + run_together(texts[half..])
+    }
+  }
+
+  join(parts[..half]).followed_by(join(parts[half..]))
+}
+
+// This text or the other, as after an `if`.
+pub fn PartialText.either(self, other: PartialText) -> PartialText {
+  claim every text: List<Char> {
+    if @describes(text) or other.describes(text) { result.describes(text) }
+  }
+
+  // All that the two have in common at either end is kept.
+  claim result.prefix == @prefix.common_prefix(other.prefix)
+  claim result.suffix == @suffix.common_suffix(other.suffix)
+  claim if @is_known() and other.is_exactly(@prefix) { result.is_exactly(@prefix) }
+
+  prefix = @prefix.common_prefix(other.prefix)
+  suffix = @suffix.common_suffix(other.suffix)
+  ours = @chars_inside(prefix.size, suffix.size)
+  theirs = other.chars_inside(prefix.size, suffix.size)
+  length = @length.either(other.length)
+  middle = ours.union(theirs)
+  prove every text: List<Char> {
+    if @describes(text) { has_shape(text, prefix, suffix, length, middle) }
+  }
+
+  prove every text: List<Char> {
+    if other.describes(text) { has_shape(text, prefix, suffix, length, middle) }
+  }
+
+  // Ends that cover the whole length can only come from one known text.
+  prove if length.max == length.min and prefix.size + suffix.size >= length.min {
+    @is_known() and other.is_exactly(@prefix)
+  }
+
+  shaped(prefix, suffix, length, middle)
+}
+
+pub spec fn describe_each(parts: [PartialText], texts: [List<Char>]) -> Bool {
+  parts.size == texts.size and every i in 0..parts.size { parts[i].describes(texts[i]) }
+}
+
+pub spec fn run_together(texts: [List<Char>]) -> [Char] { texts.flat_map(text => text) }
+
+// No list is longer than this.
+pub spec fn fits_in_memory(text: [Char]) -> Bool { text.size <= 1 << 48 }

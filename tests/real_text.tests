@@ -1,0 +1,117 @@
+// Runs generated programs twice: on descriptions, and on real texts with std's own operations.
+import partly { Alphabet, Bounds, PartialText }
+
+// There are few letters, so that texts often share their ends.
+table Letter | text: Str {
+  a          | "a"
+  b          | "b"
+  space      | " "
+  accent     | "é"
+}
+
+type Word = List<Letter> where it.size <= 4
+type Few = Int where 0 <= it <= 2
+
+type Piece = known(Word) | unknown(Few, Few?, Letter, Letter)
+
+// A piece between two literals. Most of the hard cases need both ends and a middle.
+data Operand { before: Word, piece: Piece, after: Word }
+
+type Step = append(Operand) | prepend(Operand) | either(Operand)
+type Steps = List<Step> where it.size <= 6
+
+// A description, and some of the real texts that it has to cover.
+data Sample { described: PartialText, texts: List<Text> }
+
+const most_texts = 60
+
+// Keeps an even spread of the texts, since their number multiplies at each step.
+fn sample(described: PartialText, texts: [Text]) -> Sample {
+  distinct = Set.of(texts).keys()
+  count = min(distinct.size, most_texts)
+  Sample { described, texts: List.filled_by(count, i => distinct[i * distinct.size / count]) }
+}
+
+fn spell(word: Word) -> Text { word.map(letter => letter.text).join("") }
+
+fn bounds_of(least: Few, extra: Few?) -> Bounds {
+  Bounds { min: least, max: if extra is some(more) { least + more } else { none } }
+}
+
+fn pairs(lefts: [Text], rights: [Text]) -> List<Text> {
+  lefts.flat_map(left => rights.map(right => "{left}{right}"))
+}
+
+fn piece_sample(piece: Piece) -> Sample {
+  match piece {
+    :known(word) => sample(partly.literal(spell(word)), [spell(word)])
+    :unknown(least, extra, x, y) => {
+      var texts = List<Text>(), of_size: List<Text> = [""]
+      for size in 0..=least + (extra else 3) {
+        if size >= least { texts.extend(of_size) }
+        of_size = pairs(of_size, [x.text, y.text])
+      }
+
+      sample(partly.unknown(bounds_of(least, extra), Alphabet.of(spell([x, y]))), texts)
+    }
+  }
+}
+
+fn operand_sample(operand: Operand) -> Sample {
+  before = spell(operand.before)
+  after = spell(operand.after)
+  piece = piece_sample(operand.piece)
+  described = partly.join([partly.literal(before), piece.described, partly.literal(after)])
+  sample(described, piece.texts.map(text => "{before}{text}{after}"))
+}
+
+fn joined(a: Sample, b: Sample) -> Sample {
+  sample(a.described.followed_by(b.described), pairs(a.texts, b.texts))
+}
+
+fn after_step(now: Sample, step: Step) -> Sample {
+  match step {
+    :append(operand) => joined(now, operand_sample(operand))
+    :prepend(operand) => joined(operand_sample(operand), now)
+    :either(operand) => {
+      other = operand_sample(operand)
+      sample(now.described.either(other.described), now.texts + other.texts)
+    }
+  }
+}
+
+fn expect_fit(now: Sample) {
+  described = now.described
+  possible = described.possible_chars()
+  for text in now.texts {
+    expect described.admits(text) and described.length.has(text.char_count())
+    expect text.starts_with(described.beginning()) and text.ends_with(described.ending())
+    expect possible.covers(Alphabet.of(text))
+  }
+}
+
+test "every real text fits its description" (start: Operand, steps: Steps) {
+  var now = operand_sample(start)
+  expect_fit(now)
+  for step in steps {
+    now = after_step(now, step)
+    expect_fit(now)
+  }
+}
+
+// The same step, with nothing left open, or none if it's a choice.
+fn fully_known(step: Step) -> Step? {
+  match step {
+    :append(operand) => :append(Operand { ..operand, piece: :known([]) })
+    :prepend(operand) => :prepend(Operand { ..operand, piece: :known([]) })
+    :either(_) => none
+  }
+}
+
+test "known inputs give the ordinary result" (start: Word, steps: Steps) {
+  var now = piece_sample(:known(start))
+  for step in steps.filter_map(step => fully_known(step)) {
+    now = after_step(now, step)
+    expect now.texts.size == 1 and now.described == partly.literal(now.texts[0])
+  }
+}
