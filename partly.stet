@@ -6,7 +6,7 @@
 
 pub module
 
-part src/combining
+part src/combining, src/repeating
 
 import ./src/alphabet
 import ./src/bounds

@@ -69,3 +69,31 @@ test "alternatives keep exactly what two texts have in common" (start: Text, a: 
   expect both.beginning() == left.common_prefix(right)
   expect both.ending() == left.common_suffix(right)
 }
+
+test "a known text keeps the copies that are certain" {
+  expect literal("ab").repeat(Bounds.exactly(3)) == literal("ababab")
+  expect "{literal("ab").repeat(Bounds.between(2, 4))}" == `"abab" [ab]* "abab" (length 4 to 8)`
+}
+
+test "a partly known text keeps its ends, unless it may be left out" {
+  folder = join([literal("/v"), number(1, 2), literal(".")])
+  expect "{folder.repeat(Bounds.at_least(1))}" == `"/v" [.-9v]* "." (length 4 or more)`
+  expect "{folder.repeat(Bounds.at_most(2))}" == "[.-9v]* (length 0 to 10)"
+  expect folder.repeat(Bounds.exactly(1)) == folder
+  expect folder.repeat(Bounds.exactly(0)) == literal("")
+}
+
+test "a huge count costs nothing unless it spells text out" {
+  huge = Bounds.exactly(1 << 50)
+  expect literal("").repeat(huge) == literal("")
+  expect number(1, 1).repeat(huge).length == huge
+  expect number(1, 1).repeat(huge).repeat(huge).length.max is none
+  expect literal("ab").repeat(Bounds.at_most(1 << 50)).length.max == 1 << 51
+  expect literal("ab").repeat(huge) fails TooLong { .. }
+}
+
+test "a caller can limit what a repeat spells out" {
+  expect literal("ab").repeat(Bounds.exactly(2), limit: 4) == literal("abab")
+  expect literal("ab").repeat(Bounds.exactly(3), limit: 5) fails TooLong { limit: 5 }
+  expect "{TooLong { limit: 5 }}" == "the repeated text is longer than the limit of 5 characters"
+}

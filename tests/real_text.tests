@@ -17,7 +17,7 @@ type Piece = known(Word) | unknown(Few, Few?, Letter, Letter)
 // A piece between two literals. Most of the hard cases need both ends and a middle.
 data Operand { before: Word, piece: Piece, after: Word }
 
-type Step = append(Operand) | prepend(Operand) | either(Operand)
+type Step = append(Operand) | prepend(Operand) | either(Operand) | repeat(Few, Few?)
 type Steps = List<Step> where it.size <= 6
 
 // A description, and some of the real texts that it has to cover.
@@ -77,6 +77,11 @@ fn after_step(now: Sample, step: Step) -> Sample {
       other = operand_sample(operand)
       sample(now.described.either(other.described), now.texts + other.texts)
     }
+    :repeat(least, extra) => {
+      counts = List.filled_by((extra else 2) + 1, more => least + more)
+      texts = now.texts.flat_map(text => counts.map(n => text.repeat(n)))
+      sample(now.described.repeat(bounds_of(least, extra)), texts)
+    }
   }
 }
 
@@ -105,6 +110,7 @@ fn fully_known(step: Step) -> Step? {
     :append(operand) => :append(Operand { ..operand, piece: :known([]) })
     :prepend(operand) => :prepend(Operand { ..operand, piece: :known([]) })
     :either(_) => none
+    :repeat(least, _) => :repeat(least, 0)
   }
 }
 

@@ -1,0 +1,67 @@
+part of partly
+
+// Repeating a known text would have spelled out more characters than `limit` allows.
+pub data TooLong { limit: Size }
+
+TooLong is Shown {
+  fn text(self) -> Text {
+    "the repeated text is longer than the limit of {@limit} characters"
+  }
+}
+
+// The text, repeated any number of times within `count`.
+//
+// A known text is spelled out `count.min` times, which takes memory as an ordinary repeat does. If
+// the count isn't trusted, pass a `limit` on those characters. The default is all that a list
+// holds.
+pub fn PartialText.repeat(self, count: Bounds, limit: Size = 1 << 48) -> PartialText fails TooLong {
+  claim fails == (@is_known() and @prefix.size * count.min > limit)
+  claim if succeeds {
+    every text: List<Char>, n: Size {
+      if @describes(text) and count.holds(n) and fits_in_memory(text.repeat(n)) {
+        result.describes(text.repeat(n))
+      }
+    }
+  }
+
+  claim if succeeds and @is_known() and count.max == count.min {
+    result.is_exactly(@prefix.repeat(count.min))
+  }
+
+  if @is_known() and i128(@prefix.size) * count.min > limit { fail TooLong { limit } }
+  if count == Bounds.exactly(1) or @length.max == 0 { return self }
+
+  // How many copies of each end are sure to stand side by side.
+  copies = if @is_known() { count.min } else { min(count.min, 1) }
+  prefix = @prefix.repeat(copies)
+  suffix = @suffix.repeat(copies)
+  length = @length.times(count)
+  middle = @possible_chars()
+  prove every text: List<Char>, n: Size {
+    if @describes(text) and count.holds(n) {
+      has_shape(text.repeat(n), prefix, suffix, length, middle)
+    }
+  } by {
+    copies_at_both_ends(text, n, copies)
+    prove if @is_known() { text == @prefix }
+    prove length.holds(text.size * n)
+  }
+
+  shaped(prefix, suffix, length, middle)
+}
+
+proof fn copies_at_both_ends(text: [Char], n: Int, copies: Int) {
+  require 0 <= copies <= n
+  claim text.repeat(n) == text.repeat(copies) + text.repeat(n - copies)
+  claim text.repeat(n) == text.repeat(n - copies) + text.repeat(copies)
+
+  repeats_add(text, copies, n - copies)
+  repeats_add(text, n - copies, copies)
+}
+
+proof fn repeats_add(text: [Char], a: Int, b: Int) {
+  require a >= 0, b >= 0
+  claim text.repeat(a + b) == text.repeat(a) + text.repeat(b)
+
+  if b > 0 { repeats_add(text, a, b - 1) }
+}
