@@ -6,7 +6,7 @@
 
 pub module
 
-part src/combining, src/repeating
+part src/combining, src/repeating, src/slicing
 
 import ./src/alphabet
 import ./src/bounds

@@ -97,3 +97,34 @@ test "a caller can limit what a repeat spells out" {
   expect literal("ab").repeat(Bounds.exactly(3), limit: 5) fails TooLong { limit: 5 }
   expect "{TooLong { limit: 5 }}" == "the repeated text is longer than the limit of 5 characters"
 }
+
+// "users/", one to eight digits, and ".json".
+fn user_file() -> PartialText { join([literal("users/"), number(1, 8), literal(".json")]) }
+
+test "a slice within a known end is known" {
+  expect user_file().slice(1, 5) == literal("sers")
+  expect user_file().last(4) == literal("json")
+  expect literal("héllo").slice(1, 3) == literal("él")
+}
+
+test "cutting off the known ends leaves the unknown piece" {
+  expect user_file().drop_first(6).drop_last(5) == number(1, 8)
+}
+
+test "a cut that may fall in the ending takes only the characters that it can reach" {
+  expect "{user_file().first(7)}" == `"users/" [0-9]* (length 7)`
+  expect "{user_file().first(9)}" == `"users/" [.0-9j]* (length 9)`
+  expect "{user_file().drop_first(9)}" == `[.0-9j]* "son" (length 3 to 10)`
+}
+
+test "a fixed length says where the ending is" {
+  date = join([number(4, 4), literal("-01-01")])
+  expect "{date.first(7)}" == `[0-9]* "-01" (length 7)`
+  expect date.slice(5, 7) == literal("01")
+}
+
+test "a position past the end means the end" {
+  expect user_file().first(1 << 56) == user_file() and user_file().last(19) == user_file()
+  expect user_file().drop_first(19) == literal("") and user_file().slice(4, 2) == literal("")
+  expect unknown(Bounds.at_least(3)).drop_last(1 << 56).length == Bounds.at_least(0)
+}

@@ -11,13 +11,24 @@ table Letter | text: Str {
 
 type Word = List<Letter> where it.size <= 4
 type Few = Int where 0 <= it <= 2
+type Position = Int where 0 <= it <= 10
 
 type Piece = known(Word) | unknown(Few, Few?, Letter, Letter)
 
 // A piece between two literals. Most of the hard cases need both ends and a middle.
 data Operand { before: Word, piece: Piece, after: Word }
 
-type Step = append(Operand) | prepend(Operand) | either(Operand) | repeat(Few, Few?)
+type Step =
+  | append(Operand)
+  | prepend(Operand)
+  | either(Operand)
+  | repeat(Few, Few?)
+  | slice(Position, Position)
+  | first(Position)
+  | last(Position)
+  | drop_first(Position)
+  | drop_last(Position)
+
 type Steps = List<Step> where it.size <= 6
 
 // A description, and some of the real texts that it has to cover.
@@ -40,6 +51,16 @@ fn bounds_of(least: Few, extra: Few?) -> Bounds {
 
 fn pairs(lefts: [Text], rights: [Text]) -> List<Text> {
   lefts.flat_map(left => rights.map(right => "{left}{right}"))
+}
+
+// The characters whose positions are in from..to.
+fn cut(text: Str, from: Int, to: Int) -> Text {
+  var kept = ""
+  for at, c in text.char_list() {
+    if from <= at < to { kept.push_char(c) }
+  }
+
+  kept
 }
 
 fn piece_sample(piece: Piece) -> Sample {
@@ -82,6 +103,14 @@ fn after_step(now: Sample, step: Step) -> Sample {
       texts = now.texts.flat_map(text => counts.map(n => text.repeat(n)))
       sample(now.described.repeat(bounds_of(least, extra)), texts)
     }
+    :slice(from, to) => sample(now.described.slice(from, to), now.texts.map(t => cut(t, from, to)))
+    :first(n) => sample(now.described.first(n), now.texts.map(t => cut(t, 0, n)))
+    :last(n) =>
+      sample(now.described.last(n), now.texts.map(t => cut(t, t.char_count() - n, t.size)))
+    :drop_first(n) => sample(now.described.drop_first(n), now.texts.map(t => cut(t, n, t.size)))
+    :drop_last(n) => {
+      sample(now.described.drop_last(n), now.texts.map(t => cut(t, 0, t.char_count() - n)))
+    }
   }
 }
 
@@ -111,6 +140,7 @@ fn fully_known(step: Step) -> Step? {
     :prepend(operand) => :prepend(Operand { ..operand, piece: :known([]) })
     :either(_) => none
     :repeat(least, _) => :repeat(least, 0)
+    else => step
   }
 }
 

@@ -1,0 +1,107 @@
+// Parts of a text. As in Python, a position past the end means the end, since a caller can't know
+// where an unknown text stops.
+
+part of partly
+
+// The characters from position `from` up to, but not including, position `to`.
+pub fn PartialText.slice(self, from: Size, to: Size) -> PartialText {
+  claim every text: List<Char> {
+    if @describes(text) { result.describes(without_first(first_of(text, to), from)) }
+  }
+
+  claim if @is_known() {
+    result.is_exactly(without_first(first_of(@prefix, to), from))
+  }
+
+  @first(to).drop_first(from)
+}
+
+// The first n characters, or all of them if there are fewer.
+pub fn PartialText.first(self, n: Size) -> PartialText {
+  claim every text: List<Char> {
+    if @describes(text) { result.describes(first_of(text, n)) }
+  }
+
+  claim if @is_known() { result.is_exactly(first_of(@prefix, n)) }
+
+  if not @length.reaches(n + 1) { return self }
+
+  // Unless the length is fixed, there's no telling where the cut falls in the suffix.
+  least_cut = max(@length.min - n, 0)
+  kept = if @length.max == @length.min { max(@suffix.size - least_cut, 0) } else { 0 }
+  prefix = @prefix.first_items(n)
+  suffix = @suffix[..kept]
+  length = Bounds { min: min(@length.min, n), max: n }
+  middle = @chars_inside(prefix.size, least_cut + kept)
+  prove every text: List<Char> {
+    if @describes(text) { has_shape(first_of(text, n), prefix, suffix, length, middle) }
+  }
+
+  shaped(prefix, suffix, length, middle)
+}
+
+// What follows the first n characters.
+pub fn PartialText.drop_first(self, n: Size) -> PartialText {
+  claim every text: List<Char> {
+    if @describes(text) { result.describes(without_first(text, n)) }
+  }
+
+  claim if @is_known() { result.is_exactly(without_first(@prefix, n)) }
+
+  length = @length.minus(n)
+  prefix = @prefix[min(n, @prefix.size)..]
+  suffix = @suffix.last_items(length.min)
+  middle = @chars_inside(n + prefix.size, suffix.size)
+  prove every text: List<Char> {
+    if @describes(text) {
+      has_shape(without_first(text, n), prefix, suffix, length, middle)
+    }
+  }
+
+  shaped(prefix, suffix, length, middle)
+}
+
+// The last n characters, or all of them if there are fewer.
+pub fn PartialText.last(self, n: Size) -> PartialText {
+  claim every text: List<Char> {
+    if @describes(text) { result.describes(last_of(text, n)) }
+  }
+
+  claim if @is_known() { result.is_exactly(last_of(@prefix, n)) }
+
+  prove every text: List<Char> { first_of(text.reversed(), n).reversed() == last_of(text, n) }
+  @reversed().first(n).reversed()
+}
+
+// What comes before the last n characters.
+pub fn PartialText.drop_last(self, n: Size) -> PartialText {
+  claim every text: List<Char> {
+    if @describes(text) { result.describes(without_last(text, n)) }
+  }
+
+  claim if @is_known() { result.is_exactly(without_last(@prefix, n)) }
+
+  prove every text: List<Char> {
+    without_first(text.reversed(), n).reversed() == without_last(text, n)
+  }
+
+  @reversed().drop_first(n).reversed()
+}
+
+// Lets each operation on the beginning serve for the ending too.
+fn PartialText.reversed(self) -> PartialText {
+  claim every text: List<Char> {
+    if @describes(text) { result.describes(text.reversed()) }
+  }
+
+  claim if @is_known() { result.is_exactly(@prefix.reversed()) }
+
+  PartialText { ..self, prefix: @suffix.reversed(), suffix: @prefix.reversed() }
+}
+
+// The same operations on real text.
+
+pub spec fn first_of(text: [Char], n: Size) -> [Char] { text[..min(n, text.size)] }
+pub spec fn without_first(text: [Char], n: Size) -> [Char] { text[min(n, text.size)..] }
+pub spec fn last_of(text: [Char], n: Size) -> [Char] { text[max(text.size - n, 0)..] }
+pub spec fn without_last(text: [Char], n: Size) -> [Char] { text[..max(text.size - n, 0)] }
