@@ -6,7 +6,7 @@
 
 pub module
 
-part src/combining, src/repeating, src/slicing
+part src/combining, src/repeating, src/slicing, src/trimming
 
 import ./src/alphabet
 import ./src/bounds

@@ -128,3 +128,29 @@ test "a position past the end means the end" {
   expect user_file().drop_first(19) == literal("") and user_file().slice(4, 2) == literal("")
   expect unknown(Bounds.at_least(3)).drop_last(1 << 56).length == Bounds.at_least(0)
 }
+
+test "a known text is trimmed as a Str is" (middle: Text) {
+  text = " \t\u{c}{middle}\r\n"
+  expect literal(text).trim() == literal(text.trim())
+  expect literal(text).trim_start() == literal(text.trim_start())
+  expect literal(text).trim_end() == literal(text.trim_end())
+}
+
+test "trimming takes known padding off an unknown piece" {
+  piece = number(each(0, 1), 4)
+  expect join([literal("  "), piece, literal("\n")]).trim() == piece
+  expect user_file().trim() == user_file()
+}
+
+test "trimming takes unknown padding off a known text" {
+  padding = unknown(Bounds.at_least(0), Alphabet.of(" \t"))
+  expect padding.followed_by(literal(" a b")).trim() == literal("a b")
+  expect padding.trim() == literal("")
+}
+
+test "trimming an unknown piece may leave nothing of it" {
+  zeros = Alphabet.of("0")
+  expect number(3, 5).trim_start(zeros) == number(0, 5)
+  expect "{number(3, 5).followed_by(literal("05")).trim_start(zeros)}"
+    == `[0-9]* "5" (length 1 to 7)`
+}

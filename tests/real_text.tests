@@ -9,6 +9,11 @@ table Letter | text: Str {
   accent     | "é"
 }
 
+table Padding  | text: Str {
+  spaces       | " "
+  spaces_and_a | " a"
+}
+
 type Word = List<Letter> where it.size <= 4
 type Few = Int where 0 <= it <= 2
 type Position = Int where 0 <= it <= 10
@@ -28,6 +33,9 @@ type Step =
   | last(Position)
   | drop_first(Position)
   | drop_last(Position)
+  | trim
+  | trim_start(Padding)
+  | trim_end(Padding)
 
 type Steps = List<Step> where it.size <= 6
 
@@ -62,6 +70,8 @@ fn cut(text: Str, from: Int, to: Int) -> Text {
 
   kept
 }
+
+fn padding_set(padding: Padding) -> AsciiSet { ascii_set_where(c => padding.text.has(c)) }
 
 fn piece_sample(piece: Piece) -> Sample {
   match piece {
@@ -110,6 +120,15 @@ fn after_step(now: Sample, step: Step) -> Sample {
     :drop_first(n) => sample(now.described.drop_first(n), now.texts.map(t => cut(t, n, t.size)))
     :drop_last(n) => {
       sample(now.described.drop_last(n), now.texts.map(t => cut(t, 0, t.char_count() - n)))
+    }
+    :trim => sample(now.described.trim(), now.texts.map(t => "{t.trim()}"))
+    :trim_start(padding) => {
+      texts = now.texts.map(t => "{t.trim_start_chars(padding_set(padding))}")
+      sample(now.described.trim_start(Alphabet.of(padding.text)), texts)
+    }
+    :trim_end(padding) => {
+      texts = now.texts.map(t => "{t.trim_end_chars(padding_set(padding))}")
+      sample(now.described.trim_end(Alphabet.of(padding.text)), texts)
     }
   }
 }
