@@ -6,7 +6,7 @@
 
 pub module
 
-part src/combining, src/repeating, src/slicing, src/trimming
+part src/combining, src/repeating, src/slicing, src/trimming, src/questions
 
 import ./src/alphabet
 import ./src/bounds

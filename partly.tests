@@ -154,3 +154,30 @@ test "trimming an unknown piece may leave nothing of it" {
   expect "{number(3, 5).followed_by(literal("05")).trim_start(zeros)}"
     == `[0-9]* "5" (length 1 to 7)`
 }
+
+test "will a name fit a limit" {
+  expect user_file().has_length(Bounds.at_most(19)) == :always
+  expect user_file().has_length(Bounds.at_most(18)) == :maybe
+  expect user_file().has_length(Bounds.at_most(12)) == :maybe
+  expect user_file().has_length(Bounds.at_most(11)) == :never
+}
+
+test "which characters does a name use" {
+  expect user_file().uses_only(Alphabet.of(" ").complement()) == :always
+  expect user_file().uses_only(Alphabet.of("7").complement()) == :maybe
+  expect user_file().uses_only(Alphabet.of("/").complement()) == :never
+  expect user_file().uses_only(digits().complement()) == :never
+  expect number(0, 3).uses_only(digits().complement()) == :maybe
+}
+
+test "how does a name start" {
+  expect user_file().starts_with(each("", "us", "users/")) == :always
+  expect user_file().starts_with(each("users/1", "users/1.j", "users/12345678.json")) == :maybe
+  expect user_file().starts_with(each("x", "users/.", "users/123456789", "users/1.json.")) == :never
+}
+
+test "how does a name end" {
+  expect user_file().ends_with(each("", ".json")) == :always
+  expect user_file().ends_with(each("1.json", "/1.json")) == :maybe
+  expect user_file().ends_with(each(".xml", "/.json", "x.json")) == :never
+}

@@ -1,5 +1,5 @@
 // Runs generated programs twice: on descriptions, and on real texts with std's own operations.
-import partly { Alphabet, Bounds, PartialText }
+import partly { Alphabet, Answer, Bounds, PartialText }
 
 // There are few letters, so that texts often share their ends.
 table Letter | text: Str {
@@ -168,5 +168,37 @@ test "known inputs give the ordinary result" (start: Word, steps: Steps) {
   for step in steps.filter_map(step => fully_known(step)) {
     now = after_step(now, step)
     expect now.texts.size == 1 and now.described == partly.literal(now.texts[0])
+  }
+}
+
+fn final_sample(start: Operand, steps: Steps) -> Sample {
+  var now = operand_sample(start)
+  for step in steps { now = after_step(now, step) }
+  now
+}
+
+// No real text contradicts the answer, and a known text gets a definite one.
+fn expect_reliable(now: Sample, answer: Answer, truth: fn(Text) -> Bool) {
+  if answer == :always { expect now.texts.all(text => truth(text)) }
+  if answer == :never { expect not now.texts.any(text => truth(text)) }
+  if now.described.known() is not none { expect answer != :maybe }
+}
+
+test "always and never are reliable" (start: Operand, steps: Steps, word: Word, at: Position) {
+  now = final_sample(start, steps)
+  limit = Bounds.at_most(at)
+  expect_reliable(now, now.described.has_length(limit), text => text.char_count() <= at)
+  expect_reliable(now, now.described.uses_only(Alphabet.of(spell(word))), text => {
+    text.char_list().all(c => spell(word).contains("{c}"))
+  })
+
+  // Pieces of the real texts are the likeliest to be wrongly ruled out.
+  pieces = now.texts.first_items(8).flat_map(text => {
+    [cut(text, 0, at), cut(text, at, text.size), cut(text, at, at + 3)]
+  })
+
+  for part in pieces + [spell(word)] {
+    expect_reliable(now, now.described.starts_with(part), text => text.starts_with(part))
+    expect_reliable(now, now.described.ends_with(part), text => text.ends_with(part))
   }
 }
