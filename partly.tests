@@ -181,3 +181,27 @@ test "how does a name end" {
   expect user_file().ends_with(each("1.json", "/1.json")) == :maybe
   expect user_file().ends_with(each(".xml", "/.json", "x.json")) == :never
 }
+
+test "what does a name contain" {
+  expect user_file().contains(each("", "/", "ser", "js")) == :always
+  expect user_file().contains(each("42", "s/4", "2.j", "/1.")) == :maybe
+  expect user_file().contains(each("x", "//", "/.", "1s", "123456789")) == :never
+  expect user_file().drop_first(6).contains("/") == :never
+}
+
+test "a huge length doesn't slow a question down" {
+  name = join([literal("a"), number(1 << 50, 1 << 55), literal("z")])
+  expect name.contains("a1") == :maybe and name.contains("a1z") == :never
+  expect name.starts_with("a1z") == :never and name.equals(name) == :maybe
+}
+
+test "can two names collide" {
+  letters = unknown(Bounds.between(1, 8), Alphabet.range('a', 'z'))
+  expect literal("a").equals(literal("a")) == :always
+  expect literal("a").equals(literal("b")) == :never
+  expect user_file().equals(literal("users/7.json")) == :maybe
+  expect user_file().equals(literal("users/x.json")) == :never
+  expect user_file().equals(join([literal("users/"), letters, literal(".json")])) == :never
+  expect user_file().equals(literal("groups/").followed_by(unknown(Bounds.at_least(0)))) == :never
+  expect number(1, 3).equals(number(3, 5)) == :maybe and number(1, 3).equals(number(4, 5)) == :never
+}

@@ -66,6 +66,136 @@ pub fn PartialText.ends_with(self, part: Str) -> Answer {
   @reversed().starts_with_chars(chars.reversed())
 }
 
+pub fn PartialText.contains(self, part: Str) -> Answer {
+  claim every text: List<Char> {
+    if @describes(text) { result.agrees(occurs_in(text, part.char_list())) }
+  }
+
+  claim if @is_known() { result != :maybe }
+
+  chars = part.char_list()
+  if @has_in_an_end(chars) { return :always }
+
+  // Any other occurrence starts in the prefix, ends in the suffix, or lies between the two.
+  mirror = @reversed()
+  if @may_have_after_prefix(chars) or mirror.may_have_after_prefix(chars.reversed()) {
+    return :maybe
+  }
+
+  prove every text: List<Char> {
+    if @describes(text) { not occurs_in(text, chars) }
+  } by {
+    prove mirror.describes(text.reversed())
+    prove every at in 0..=text.size { not occurs_at(text, chars, at) } by {
+      occurs_mirrored(text, chars, at)
+      ends_are_known(self, text, chars, at)
+    }
+  }
+
+  :never
+}
+
+// Whether the two real texts are the same. They're taken to be independent, so an unknown text only
+// maybe equals itself.
+pub fn PartialText.equals(self, other: PartialText) -> Answer {
+  claim every a: List<Char>, b: List<Char> {
+    if @describes(a) and other.describes(b) { result.agrees(a == b) }
+  }
+
+  claim if @is_known() and other.is_known() { result != :maybe }
+
+  if @is_known() and other.is_known() {
+    return if @prefix == other.prefix { :always } else { :never }
+  }
+
+  length = @length_if_equal(other) else return :never
+  if @may_start_alike(other, length) and @reversed().may_start_alike(other.reversed(), length) {
+    :maybe
+  } else {
+    :never
+  }
+}
+
+// The lengths that a text could have if it fits both descriptions.
+fn PartialText.length_if_equal(self, other: PartialText) -> Bounds? {
+  claim every text: List<Char> {
+    if @describes(text) and other.describes(text) {
+      result is some(length) and length.holds(text.size)
+    }
+  }
+
+  length = try @length.intersection(other.length)
+  if @middle.overlaps(other.middle) { return length }
+
+  // No character can stand in both middles.
+  middle_start = max(@prefix.size, other.prefix.size)
+  ends = middle_start + max(@suffix.size, other.suffix.size)
+  prove every text: List<Char> {
+    if @describes(text) and other.describes(text) and text.size > ends {
+      @middle.holds(text[middle_start]) and other.middle.holds(text[middle_start])
+    }
+  }
+
+  length.intersection(Bounds.at_most(ends))
+}
+
+fn PartialText.may_start_alike(self, other: PartialText, length: Bounds) -> Bool {
+  claim every text: List<Char> {
+    if @describes(text) and other.describes(text) and length.holds(text.size) { result }
+  }
+
+  prove every text: List<Char> {
+    if @describes(text) and other.describes(text) {
+      occurs_at(text, @prefix, 0) and occurs_at(text, other.prefix, 0)
+    }
+  }
+
+  @may_have_at(other.prefix, 0, length) and other.may_have_at(@prefix, 0, length)
+}
+
+// Whether `part` may start in the prefix and run past its end, or lie wholly in the middle.
+fn PartialText.may_have_after_prefix(self, part: [Char]) -> Bool {
+  require part.size > 0
+  claim every text: List<Char> {
+    every at in max(@prefix.size - part.size + 1, 0)..=text.size {
+      if @describes(text)
+          and occurs_at(text, part, at)
+          and (at < @prefix.size or at + part.size <= text.size - @suffix.size) {
+        result
+      }
+    }
+  }
+
+  claim if @is_known() { not result }
+
+  has_room = @length.reaches(@prefix.size + part.size + @suffix.size)
+  if has_room and part.all(c => @middle.has(c)) { return true }
+  any at in max(@prefix.size - part.size + 1, 0)..@prefix.size { @may_have_at(part, at, @length) }
+}
+
+fn PartialText.has_in_an_end(self, part: [Char]) -> Bool {
+  claim result == (occurs_in(@prefix, part) or occurs_in(@suffix, part))
+  claim every text: List<Char> {
+    if result and @describes(text) { occurs_in(text, part) }
+  }
+
+  prove every text: List<Char> {
+    every at in 0..=@suffix.size {
+      if @describes(text) and occurs_at(@suffix, part, at) {
+        occurs_at(text, part, text.size - @suffix.size + at)
+      }
+    }
+  }
+
+  has_part(@prefix, part) or has_part(@suffix, part)
+}
+
+fn has_part(text: [Char], part: [Char]) -> Bool {
+  claim result == occurs_in(text, part)
+
+  any at in 0..text.size - part.size + 1 { text[at..at + part.size] == part }
+}
+
 fn PartialText.starts_with_chars(self, part: [Char]) -> Answer {
   claim every text: List<Char> {
     if @describes(text) { result.agrees(occurs_at(text, part, 0)) }
@@ -83,6 +213,7 @@ fn PartialText.may_have_at(self, part: [Char], at: Size, length: Bounds) -> Bool
     if @describes(text) and length.holds(text.size) and occurs_at(text, part, at) { result }
   }
 
+  claim if result { length.reaches(at + part.size) }
   claim if result and length.max == @prefix.size { occurs_at(@prefix, part, at) }
 
   // What falls in the prefix is the same at any length, so it's only compared once.
@@ -118,7 +249,25 @@ pub spec fn occurs_at(text: [Char], part: [Char], at: Int) -> Bool {
   0 <= at <= text.size - part.size and text[at..at + part.size] == part
 }
 
+pub spec fn occurs_in(text: [Char], part: [Char]) -> Bool {
+  any at in 0..=text.size { occurs_at(text, part, at) }
+}
+
 proof fn occurs_mirrored(text: [Char], part: [Char], at: Int) {
   claim occurs_at(text, part, at)
     == occurs_at(text.reversed(), part.reversed(), text.size - part.size - at)
+}
+
+// Whatever lies wholly within the prefix or the suffix of a real text can be found in that end.
+proof fn ends_are_known(described: PartialText, text: [Char], part: [Char], at: Int) {
+  require described.describes(text)
+
+  spec suffix_start = text.size - described.suffix.size
+  claim if occurs_at(text, part, at) and at + part.size <= described.prefix.size {
+    occurs_at(described.prefix, part, at)
+  }
+
+  claim if occurs_at(text, part, at) and at >= suffix_start {
+    occurs_at(described.suffix, part, at - suffix_start)
+  }
 }

@@ -200,5 +200,16 @@ test "always and never are reliable" (start: Operand, steps: Steps, word: Word, 
   for part in pieces + [spell(word)] {
     expect_reliable(now, now.described.starts_with(part), text => text.starts_with(part))
     expect_reliable(now, now.described.ends_with(part), text => text.ends_with(part))
+    expect_reliable(now, now.described.contains(part), text => text.contains(part))
+    expect_reliable(now, now.described.equals(partly.literal(part)), text => text == part)
   }
+}
+
+test "two descriptions that share a text may be equal" (start: Operand, a: Steps, b: Steps) {
+  left = final_sample(start, a)
+  right = final_sample(start, b)
+  answer = left.described.equals(right.described)
+  expect answer == right.described.equals(left.described)
+  if left.texts.any(text => right.described.admits(text)) { expect answer != :never }
+  if answer == :always { expect left.texts.size == 1 and left.texts == right.texts }
 }

@@ -1,0 +1,75 @@
+// Answering "maybe" to everything would be reliable too. These tests list every text of some small
+// descriptions, and expect a definite answer wherever those texts agree.
+import partly { Alphabet, Answer, Bounds, PartialText }
+
+// Every text of these letters whose length is in least..=most.
+fn words(letters: Str, least: Size, most: Size) -> List<Text> {
+  var found = List<Text>(), of_size: List<Text> = [""]
+  for size in 0..=most {
+    if size >= least { found.extend(of_size) }
+    of_size = of_size.flat_map(word => letters.char_list().map(c => "{word}{c}"))
+  }
+
+  found
+}
+
+data Listed { described: PartialText, texts: List<Text> }
+
+// Each short beginning and ending, around each short unknown piece of b and c.
+fn templates() -> List<Listed> {
+  var found = List<Listed>()
+  for before in words("ab", 0, 2) {
+    for after in words("ab", 0, 2) {
+      for (least, most) in [(0, 1), (0, 3), (1, 1), (2, 3)] {
+        piece = partly.unknown(Bounds.between(least, most), Alphabet.of("bc"))
+        found.push(Listed {
+          described: partly.join([partly.literal(before), piece, partly.literal(after)]),
+          texts: words("bc", least, most).map(word => "{before}{word}{after}"),
+        })
+      }
+    }
+  }
+
+  found
+}
+
+fn best_answer(texts: [Text], truth: fn(Text) -> Bool) -> Answer {
+  matches = texts.count(text => truth(text))
+  if matches == 0 { :never } else if matches == texts.size { :always } else { :maybe }
+}
+
+test "a simple template rules out all that it can" {
+  parts = words("abc", 0, 3)
+  for Listed { described, texts } in templates() {
+    for part in parts {
+      expect (described.starts_with(part) == :never) == not texts.any(t => t.starts_with(part))
+      expect (described.ends_with(part) == :never) == not texts.any(t => t.ends_with(part))
+      expect (described.contains(part) == :never) == not texts.any(t => t.contains(part))
+      expect described.equals(partly.literal(part)) == best_answer(texts, t => t == part)
+    }
+  }
+}
+
+test "a simple template gets the best answer about its length and characters" {
+  for Listed { described, texts } in templates() {
+    for limit in 0..8 {
+      expect described.has_length(Bounds.at_most(limit)) == best_answer(texts, t => t.size <= limit)
+    }
+
+    for letters in words("abc", 0, 2) {
+      expect described.uses_only(Alphabet.of(letters))
+        == best_answer(texts, t => t.bytes.all(c => letters.has(c)))
+    }
+  }
+}
+
+test "a slice of a simple template has just the characters that it could" {
+  for Listed { described, texts } in templates() {
+    for n in 0..6 {
+      starts = texts.map(t => "{t.first_bytes(n)}").join("")
+      rests = texts.map(t => "{t[min(n, t.size)..]}").join("")
+      expect described.first(n).possible_chars() == Alphabet.of(starts)
+      expect described.drop_first(n).possible_chars() == Alphabet.of(rests)
+    }
+  }
+}
