@@ -6,7 +6,7 @@
 
 pub module
 
-part src/combining, src/repeating, src/slicing, src/trimming, src/questions
+part src/combining, src/repeating, src/slicing, src/trimming, src/questions, src/loops
 
 import ./src/alphabet
 import ./src/bounds

@@ -205,3 +205,39 @@ test "can two names collide" {
   expect user_file().equals(literal("groups/").followed_by(unknown(Bounds.at_least(0)))) == :never
   expect number(1, 3).equals(number(3, 5)) == :maybe and number(1, 3).equals(number(4, 5)) == :never
 }
+
+test "text that grows in a loop settles" {
+  path = settle(literal("/srv"), path => join([path, literal("/d"), number(1, 2)]))
+  expect "{path}" == `"/srv" [/-9d]* (length 4 or more)`
+  nested = settle(literal("(x)"), inner => join([literal("("), inner, literal(")")]))
+  expect "{nested}" == `"(" [()x]* ")" (length 3 or more)`
+  expect settle(literal("ab"), text => text.followed_by(text)).contains("c") == :never
+}
+
+test "a loop that changes nothing keeps its text known" {
+  expect settle(literal("a b"), text => text.trim()) == literal("a b")
+}
+
+test "a loop that cuts its text short keeps that limit" {
+  name = settle(literal("id-"), name => name.followed_by(number(1, 1)).first(12))
+  expect "{name}" == `"id-" [0-9]* (length 3 to 12)`
+}
+
+test "a loop that shrinks a huge text settles too" {
+  expect settle(number(1 << 50, 1 << 50), text => text.drop_last(1)) == number(0, 1 << 50)
+}
+
+test "a step's failure ends the loop" {
+  expect settle(literal("ab"), text => text.repeat(Bounds.exactly(9), limit: 5)) fails TooLong {
+    ..,
+  }
+}
+
+test "a loop with two texts can be widened by hand" {
+  var a = literal("a"), b = literal("ab")
+  while not (a.covers(b) and b.covers(b.followed_by(a))) {
+    (a, b) = (a.widen(b), b.widen(b.followed_by(a)))
+  }
+
+  expect "{a}" == `"a" [ab]* (length 1 or more)` and "{b}" == `"ab" [ab]* (length 2 or more)`
+}

@@ -84,7 +84,7 @@ pub fn Alphabet.is_empty(self) -> Bool {
 pub fn Alphabet.union(self, other: Alphabet) -> Alphabet {
   claim every c: Char { result.holds(c) == (@holds(c) or other.holds(c)) }
 
-  merged(@runs + other.runs)
+  merged((copy @runs) + (copy other.runs))
 }
 
 // All the other characters.
@@ -193,4 +193,56 @@ spec fn are_apart(runs: [Run]) -> Bool {
   every j in 0..runs.size {
     every i in 0..j { runs[i].last + 1 < runs[j].first }
   }
+}
+
+// How many characters aren't in the alphabet.
+pub spec fn Alphabet.count_left_out(self) -> Int {
+  opaque
+
+  claim result >= 0
+
+  left_out_below(@runs, rank_count)
+}
+
+spec fn left_out_below(runs: [Run], end: Int) -> Int {
+  claim result >= 0
+
+  if end <= 0 { return 0 }
+  left_out_below(runs, end - 1) + if spans(runs, end - 1) { 0 } else { 1 }
+}
+
+// An alphabet can't grow forever.
+pub proof fn growing_leaves_fewer_out(before: Alphabet, after: Alphabet) {
+  require every c: Char {
+    if before.holds(c) { after.holds(c) }
+  }
+
+  claim after.count_left_out() <= before.count_left_out()
+  claim every c: Char {
+    if after.holds(c) and not before.holds(c) { after.count_left_out() < before.count_left_out() }
+  }
+
+  prove every n: Rank {
+    if spans(before.runs, n) { spans(after.runs, n) }
+  } by {
+    prove before.holds(char_at(n))
+  }
+
+  fewer_left_out_below(before.runs, after.runs, rank_count)
+}
+
+proof fn fewer_left_out_below(before: [Run], after: [Run], end: Int) {
+  require end <= rank_count
+  require every n: Rank {
+    if spans(before, n) { spans(after, n) }
+  }
+
+  claim left_out_below(after, end) <= left_out_below(before, end)
+  claim every n in 0..end {
+    if spans(after, n) and not spans(before, n) {
+      left_out_below(after, end) < left_out_below(before, end)
+    }
+  }
+
+  if end > 0 { fewer_left_out_below(before, after, end - 1) }
 }

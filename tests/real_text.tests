@@ -213,3 +213,23 @@ test "two descriptions that share a text may be equal" (start: Operand, a: Steps
   if left.texts.any(text => right.described.admits(text)) { expect answer != :never }
   if answer == :always { expect left.texts.size == 1 and left.texts == right.texts }
 }
+
+type Body = List<Step> where it.size <= 3
+
+fn after_round(start: Sample, body: Body) -> Sample {
+  var now = copy start
+  for step in body { now = after_step(now, step) }
+  now
+}
+
+test "a settled description holds after every round" (start: Operand, body: Body) {
+  var now = operand_sample(start)
+  settled = partly.settle(now.described, text => after_round(sample(text, []), body).described)
+  expect settled.covers(after_round(sample(settled, []), body).described)
+  for _ in 0..6 {
+    expect_fit(sample(settled, now.texts))
+
+    // Repeats make the texts grow so fast that only the short ones can be followed.
+    now = after_round(sample(settled, now.texts.filter(text => text.size <= 100)), body)
+  }
+}
