@@ -8,6 +8,9 @@ pub module
 
 part src/combining, src/repeating, src/slicing, src/trimming, src/questions, src/loops
 
+// Lengths and positions come from templates, so no size may overflow or reach out of range.
+must only panic explicitly
+
 import ./src/alphabet
 import ./src/bounds
 
