@@ -227,6 +227,13 @@ test "a loop that shrinks a huge text settles too" {
   expect settle(number(1 << 50, 1 << 50), text => text.drop_last(1)) == number(0, 1 << 50)
 }
 
+test "a loop that wears a long text away doesn't take a round for each character" {
+  long = literal("ab".repeat(50_000) + ".log")
+  expect "{settle(long, text => text.drop_last(5).followed_by(literal(".log")))}"
+    == `[ab]* ".log" (length 4 to 100004)`
+  expect "{settle(long.reversed(), text => text.drop_first(1))}" == "[.abglo]* (length 0 to 100004)"
+}
+
 test "a step's failure ends the loop" {
   expect settle(literal("ab"), text => text.repeat(Bounds.exactly(9), limit: 5)) fails TooLong {
     ..,

@@ -2,6 +2,9 @@
 
 part of partly
 
+// After this many rounds, `settle` stops following an end that wears away a character at a time.
+const patient_rounds = 64
+
 // Describes a text that begins as `start`, after any number of rounds of a loop, including none.
 // `step` does to a description what one round does to the text. It's called several times.
 pub fn settle<E>(
@@ -17,7 +20,7 @@ pub fn settle<E>(
   claim if succeeds { result.covers(step(result)) }
   claim terminates
 
-  var stable = copy start, next = step(start)
+  var stable = copy start, next = step(start), patience = patient_rounds
   while not stable.covers(next) {
     invariant next == step(stable)
     invariant every text: List<Char> {
@@ -26,7 +29,9 @@ pub fn settle<E>(
 
     decreases stable.facts_left()
 
-    stable = stable.widen(next)
+    wider = stable.widen(next)
+    stable = if patience > 0 { wider } else { wider.halve_ends_shorter_than(stable) }
+    if patience > 0 { patience -= 1 }
     next = step(stable)
   }
 
@@ -80,6 +85,27 @@ pub fn PartialText.widen(self, next: PartialText) -> PartialText {
   middle = @middle.union(both.middle)
   proof alphabet.growing_leaves_fewer_out(@middle, middle)
   PartialText { ..both, length, middle }
+}
+
+// Forgets half of each end that has shrunk, so that a long one is gone in a few more rounds.
+fn PartialText.halve_ends_shorter_than(self, earlier: PartialText) -> PartialText {
+  claim every text: List<Char> {
+    if @describes(text) { result.describes(text) }
+  }
+
+  claim result.facts_left() <= @facts_left()
+
+  if @is_known() { return self }
+  front = if @prefix.size < earlier.prefix.size { @prefix.size / 2 } else { @prefix.size }
+  back = if @suffix.size < earlier.suffix.size { @suffix.size / 2 } else { @suffix.size }
+  middle = @middle.union(@chars_inside(front, back))
+  proof alphabet.growing_leaves_fewer_out(@middle, middle)
+  PartialText {
+    prefix: @prefix[..front],
+    suffix: @suffix.last_items(back),
+    length: @length,
+    middle,
+  }
 }
 
 // A count of what the description rules out, which each widening makes smaller.
