@@ -32,6 +32,10 @@ pub fn join(parts: [PartialText]) -> PartialText {
     }
   }
 
+  claim if every part in parts { part.is_known() } {
+    result.is_exactly(parts.flat_map(part => part.prefix))
+  }
+
   decreases parts.size
 
   if parts.size == 0 { return spelled([]) }
