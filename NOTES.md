@@ -10,3 +10,10 @@
 3. If my inputs are fully known, I get the exact ordinary result, and no answer is "maybe".
 4. Alternatives keep all of the beginning and ending that they have in common.
 5. Text that grows in a loop settles, on a description that holds after any number of rounds.
+
+## Other rules
+- An unknown piece stays unknown even if its alphabet has one character, so its length never costs memory. To have it known, repeat a literal.
+- Two descriptions stand for independent texts, so an unknown text only maybe equals itself.
+- A slice whose start is past its end is empty. Positions can't be negative: `last` and `drop_last` count from the end.
+- A length's upper limit that would pass 2^56 becomes "no limit", and its lower limit stops at 2^56. No real text is that long.
+- If a loop is still wearing away a known end after 64 rounds, `settle` forgets half of that end in each further round. Its result may then keep less of the end than it could.

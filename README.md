@@ -1,2 +1,73 @@
 # partly
-A Stet package for text that's known only by its beginning, ending, length and possible characters.
+A Stet package for text that's known only by its beginning, ending, length and possible characters. You can join, slice and compare it before the real text exists, and so learn whether a generated name will fit a limit, or could ever contain a slash.
+
+Add it with `stet add PATH/TO/partly local/partly`.
+
+```stet
+import local/partly { Alphabet, Bounds, join, literal, settle, unknown }
+
+test "a user's file name is short, and stays in its folder" {
+  id = unknown(Bounds.between(1, 8), Alphabet.range('0', '9'))
+  path = join([literal("users/"), id, literal(".json").either(literal(".bson"))])
+  expect "{path}" == `"users/" [.0-9bj]* "son" (length 12 to 19)`
+
+  expect path.has_length(Bounds.at_most(19)) == :always
+  expect path.drop_first(6).contains("/") == :never
+  expect path.equals(literal("users/7.json")) == :maybe
+
+  // A loop that adds a piece each time around.
+  tags = settle(literal("tags"), text => join([text, literal(","), id]))
+  expect tags.starts_with("tags") == :always and tags.contains(" ") == :never
+  expect tags.has_length(Bounds.at_most(100)) == :maybe
+}
+```
+demo/main.stet is a whole program that checks four templates.
+
+## The calls
+Each of these returns a `PartialText`. Lengths and positions count Unicode code points.
+
+| Call | What it describes |
+|-|-|
+| `literal(text)` | That text |
+| `unknown(length, chars)` | Any text of that length and alphabet. Leave out `chars` to allow every character |
+| `a.followed_by(b)`, `join(parts)` | One text after another |
+| `a.either(b)` | One text or the other |
+| `a.repeat(count)` | The text, repeated a number of times within some `Bounds` |
+| `a.slice(from, to)`, `first(n)`, `last(n)`, `drop_first(n)`, `drop_last(n)` | A part of it. A position past the end means the end |
+| `a.trim()`, `trim_start()`, `trim_end()` | The text without ASCII whitespace at its ends, or without an alphabet that you pass |
+| `settle(start, step)` | The text after any number of rounds of a loop. If a loop changes several texts, `widen` each until it `covers` its next value |
+
+Each question is answered `:always`, `:never` or `:maybe`.
+
+| Question | What it asks |
+|-|-|
+| `has_length(bounds)` | Is the length within these bounds? |
+| `uses_only(chars)` | Are all the characters in this alphabet? |
+| `starts_with(text)`, `ends_with(text)`, `contains(text)` | Does it have this literal text there? |
+| `equals(other)` | Are the two real texts the same? `==` compares the descriptions instead |
+
+`:maybe` doesn't promise that both outcomes can happen. A description forgets the order of whatever lies between its beginning and its ending, so the example's `path` only maybe contains ".".
+
+To read a description, use `length`, `beginning()`, `ending()`, `possible_chars()` and `known()`, which is the text itself if it's fully known. `admits(text)` says whether a real text fits it.
+
+- `Bounds` come from `exactly(n)`, `between(min, max)`, `at_least(min)` and `at_most(max)`.
+- An `Alphabet` comes from `of("abc")`, `range('a', 'z')`, `everything()` or `empty()`, and has `union`, `without` and `complement`.
+- `between` and `range` fail if they run backward, and `unknown` fails if it needs characters and its alphabet has none.
+
+## Cost
+An unknown piece costs the same at any length. Known text is stored and copied, and most calls take about a tenth of a second or less on a million known characters. So use `join` for many parts, since each `followed_by` copies all that's known so far. `repeat` spells a known text out, so give it a `limit` if the count isn't trusted, and it fails with `TooLong` past that. On very repetitive text, a search or a comparison can take as long as the product of the two known lengths, and `contains` longer still.
+
+## What's proved
+These hold for every description, and every real text that can fit in memory.
+- Whatever joining, choosing, repeating, slicing or trimming makes of texts that fit their descriptions fits the resulting description. `literal` and `unknown` describe just the texts that they should, and `admits` says exactly which texts fit.
+- `:always` is true of every text that fits, and `:never` is true of none.
+- Joining, repeating a fixed number of times, slicing or trimming fully known texts gives the exact result, and no question about them is answered `:maybe`.
+- `either` keeps exactly what the two known beginnings have in common, and the same for the endings.
+- `widen` admits all that its two descriptions do, and can't go on changing a description forever.
+- For a loop that appends a piece and cuts the text to a limit, `settle` ends, and its result holds after any number of rounds (proved.stet).
+- No size overflows, and no index is out of range.
+
+The rest is only tested, mostly by running generated programs on both descriptions and real strings:
+- `settle` with other loops.
+- That answers about partly known text are usefully definite.
+- The texts that `known`, `beginning` and `ending` return, printing, and that the default whitespace is that of `Str.trim`.
