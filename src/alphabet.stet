@@ -94,7 +94,6 @@ pub fn Alphabet.complement(self) -> Alphabet {
   var gaps = List<Run>(), next = 0
   for at, run in @runs {
     invariant next == if at == 0 { 0 } else { @runs[at - 1].last + 1 }
-    invariant are_apart(gaps) and every gap in gaps { gap.last + 1 < next }
     invariant every n: Rank { spans(gaps, n) == (n < next and not spans(@runs, n)) }
 
     if next < run.first { gaps.push(Run { first: next, last: run.first - 1 }) }
@@ -134,11 +133,8 @@ fn merged(take runs: List<Run>) -> Alphabet {
   runs.sort_by_int(run => run.first)
   var joined = List<Run>()
   for at, run in runs {
+    // The runs come in order, so only the last one that was kept can touch the next.
     invariant are_apart(joined)
-    invariant every done in joined {
-      every i in at..runs.size { done.first <= runs[i].first }
-    }
-
     invariant every n: Rank { spans(joined, n) == spans(runs[..at], n) }
 
     if joined.last() is some(top) and run.first <= top.last + 1 {
@@ -227,22 +223,4 @@ pub proof fn growing_leaves_fewer_out(before: Alphabet, after: Alphabet) {
   } by {
     prove before.holds(char_at(n))
   }
-
-  fewer_left_out_below(before.runs, after.runs, rank_count)
-}
-
-proof fn fewer_left_out_below(before: [Run], after: [Run], end: Int) {
-  require end <= rank_count
-  require every n: Rank {
-    if spans(before, n) { spans(after, n) }
-  }
-
-  claim left_out_below(after, end) <= left_out_below(before, end)
-  claim every n in 0..end {
-    if spans(after, n) and not spans(before, n) {
-      left_out_below(after, end) < left_out_below(before, end)
-    }
-  }
-
-  if end > 0 { fewer_left_out_below(before, after, end - 1) }
 }

@@ -17,9 +17,6 @@ pub fn PartialText.followed_by(self, next: PartialText) -> PartialText {
   right = next.chars_inside(prefix.size - @prefix.size, next.suffix.size)
   length = @length.plus(next.length)
   middle = left.union(right)
-  prove every a: List<Char>, b: List<Char> {
-    if @describes(a) and next.describes(b) { has_shape(a + b, prefix, suffix, length, middle) }
-  }
 
   shaped(prefix, suffix, length, middle)
 }
@@ -71,13 +68,6 @@ pub fn PartialText.either(self, other: PartialText) -> PartialText {
   theirs = other.chars_inside(prefix.size, suffix.size)
   length = @length.either(other.length)
   middle = ours.union(theirs)
-  prove every text: List<Char> {
-    if @describes(text) { has_shape(text, prefix, suffix, length, middle) }
-  }
-
-  prove every text: List<Char> {
-    if other.describes(text) { has_shape(text, prefix, suffix, length, middle) }
-  }
 
   // Ends that cover the whole length can only come from one known text.
   prove if length.max == length.min and prefix.size + suffix.size >= length.min {

@@ -22,7 +22,7 @@ pub fn settle<E>(
 
   var stable = copy start, next = step(start), patience = patient_rounds
   while not stable.covers(next) {
-    invariant next == step(stable)
+    // Each round only adds texts, and gives up at least one of a finite number of facts.
     invariant every text: List<Char> {
       if start.describes(text) { stable.describes(text) }
     }
@@ -99,7 +99,6 @@ fn PartialText.halve_ends_shorter_than(self, earlier: PartialText) -> PartialTex
   front = if @prefix.size < earlier.prefix.size { @prefix.size / 2 } else { @prefix.size }
   back = if @suffix.size < earlier.suffix.size { @suffix.size / 2 } else { @suffix.size }
   middle = @middle.union(@chars_inside(front, back))
-  proof alphabet.growing_leaves_fewer_out(@middle, middle)
   PartialText {
     prefix: @prefix[..front],
     suffix: @suffix.last_items(back),

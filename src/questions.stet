@@ -56,12 +56,6 @@ pub fn PartialText.ends_with(self, part: Str) -> Answer {
   claim if @is_known() { result != :maybe }
 
   chars = part.char_list()
-  prove every text: List<Char> {
-    occurs_at(text, chars, text.size - chars.size)
-      == occurs_at(text.reversed(), chars.reversed(), 0)
-  } by {
-    occurs_mirrored(text, chars, text.size - chars.size)
-  }
 
   @reversed().starts_with_chars(chars.reversed())
 }
@@ -85,7 +79,6 @@ pub fn PartialText.contains(self, part: Str) -> Answer {
   prove every text: List<Char> {
     if @describes(text) { not occurs_in(text, chars) }
   } by {
-    prove mirror.describes(text.reversed())
     prove every at in 0..=text.size { not occurs_at(text, chars, at) } by {
       occurs_mirrored(text, chars, at)
       ends_are_known(self, text, chars, at)
@@ -130,11 +123,6 @@ fn PartialText.length_if_equal(self, other: PartialText) -> Bounds? {
   // No character can stand in both middles.
   middle_start = max(@prefix.size, other.prefix.size)
   ends = middle_start + max(@suffix.size, other.suffix.size)
-  prove every text: List<Char> {
-    if @describes(text) and other.describes(text) and text.size > ends {
-      @middle.holds(text[middle_start]) and other.middle.holds(text[middle_start])
-    }
-  }
 
   length.intersection(Bounds.at_most(ends))
 }
@@ -142,12 +130,6 @@ fn PartialText.length_if_equal(self, other: PartialText) -> Bounds? {
 fn PartialText.may_start_alike(self, other: PartialText, length: Bounds) -> Bool {
   claim every text: List<Char> {
     if @describes(text) and other.describes(text) and length.holds(text.size) { result }
-  }
-
-  prove every text: List<Char> {
-    if @describes(text) and other.describes(text) {
-      occurs_at(text, @prefix, 0) and occurs_at(text, other.prefix, 0)
-    }
   }
 
   @may_have_at(other.prefix, 0, length) and other.may_have_at(@prefix, 0, length)

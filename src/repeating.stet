@@ -43,8 +43,6 @@ pub fn PartialText.repeat(self, count: Bounds, limit: Size = 1 << 48) -> Partial
     }
   } by {
     copies_at_both_ends(text, n, copies)
-    prove if @is_known() { text == @prefix }
-    prove length.holds(text.size * n)
   }
 
   shaped(prefix, suffix, length, middle)

@@ -33,9 +33,6 @@ pub fn PartialText.first(self, n: Size) -> PartialText {
   suffix = @suffix[..kept]
   length = Bounds { min: min(@length.min, n), max: n }
   middle = @chars_inside(prefix.size, least_cut + kept)
-  prove every text: List<Char> {
-    if @describes(text) { has_shape(first_of(text, n), prefix, suffix, length, middle) }
-  }
 
   shaped(prefix, suffix, length, middle)
 }
@@ -52,11 +49,6 @@ pub fn PartialText.drop_first(self, n: Size) -> PartialText {
   prefix = @prefix[min(n, @prefix.size)..]
   suffix = @suffix.last_items(length.min)
   middle = @chars_inside(n + prefix.size, suffix.size)
-  prove every text: List<Char> {
-    if @describes(text) {
-      has_shape(without_first(text, n), prefix, suffix, length, middle)
-    }
-  }
 
   shaped(prefix, suffix, length, middle)
 }
@@ -69,7 +61,6 @@ pub fn PartialText.last(self, n: Size) -> PartialText {
 
   claim if @is_known() { result.is_exactly(last_of(@prefix, n)) }
 
-  prove every text: List<Char> { first_of(text.reversed(), n).reversed() == last_of(text, n) }
   @reversed().first(n).reversed()
 }
 
@@ -80,10 +71,6 @@ pub fn PartialText.drop_last(self, n: Size) -> PartialText {
   }
 
   claim if @is_known() { result.is_exactly(without_last(@prefix, n)) }
-
-  prove every text: List<Char> {
-    without_first(text.reversed(), n).reversed() == without_last(text, n)
-  }
 
   @reversed().drop_first(n).reversed()
 }

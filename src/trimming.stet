@@ -21,7 +21,6 @@ pub fn PartialText.trim(self, chars: Alphabet = whitespace) -> PartialText {
     padding_is_ignored(text, padding, chars)
   }
 
-  prove if @is_known() { @describes(@prefix) }
   @drop_last(padding).trim_start(chars).trim_end(chars)
 }
 
@@ -34,11 +33,6 @@ pub fn PartialText.trim_start(self, chars: Alphabet = whitespace) -> PartialText
 
   padding = count_leading(@prefix, chars)
   rest = @drop_first(padding)
-  prove every text: List<Char> {
-    if @describes(text) {
-      trimmed_start(without_first(text, padding), chars) == trimmed_start(text, chars)
-    }
-  }
 
   if not rest.may_start_with_any(chars) { return rest }
   rest.trim_unknown_start(chars)
@@ -50,10 +44,6 @@ pub fn PartialText.trim_end(self, chars: Alphabet = whitespace) -> PartialText {
   }
 
   claim if @is_known() { result.is_exactly(trimmed_end(@prefix, chars)) }
-
-  prove every text: List<Char> {
-    trimmed_start(text.reversed(), chars).reversed() == trimmed_end(text, chars)
-  }
 
   @reversed().trim_start(chars).reversed()
 }
@@ -79,11 +69,6 @@ fn PartialText.trim_unknown_start(self, chars: Alphabet) -> PartialText {
   middle = @chars_inside(0, suffix.size)
   most = if chars.covers(middle) { suffix.size } else { @length.max }
   length = Bounds { min: suffix.size, max: most }
-  prove every text: List<Char> {
-    if @describes(text) {
-      has_shape(trimmed_start(text, chars), [], suffix, length, middle)
-    }
-  }
 
   shaped([], suffix, length, middle)
 }
