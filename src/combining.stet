@@ -69,6 +69,16 @@ pub fn PartialText.either(self, other: PartialText) -> PartialText {
   length = @length.either(other.length)
   middle = ours.union(theirs)
 
+  // Each side fits for its own reasons. Taking them one at a time keeps the proof quick.
+  prove every text: List<Char> {
+    if @describes(text) { has_shape(text, prefix, suffix, length, middle) }
+  }
+
+  // And now the other side.
+  prove every text: List<Char> {
+    if other.describes(text) { has_shape(text, prefix, suffix, length, middle) }
+  }
+
   // Ends that cover the whole length can only come from one known text.
   prove if length.max == length.min and prefix.size + suffix.size >= length.min {
     @is_known() and other.is_exactly(@prefix)
