@@ -248,3 +248,15 @@ test "a loop with two texts can be widened by hand" {
 
   expect "{a}" == `"a" [ab]* (length 1 or more)` and "{b}" == `"ab" [ab]* (length 2 or more)`
 }
+
+test "widening changes nothing that's already covered" {
+  expect user_file().widen(literal("users/42.json")) == user_file()
+}
+
+test "a tighter description is only used if it's stable too" {
+  settled = settle(literal("a"), text => {
+    if text.length.max is none { literal("a") } else { text.followed_by(literal("b")) }
+  })
+
+  expect "{settled}" == `"a" [b]* (length 1 or more)`
+}
