@@ -32,7 +32,7 @@ pub type PartialText {
   claim @prefix.size <= @length.min and @suffix.size <= @length.min
   // If the two ends leave nothing unknown, then each of them has been filled out.
   claim if @length.max == @length.min and @prefix.size + @suffix.size >= @length.min {
-    @prefix.size == @length.min and @prefix == @suffix
+    @prefix.size == @length.min and @prefix == @suffix and @middle == Alphabet.empty()
   }
 
 // `==` compares two descriptions, and not the texts that they stand for.
@@ -87,14 +87,37 @@ pub fn PartialText.admits(self, text: Str) -> Bool {
 
 // The text itself, if it's fully known.
 pub fn PartialText.known(self) -> Text? {
+  claim every chars: List<Char> {
+    @is_exactly(chars) == (result is some(text) and text.char_list() == chars)
+  }
+
+  // A text is never given out unless it's the only one that fits.
+  claim if result is some(text) {
+    every other: List<Char> { @describes(other) == (other == text.char_list()) }
+  }
+
   if @is_known() { text_of(@prefix) } else { none }
 }
 
 // What the text is known to begin with.
-pub fn PartialText.beginning(self) -> Text { text_of(@prefix) }
+pub fn PartialText.beginning(self) -> Text {
+  claim result.char_list() == @prefix
+  claim every text: List<Char> {
+    if @describes(text) { text.starts_with(result.char_list()) }
+  }
+
+  text_of(@prefix)
+}
 
 // What the text is known to end with. It may overlap the beginning.
-pub fn PartialText.ending(self) -> Text { text_of(@suffix) }
+pub fn PartialText.ending(self) -> Text {
+  claim result.char_list() == @suffix
+  claim every text: List<Char> {
+    if @describes(text) { text.ends_with(result.char_list()) }
+  }
+
+  text_of(@suffix)
+}
 
 // All the characters that the text may have, including those of its beginning and ending.
 pub fn PartialText.possible_chars(self) -> Alphabet {
@@ -107,7 +130,11 @@ pub fn PartialText.possible_chars(self) -> Alphabet {
   @chars_inside(0, 0)
 }
 
-fn PartialText.is_known(self) -> Bool { @length.max == @prefix.size }
+fn PartialText.is_known(self) -> Bool {
+  claim result == @is_exactly(@prefix)
+
+  @length.max == @prefix.size
+}
 
 fn PartialText.admits_chars(self, text: [Char]) -> Bool {
   claim result == @describes(text)
@@ -174,6 +201,8 @@ fn between(chars: [Char], from: Int, to: Int) -> [Char] {
 }
 
 fn text_of(chars: [Char]) -> Text {
+  claim result.char_list() == chars
+
   var text = ""
   for c in chars { text.push_char(c) }
   text
@@ -207,4 +236,17 @@ spec fn has_shape(
 // The description is of this one text, and it's marked as fully known.
 pub spec fn PartialText.is_exactly(self, text: [Char]) -> Bool {
   @length.max == text.size and @prefix == text and @suffix == text
+}
+
+// A text comes back out of its literal byte for byte, and no other text fits.
+pub proof fn literal_reads_back(text: Str, other: Str) {
+  claim literal(text).known() == text
+  claim literal(text).beginning() == text and literal(text).ending() == text
+  claim literal(text).admits(other) == (other == text)
+}
+
+// `==` tells whether two fully known texts are the same, however they were made.
+pub proof fn known_texts_compare(a: PartialText, b: PartialText, text: [Char]) {
+  require a.is_exactly(text)
+  claim (a == b) == b.is_exactly(text)
 }

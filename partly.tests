@@ -58,6 +58,13 @@ test "a common beginning and ending may overlap" {
   expect both.admits("aba") and both.admits("ababa") and not both.admits("abaa")
 }
 
+test "two ends that look like the whole text don't make it known" {
+  text = "ab".repeat(each(1, 7, 500))
+  longer = literal(text).repeat(Bounds.between(1, 2))
+  expect longer.beginning() == text and longer.ending() == text
+  expect longer.length.min == text.size and longer.known() is none
+}
+
 test "alternatives don't share half of a character" {
   expect literal("é").either(literal("è")).beginning() == ""
 }

@@ -140,6 +140,7 @@ fn expect_fit(now: Sample) {
     expect described.admits(text) and described.length.has(text.char_count())
     expect text.starts_with(described.beginning()) and text.ends_with(described.ending())
     expect possible.covers(Alphabet.of(text))
+    if described.known() is some(only) { expect text == only }
   }
 }
 
