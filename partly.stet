@@ -127,6 +127,8 @@ pub fn PartialText.possible_chars(self) -> Alphabet {
     }
   }
 
+  claim every c: Char { result.holds(c) == @may_use(c) }
+
   @chars_inside(0, 0)
 }
 
@@ -158,6 +160,10 @@ fn PartialText.chars_inside(self, front: Size, back: Size) -> Alphabet {
     if @describes(text) {
       every at in front..text.size - back { result.holds(text[at]) }
     }
+  }
+
+  claim every c: Char {
+    if result.holds(c) { @may_use(c) }
   }
 
   // The longest text leaves the most of its prefix and suffix outside those two ends.
@@ -231,6 +237,12 @@ spec fn has_shape(
     and (every at in 0..prefix.size { text[at] == prefix[at] })
     and (every at in suffix_start..text.size { text[at] == suffix[at - suffix_start] })
     and every at in prefix.size..suffix_start { middle.holds(text[at]) }
+}
+
+// The character is in one of the ends, or in the middle's alphabet with room to stand there.
+pub spec fn PartialText.may_use(self, c: Char) -> Bool {
+  has_room = if @length.max is some(most) { most > @prefix.size + @suffix.size } else { true }
+  @prefix.has(c) or @suffix.has(c) or (has_room and @middle.holds(c))
 }
 
 // The description is of this one text, and it's marked as fully known.

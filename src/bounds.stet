@@ -50,11 +50,21 @@ pub fn Bounds.cap(self, n: Int) -> Int {
 
 // Whether every number within `other` is within these bounds too.
 pub fn Bounds.covers(self, other: Bounds) -> Bool {
+  claim result == every n: Int {
+    if other.holds(n) { @holds(n) }
+  }
+
+  // If any number is left out, one of these is.
+  prove other.holds(other.min) and other.holds(other.max else largest + 1)
   @min <= other.min and if other.max is some(most) { @reaches(most) } else { @max is none }
 }
 
 // The narrowest bounds that cover both.
 pub fn Bounds.either(self, other: Bounds) -> Bounds {
+  claim every outer: Bounds {
+    outer.covers(result) == (outer.covers(self) and outer.covers(other))
+  }
+
   most: Size? = if @max is some(a) and other.max is some(b) { max(a, b) } else { none }
   Bounds { min: min(@min, other.min), max: most }
 }
@@ -72,6 +82,13 @@ pub fn Bounds.intersection(self, other: Bounds) -> Bounds? {
 
 // The bounds of a sum.
 pub fn Bounds.plus(self, other: Bounds) -> Bounds {
+  claim every a: Size, b: Size {
+    if @holds(a) and other.holds(b) { result.holds(a + b) }
+  }
+
+  claim result.min == min(@min + other.min, largest)
+  claim if @max is some(a) and other.max is some(b) and a + b <= largest { result.max == a + b }
+
   most: i128? = if @max is some(a) and other.max is some(b) { i128(a) + b } else { none }
   enclosing(i128(@min) + other.min, most)
 }
@@ -82,6 +99,9 @@ pub fn Bounds.times(self, other: Bounds) -> Bounds {
     if @holds(a) and other.holds(b) { result.holds(a * b) }
   }
 
+  claim result.min == min(@min * other.min, largest)
+  claim if @max is some(a) and other.max is some(b) and a * b <= largest { result.max == a * b }
+
   if @max == 0 or other.max == 0 { return Bounds.exactly(0) }
   most: i128? = if @max is some(a) and other.max is some(b) { i128(a) * b } else { none }
   enclosing(i128(@min) * other.min, most)
@@ -89,6 +109,10 @@ pub fn Bounds.times(self, other: Bounds) -> Bounds {
 
 // The bounds of what's left after up to n is taken away.
 pub fn Bounds.minus(self, n: Size) -> Bounds {
+  claim every left: Size {
+    result.holds(left) == (@holds(left + n) or (left == 0 and @min <= n))
+  }
+
   Bounds { min: max(@min - n, 0), max: if @max is some(most) { max(most - n, 0) } else { none } }
 }
 

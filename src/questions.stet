@@ -12,8 +12,12 @@ pub fn PartialText.has_length(self, allowed: Bounds) -> Answer {
   }
 
   claim if @is_known() { result != :maybe }
+  claim (result == :maybe)
+    == ((any n: Int { @length.holds(n) and allowed.holds(n) })
+      and any n: Int { @length.holds(n) and not allowed.holds(n) })
 
   if allowed.covers(@length) { return :always }
+  prove if allowed.intersection(@length) is some(both) { both.holds(both.min) }
   if allowed.intersection(@length) is none { :never } else { :maybe }
 }
 
@@ -26,6 +30,15 @@ pub fn PartialText.uses_only(self, chars: Alphabet) -> Answer {
   }
 
   claim if @is_known() { result != :maybe }
+  claim (result == :always) == every c: Char {
+    if @may_use(c) { chars.holds(c) }
+  }
+
+  // It's ruled out by a character of either end, or by a middle that's needed and has no good one.
+  claim if any c in @prefix + @suffix { not chars.holds(c) } { result == :never }
+  claim if @length.min > @prefix.size + @suffix.size and not @middle.overlaps(chars) {
+    result != :maybe
+  }
 
   if @prefix.any(c => not chars.has(c)) or @suffix.any(c => not chars.has(c)) { return :never }
   if not @length.reaches(@prefix.size + @suffix.size + 1) or chars.covers(@middle) {

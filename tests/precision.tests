@@ -15,16 +15,28 @@ fn words(letters: Str, least: Size, most: Size) -> List<Text> {
 
 data Listed { described: PartialText, texts: List<Text> }
 
-// Each short beginning and ending, around each short unknown piece of b and c.
+fn piece_lengths() -> List<Bounds> {
+  limited = [(0, 1), (0, 3), (1, 1), (2, 3)].map(((least, most)) => Bounds.between(least, most))
+  limited + [Bounds.at_least(0), Bounds.at_least(2)]
+}
+
+// With no upper limit, a few long texts stand in for the rest. No question here looks that far.
+fn pieces(length: Bounds) -> List<Text> {
+  short = words("bc", length.min, length.max else 3)
+  if length.max is not none { return short }
+  short + List.filled_by(6, i => "b".repeat(4 + i)) + List.filled_by(6, i => "c".repeat(4 + i))
+}
+
+// Each short beginning and ending, around each unknown piece of b and c.
 fn templates() -> List<Listed> {
   var found = List<Listed>()
   for before in words("ab", 0, 2) {
     for after in words("ab", 0, 2) {
-      for (least, most) in [(0, 1), (0, 3), (1, 1), (2, 3)] {
-        piece = partly.unknown(Bounds.between(least, most), Alphabet.of("bc"))
+      for length in piece_lengths() {
+        piece = partly.unknown(length, Alphabet.of("bc"))
         found.push(Listed {
           described: partly.join([partly.literal(before), piece, partly.literal(after)]),
-          texts: words("bc", least, most).map(word => "{before}{word}{after}"),
+          texts: pieces(length).map(word => "{before}{word}{after}"),
         })
       }
     }
@@ -54,6 +66,9 @@ test "a simple template gets the best answer about its length and characters" {
   for Listed { described, texts } in templates() {
     for limit in 0..8 {
       expect described.has_length(Bounds.at_most(limit)) == best_answer(texts, t => t.size <= limit)
+      expect described.has_length(Bounds.at_least(limit))
+        == best_answer(texts, t => t.size >= limit)
+      expect described.has_length(Bounds.exactly(limit)) == best_answer(texts, t => t.size == limit)
     }
 
     for letters in words("abc", 0, 2) {
