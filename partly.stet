@@ -6,7 +6,7 @@
 
 pub module
 
-part src/combining, src/repeating, src/slicing, src/trimming, src/questions, src/loops
+part src/combining, src/repeating, src/slicing, src/trimming, src/questions, src/places, src/loops
 
 // Lengths and positions come from templates, so no size may overflow or reach out of range.
 must only panic explicitly

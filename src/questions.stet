@@ -55,6 +55,8 @@ pub fn PartialText.starts_with(self, part: Str) -> Answer {
   }
 
   claim if @is_known() { result != :maybe }
+  claim (result == :always) == @prefix.starts_with(part.char_list())
+  claim if result == :maybe { @has_place_at_start(part.char_list(), @length) }
 
   @starts_with_chars(part.char_list())
 }
@@ -67,8 +69,11 @@ pub fn PartialText.ends_with(self, part: Str) -> Answer {
   }
 
   claim if @is_known() { result != :maybe }
+  claim (result == :always) == @suffix.ends_with(part.char_list())
+  claim if result == :maybe { @has_place_at_end(part.char_list(), @length) }
 
   chars = part.char_list()
+  proof places_mirrored(self, @reversed(), chars)
 
   @reversed().starts_with_chars(chars.reversed())
 }
@@ -79,12 +84,16 @@ pub fn PartialText.contains(self, part: Str) -> Answer {
   }
 
   claim if @is_known() { result != :maybe }
+  claim (result == :always)
+    == (occurs_in(@prefix, part.char_list()) or occurs_in(@suffix, part.char_list()))
+  claim if result == :maybe { @has_place_for(part.char_list()) }
 
   chars = part.char_list()
   if @has_in_an_end(chars) { return :always }
 
   // Any other occurrence starts in the prefix, ends in the suffix, or lies between the two.
   mirror = @reversed()
+  proof places_mirrored(self, mirror, chars)
   if @may_have_after_prefix(chars) or mirror.may_have_after_prefix(chars.reversed()) {
     return :maybe
   }
@@ -130,6 +139,8 @@ fn PartialText.length_if_equal(self, other: PartialText) -> Bounds? {
     }
   }
 
+  claim if result is some(length) { @length.covers(length) and other.length.covers(length) }
+
   length = try @length.intersection(other.length)
   if @middle.overlaps(other.middle) { return length }
 
@@ -141,6 +152,7 @@ fn PartialText.length_if_equal(self, other: PartialText) -> Bounds? {
 }
 
 fn PartialText.may_start_alike(self, other: PartialText, length: Bounds) -> Bool {
+  proved require @length.covers(length) and other.length.covers(length)
   claim every text: List<Char> {
     if @describes(text) and other.describes(text) and length.holds(text.size) { result }
   }
@@ -162,9 +174,15 @@ fn PartialText.may_have_after_prefix(self, part: [Char]) -> Bool {
   }
 
   claim if @is_known() { not result }
+  claim if result { @has_place_for(part) }
 
   has_room = @length.reaches(@prefix.size + part.size + @suffix.size)
-  if has_room and part.all(c => @middle.has(c)) { return true }
+  if has_room and part.all(c => @middle.has(c)) {
+    spec size = max(@length.min, @prefix.size + part.size + @suffix.size)
+    prove @length.holds(size) and @lines_up(part, @prefix.size, size)
+    return true
+  }
+
   any at in max(@prefix.size - part.size + 1, 0)..@prefix.size { @may_have_at(part, at, @length) }
 }
 
@@ -197,6 +215,8 @@ fn PartialText.starts_with_chars(self, part: [Char]) -> Answer {
   }
 
   claim if @is_known() { result != :maybe }
+  claim (result == :always) == @prefix.starts_with(part)
+  claim if result == :maybe { @has_place_at_start(part, @length) }
 
   if @prefix.starts_with(part) { return :always }
   if @may_have_at(part, 0, @length) { :maybe } else { :never }
@@ -204,8 +224,13 @@ fn PartialText.starts_with_chars(self, part: [Char]) -> Answer {
 
 // Whether a text whose length is within `length` may have `part` at this position.
 fn PartialText.may_have_at(self, part: [Char], at: Size, length: Bounds) -> Bool {
+  proved require @length.covers(length)
   claim every text: List<Char> {
     if @describes(text) and length.holds(text.size) and occurs_at(text, part, at) { result }
+  }
+
+  claim if result {
+    any size: Int { length.holds(size) and @lines_up(part, at, size) }
   }
 
   claim if result { length.reaches(at + part.size) }
@@ -225,7 +250,10 @@ fn PartialText.may_have_at(self, part: [Char], at: Size, length: Bounds) -> Bool
       }
     }
 
-    if every i in known.size..part.size { @allows(part[i], at + i, size) } { return true }
+    if every i in known.size..part.size { @allows(part[i], at + i, size) } {
+      prove length.holds(size) and @lines_up(part, at, size)
+      return true
+    }
   }
 
   false

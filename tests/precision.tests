@@ -13,7 +13,7 @@ fn words(letters: Str, least: Size, most: Size) -> List<Text> {
   found
 }
 
-data Listed { described: PartialText, texts: List<Text> }
+data Listed { described: PartialText, texts: List<Text>, before: Text, after: Text }
 
 fn piece_lengths() -> List<Bounds> {
   limited = [(0, 1), (0, 3), (1, 1), (2, 3)].map(((least, most)) => Bounds.between(least, most))
@@ -37,6 +37,8 @@ fn templates() -> List<Listed> {
         found.push(Listed {
           described: partly.join([partly.literal(before), piece, partly.literal(after)]),
           texts: pieces(length).map(word => "{before}{word}{after}"),
+          before,
+          after,
         })
       }
     }
@@ -52,7 +54,7 @@ fn best_answer(texts: [Text], truth: fn(Text) -> Bool) -> Answer {
 
 test "a simple template rules out all that it can" {
   parts = words("abc", 0, 3)
-  for Listed { described, texts } in templates() {
+  for Listed { described, texts, .. } in templates() {
     for part in parts {
       expect (described.starts_with(part) == :never) == not texts.any(t => t.starts_with(part))
       expect (described.ends_with(part) == :never) == not texts.any(t => t.ends_with(part))
@@ -62,8 +64,20 @@ test "a simple template rules out all that it can" {
   }
 }
 
+test "a simple template is sure of all that its literals say" {
+  parts = words("abc", 0, 3)
+  for Listed { described, before, after, .. } in templates() {
+    for part in parts {
+      expect (described.starts_with(part) == :always) == before.starts_with(part)
+      expect (described.ends_with(part) == :always) == after.ends_with(part)
+      expect (described.contains(part) == :always)
+        == (before.contains(part) or after.contains(part))
+    }
+  }
+}
+
 test "a simple template gets the best answer about its length and characters" {
-  for Listed { described, texts } in templates() {
+  for Listed { described, texts, .. } in templates() {
     for limit in 0..8 {
       expect described.has_length(Bounds.at_most(limit)) == best_answer(texts, t => t.size <= limit)
       expect described.has_length(Bounds.at_least(limit))
@@ -79,7 +93,7 @@ test "a simple template gets the best answer about its length and characters" {
 }
 
 test "a slice of a simple template has just the characters that it could" {
-  for Listed { described, texts } in templates() {
+  for Listed { described, texts, .. } in templates() {
     for n in 0..6 {
       starts = texts.map(t => "{t.first_bytes(n)}").join("")
       rests = texts.map(t => "{t[min(n, t.size)..]}").join("")
