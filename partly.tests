@@ -213,6 +213,13 @@ test "can two names collide" {
   expect number(1, 3).equals(number(3, 5)) == :maybe and number(1, 3).equals(number(4, 5)) == :never
 }
 
+test "one end is enough to tell two partly known names apart" {
+  id = each(number(1, 8), unknown(Bounds.at_least(0)))
+  expect id.followed_by(literal(".json")).equals(id.followed_by(literal(".yaml"))) == :never
+  expect literal("dev-").followed_by(id).equals(literal("ops-").followed_by(id)) == :never
+  expect id.followed_by(literal(".json")).equals(id.followed_by(literal(".json"))) == :maybe
+}
+
 test "text that grows in a loop settles" {
   path = settle(literal("/srv"), path => join([path, literal("/d"), number(1, 2)]))
   expect "{path}" == `"/srv" [/-9d]* (length 4 or more)`

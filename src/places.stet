@@ -32,6 +32,25 @@ pub spec fn PartialText.has_place_for(self, part: [Char]) -> Bool {
   any at: Int, size: Int { @length.holds(size) and @lines_up(part, at, size) }
 }
 
+// Each end of `other` lines up at some size that the two may share, though perhaps not the same
+// one.
+pub spec fn PartialText.has_place_for_ends(self, other: PartialText) -> Bool {
+  (any size: Int {
+    @may_share_size(other, size) and @lines_up(other.prefix, 0, size)
+  })
+    and any size: Int {
+      @may_share_size(other, size) and @lines_up(other.suffix, size - other.suffix.size, size)
+    }
+}
+
+// Both allow this size, and if it leaves a position in both middles, some character can go there.
+spec fn PartialText.may_share_size(self, other: PartialText, size: Int) -> Bool {
+  ends = max(@prefix.size, other.prefix.size) + max(@suffix.size, other.suffix.size)
+  @length.holds(size)
+    and other.length.holds(size)
+    and (size <= ends or any c: Char { @middle.holds(c) and other.middle.holds(c) })
+}
+
 proof fn places_mirrored(described: PartialText, mirror: PartialText, part: [Char]) {
   require mirror.prefix == described.suffix.reversed(), mirror.suffix == described.prefix.reversed()
   require mirror.middle == described.middle

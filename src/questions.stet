@@ -119,11 +119,26 @@ pub fn PartialText.equals(self, other: PartialText) -> Answer {
 
   claim if @is_known() and other.is_known() { result != :maybe }
 
+  // Against a known text, it's "never" whenever that text doesn't fit.
+  claim if other.is_known() { (result == :never) == not @describes(other.prefix) }
+  claim if @is_known() { (result == :never) == not other.describes(@prefix) }
+
+  // Texts whose known beginnings or endings differ can't collide.
+  claim result == :never or @prefix.starts_with(other.prefix) or other.prefix.starts_with(@prefix)
+  claim result == :never or @suffix.ends_with(other.suffix) or other.suffix.ends_with(@suffix)
+
+  // Nor can they if one has no place for an end of the other.
+  claim if result == :maybe {
+    @has_place_for_ends(other) and other.has_place_for_ends(self)
+  }
+
   if @is_known() and other.is_known() {
     return if @prefix == other.prefix { :always } else { :never }
   }
 
   length = @length_if_equal(other) else return :never
+  proof places_mirrored(self, @reversed(), other.suffix)
+  proof places_mirrored(other, other.reversed(), @suffix)
   if @may_start_alike(other, length) and @reversed().may_start_alike(other.reversed(), length) {
     :maybe
   } else {
@@ -140,6 +155,9 @@ fn PartialText.length_if_equal(self, other: PartialText) -> Bounds? {
   }
 
   claim if result is some(length) { @length.covers(length) and other.length.covers(length) }
+  claim every size: Int {
+    if result is some(length) and length.holds(size) { @may_share_size(other, size) }
+  }
 
   length = try @length.intersection(other.length)
   if @middle.overlaps(other.middle) { return length }
@@ -155,6 +173,10 @@ fn PartialText.may_start_alike(self, other: PartialText, length: Bounds) -> Bool
   proved require @length.covers(length) and other.length.covers(length)
   claim every text: List<Char> {
     if @describes(text) and other.describes(text) and length.holds(text.size) { result }
+  }
+
+  claim if result {
+    @has_place_at_start(other.prefix, length) and other.has_place_at_start(@prefix, length)
   }
 
   @may_have_at(other.prefix, 0, length) and other.may_have_at(@prefix, 0, length)

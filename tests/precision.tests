@@ -92,6 +92,22 @@ test "a simple template gets the best answer about its length and characters" {
   }
 }
 
+// Whether some text of `a` starts as `b` does, and some text of it ends as `b` does.
+fn has_ends_of(a: Listed, b: Listed) -> Bool {
+  a.texts.any(t => t.starts_with(b.before)) and a.texts.any(t => t.ends_with(b.after))
+}
+
+test "two simple templates only may be equal if each can have the other's ends" {
+  all = templates()
+  for at, a in all {
+    for b in all[at..] {
+      answer = a.described.equals(b.described)
+      if not has_ends_of(a, b) or not has_ends_of(b, a) { expect answer == :never }
+      if a.described.has_length(b.described.length) == :never { expect answer == :never }
+    }
+  }
+}
+
 test "a slice of a simple template has just the characters that it could" {
   for Listed { described, texts, .. } in templates() {
     for n in 0..6 {
