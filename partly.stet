@@ -245,6 +245,13 @@ pub spec fn PartialText.may_use(self, c: Char) -> Bool {
   @prefix.has(c) or @suffix.has(c) or (has_room and @middle.holds(c))
 }
 
+// An operation that made this from `source` brought in no character of its own.
+pub spec fn PartialText.uses_chars_of(self, source: PartialText) -> Bool {
+  every c: Char {
+    if @may_use(c) { source.may_use(c) }
+  }
+}
+
 // The description is of this one text, and it's marked as fully known.
 pub spec fn PartialText.is_exactly(self, text: [Char]) -> Bool {
   @length.max == text.size and @prefix == text and @suffix == text

@@ -143,6 +143,12 @@ test "a known text is trimmed as a Str is" (middle: Text) {
   expect literal(text).trim_end() == literal(text.trim_end())
 }
 
+test "the default whitespace is just what Str.trim removes" {
+  for code in 0..0x11_0000 {
+    if Char.of(u32(code)) is some(c) { expect whitespace.has(c) == "{c}".trim().is_empty() }
+  }
+}
+
 test "trimming takes known padding off an unknown piece" {
   piece = number(each(0, 1), 4)
   expect join([literal("  "), piece, literal("\n")]).trim() == piece

@@ -17,7 +17,7 @@ pub Bounds is Shown {
 }
 
 // No text is longer than this, which is the largest Size.
-const largest: Size = 1 << 56
+pub const largest: Size = 1 << 56
 
 pub fn Bounds.exactly(n: Size) -> Bounds { Bounds { min: n, max: n } }
 pub fn Bounds.at_least(min: Size) -> Bounds { Bounds { min, max: none } }

@@ -10,6 +10,14 @@ pub fn PartialText.followed_by(self, next: PartialText) -> PartialText {
 
   claim if @is_known() and next.is_known() { result.is_exactly(@prefix + next.prefix) }
 
+  // Nothing is lost of the outer ends or the length, and no character is made up.
+  claim result.prefix == if @is_known() { @prefix + next.prefix } else { @prefix }
+  claim result.suffix == if next.is_known() { @suffix + next.suffix } else { next.suffix }
+  claim result.length == @length.plus(next.length)
+  claim every c: Char {
+    if result.may_use(c) { @may_use(c) or next.may_use(c) }
+  }
+
   // A known text extends the other's end. Otherwise the two ends that meet go into the middle.
   prefix = if @is_known() { @prefix + next.prefix } else { copy @prefix }
   suffix = if next.is_known() { @suffix + next.suffix } else { copy next.suffix }
@@ -31,6 +39,19 @@ pub fn join(parts: [PartialText]) -> PartialText {
 
   claim if every part in parts { part.is_known() } {
     result.is_exactly(parts.flat_map(part => part.prefix))
+  }
+
+  claim if parts.first() is some(part) { result.prefix.starts_with(part.prefix) }
+  claim if parts.last() is some(part) { result.suffix.ends_with(part.suffix) }
+  claim result.length.min == min(parts.sum(part => part.length.min), bounds.largest)
+
+  // A part with no upper limit counts as too long to have one.
+  spec most = parts.sum(part => part.length.max else bounds.largest + 1)
+  claim if most <= bounds.largest { result.length.max == most }
+  claim every c: Char {
+    if result.may_use(c) {
+      any part in parts { part.may_use(c) }
+    }
   }
 
   decreases parts.size
@@ -61,6 +82,10 @@ pub fn PartialText.either(self, other: PartialText) -> PartialText {
   claim result.prefix == @prefix.common_prefix(other.prefix)
   claim result.suffix == @suffix.common_suffix(other.suffix)
   claim if @is_known() and other.is_exactly(@prefix) { result.is_exactly(@prefix) }
+  claim result.length == @length.either(other.length)
+  claim every c: Char {
+    if result.may_use(c) { @may_use(c) or other.may_use(c) }
+  }
 
   prefix = @prefix.common_prefix(other.prefix)
   suffix = @suffix.common_suffix(other.suffix)

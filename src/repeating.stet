@@ -28,6 +28,19 @@ pub fn PartialText.repeat(self, count: Bounds, limit: Size = 1 << 48) -> Partial
     result.is_exactly(@prefix.repeat(count.min))
   }
 
+  // The copies that are certain keep their ends, and no character is made up.
+  claim if succeeds and not @is_known() and count.min > 0 {
+    result.prefix == @prefix and result.suffix == @suffix
+  }
+
+  claim if succeeds and @is_known() {
+    result.prefix == @prefix.repeat(count.min) and result.suffix == result.prefix
+  }
+
+  claim if succeeds {
+    result.length == @length.times(count) and result.uses_chars_of(self)
+  }
+
   if @is_known() and i128(@prefix.size) * count.min > limit { fail TooLong { limit } }
   if count == Bounds.exactly(1) or @length.max == 0 { return self }
 

@@ -13,6 +13,9 @@ pub fn PartialText.slice(self, from: Size, to: Size) -> PartialText {
     result.is_exactly(without_first(first_of(@prefix, to), from))
   }
 
+  claim result.prefix.starts_with(without_first(first_of(@prefix, to), from))
+  claim result.length == cut_to(@length, to).minus(from) and result.uses_chars_of(self)
+
   @first(to).drop_first(from)
 }
 
@@ -23,6 +26,8 @@ pub fn PartialText.first(self, n: Size) -> PartialText {
   }
 
   claim if @is_known() { result.is_exactly(first_of(@prefix, n)) }
+  claim result.prefix == first_of(@prefix, n)
+  claim result.length == cut_to(@length, n) and result.uses_chars_of(self)
 
   if not @length.reaches(n + 1) { return self }
 
@@ -44,6 +49,9 @@ pub fn PartialText.drop_first(self, n: Size) -> PartialText {
   }
 
   claim if @is_known() { result.is_exactly(without_first(@prefix, n)) }
+  claim result.prefix.starts_with(without_first(@prefix, n))
+  claim result.suffix == last_of(@suffix, result.length.min)
+  claim result.length == @length.minus(n) and result.uses_chars_of(self)
 
   length = @length.minus(n)
   prefix = @prefix[min(n, @prefix.size)..]
@@ -60,6 +68,8 @@ pub fn PartialText.last(self, n: Size) -> PartialText {
   }
 
   claim if @is_known() { result.is_exactly(last_of(@prefix, n)) }
+  claim result.suffix == last_of(@suffix, n)
+  claim result.length == cut_to(@length, n) and result.uses_chars_of(self)
 
   @reversed().first(n).reversed()
 }
@@ -71,6 +81,9 @@ pub fn PartialText.drop_last(self, n: Size) -> PartialText {
   }
 
   claim if @is_known() { result.is_exactly(without_last(@prefix, n)) }
+  claim result.suffix.ends_with(without_last(@suffix, n))
+  claim result.prefix == first_of(@prefix, result.length.min)
+  claim result.length == @length.minus(n) and result.uses_chars_of(self)
 
   @reversed().drop_first(n).reversed()
 }
@@ -82,8 +95,14 @@ fn PartialText.reversed(self) -> PartialText {
   }
 
   claim if @is_known() { result.is_exactly(@prefix.reversed()) }
+  claim every c: Char { result.may_use(c) == @may_use(c) }
 
   PartialText { ..self, prefix: @suffix.reversed(), suffix: @prefix.reversed() }
+}
+
+// The bounds of a length once the text is cut down to n characters.
+pub spec fn cut_to(length: Bounds, n: Size) -> Bounds {
+  Bounds { min: min(length.min, n), max: min(length.max else n, n) }
 }
 
 // The same operations on real text.

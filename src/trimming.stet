@@ -10,6 +10,11 @@ pub fn PartialText.trim(self, chars: Alphabet = whitespace) -> PartialText {
   }
 
   claim if @is_known() { result.is_exactly(trimmed(@prefix, chars)) }
+  claim result.is_no_longer_than(self) and result.uses_chars_of(self)
+  claim if @is_untangled() {
+    result.prefix.starts_with(trimmed(@prefix, chars))
+      and result.suffix.ends_with(trimmed(@suffix, chars))
+  }
 
   // Known padding comes off the end first, or trimming the start could mix it into the middle.
   padding = count_leading(@suffix.reversed(), chars)
@@ -21,7 +26,23 @@ pub fn PartialText.trim(self, chars: Alphabet = whitespace) -> PartialText {
     padding_is_ignored(text, padding, chars)
   }
 
-  @drop_last(padding).trim_start(chars).trim_end(chars)
+  unpadded = @drop_last(padding)
+  started = unpadded.trim_start(chars)
+  prove if @is_untangled() {
+    unpadded.is_untangled()
+      and unpadded.suffix.ends_with(trimmed_end(@suffix, chars))
+      and unpadded.prefix.starts_with(trimmed_end(@prefix, chars))
+  }
+
+  proof trimming_keeps_order(trimmed_end(@prefix, chars), unpadded.prefix, chars)
+  proof trimming_keeps_order(trimmed_end(@suffix, chars), unpadded.suffix, chars)
+  proof trims_commute(@prefix, chars)
+  proof trims_commute(@suffix, chars)
+  prove if @is_untangled() { started.prefix.starts_with(trimmed(@prefix, chars)) }
+  prove if @is_untangled() { started.suffix.ends_with(trimmed(@suffix, chars)) }
+  proof trimming_keeps_order(trimmed(@prefix, chars), started.prefix, chars)
+  proof trimming_keeps_order(trimmed(@suffix, chars), started.suffix, chars)
+  started.trim_end(chars)
 }
 
 pub fn PartialText.trim_start(self, chars: Alphabet = whitespace) -> PartialText {
@@ -30,6 +51,11 @@ pub fn PartialText.trim_start(self, chars: Alphabet = whitespace) -> PartialText
   }
 
   claim if @is_known() { result.is_exactly(trimmed_start(@prefix, chars)) }
+  claim result.is_no_longer_than(self) and result.uses_chars_of(self)
+  claim result.prefix.starts_with(trimmed_start(@prefix, chars))
+  claim if @is_untangled() {
+    result.is_untangled() and result.suffix.ends_with(trimmed_start(@suffix, chars))
+  }
 
   padding = count_leading(@prefix, chars)
   rest = @drop_first(padding)
@@ -44,6 +70,9 @@ pub fn PartialText.trim_end(self, chars: Alphabet = whitespace) -> PartialText {
   }
 
   claim if @is_known() { result.is_exactly(trimmed_end(@prefix, chars)) }
+  claim result.is_no_longer_than(self) and result.uses_chars_of(self)
+  claim result.suffix.ends_with(trimmed_end(@suffix, chars))
+  claim if @is_untangled() { result.prefix.starts_with(trimmed_end(@prefix, chars)) }
 
   @reversed().trim_start(chars).reversed()
 }
@@ -65,6 +94,9 @@ fn PartialText.trim_unknown_start(self, chars: Alphabet) -> PartialText {
     if @describes(text) { result.describes(trimmed_start(text, chars)) }
   }
 
+  claim result.is_no_longer_than(self) and result.uses_chars_of(self)
+  claim result.suffix == trimmed_start(@suffix, chars)
+
   suffix = @suffix[count_leading(@suffix, chars)..]
   middle = @chars_inside(0, suffix.size)
   most = if chars.covers(middle) { suffix.size } else { @length.max }
@@ -77,6 +109,15 @@ fn count_leading(text: [Char], chars: Alphabet) -> Size {
   claim result == leading(text, chars)
 
   text.find_where(c => not chars.has(c)) else text.size
+}
+
+// It's fully known, or else its two ends can't overlap.
+pub spec fn PartialText.is_untangled(self) -> Bool {
+  @is_exactly(@prefix) or @prefix.size + @suffix.size <= @length.min
+}
+
+pub spec fn PartialText.is_no_longer_than(self, other: PartialText) -> Bool {
+  if other.length.max is some(limit) { @length.max is some(most) and most <= limit } else { true }
 }
 
 // The same operations on real text.
@@ -104,4 +145,28 @@ proof fn padding_is_ignored(text: [Char], padding: Size, chars: Alphabet) {
   require padding <= text.size
   require every at in text.size - padding..text.size { chars.holds(text[at]) }
   claim trimmed(without_last(text, padding), chars) == trimmed(text, chars)
+}
+
+proof fn trimming_keeps_order(part: [Char], whole: [Char], chars: Alphabet) {
+  require fits_in_memory(part), fits_in_memory(whole)
+  claim if whole.starts_with(part) {
+    trimmed_start(whole, chars).starts_with(trimmed_start(part, chars))
+  }
+
+  claim if whole.starts_with(part) {
+    trimmed_end(whole, chars).starts_with(trimmed_end(part, chars))
+  }
+
+  claim if whole.ends_with(part) {
+    trimmed_start(whole, chars).ends_with(trimmed_start(part, chars))
+  }
+
+  claim if whole.ends_with(part) {
+    trimmed_end(whole, chars).ends_with(trimmed_end(part, chars))
+  }
+}
+
+proof fn trims_commute(text: [Char], chars: Alphabet) {
+  claim trimmed_start(trimmed_end(text, chars), chars) == trimmed(text, chars)
+  claim trimmed_end(trimmed(text, chars), chars) == trimmed(text, chars)
 }

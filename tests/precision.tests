@@ -108,13 +108,31 @@ test "two simple templates only may be equal if each can have the other's ends" 
   }
 }
 
+// Every character that's called possible is in one of the texts, and so is the longest length.
+fn expect_tight(described: PartialText, texts: [Text]) {
+  expect described.possible_chars() == Alphabet.of(texts.join(""))
+  if described.length.max is some(most) { expect texts.any(t => t.size == most) }
+}
+
 test "a slice of a simple template has just the characters that it could" {
   for Listed { described, texts, .. } in templates() {
     for n in 0..6 {
-      starts = texts.map(t => "{t.first_bytes(n)}").join("")
-      rests = texts.map(t => "{t[min(n, t.size)..]}").join("")
-      expect described.first(n).possible_chars() == Alphabet.of(starts)
-      expect described.drop_first(n).possible_chars() == Alphabet.of(rests)
+      expect_tight(described.first(n), texts.map(t => "{t.first_bytes(n)}"))
+      expect_tight(described.last(n), texts.map(t => "{t.last_bytes(n)}"))
+      expect_tight(described.drop_first(n), texts.map(t => "{t[min(n, t.size)..]}"))
+      expect_tight(described.drop_last(n), texts.map(t => "{t[..max(t.size - n, 0)]}"))
     }
+  }
+}
+
+test "trimming loses nothing of a template that it can't change" {
+  letters = each("a", "b", "c", "ab", "bc", "x")
+  chars = Alphabet.of(letters)
+  for Listed { described, texts, .. } in templates() {
+    keeps_start = texts.all(t => t.is_empty() or not letters.has(t[0]))
+    keeps_end = texts.all(t => t.is_empty() or not letters.has(t[t.size - 1]))
+    if keeps_start { expect described.trim_start(chars) == described }
+    if keeps_end { expect described.trim_end(chars) == described }
+    if keeps_start and keeps_end { expect described.trim(chars) == described }
   }
 }
