@@ -254,6 +254,15 @@ test "a loop that wears a long text away doesn't take a round for each character
   expect "{settle(long.reversed(), text => text.drop_first(1))}" == "[.abglo]* (length 0 to 100004)"
 }
 
+test "an end that wears away is followed exactly for 64 rounds, and then halved" {
+  (rounds, kept) = each((1, 100), (64, 100), (65, 50))
+  settled = settle(literal("a".repeat(100 + rounds)), text => {
+    if text.length.min > 100 { text.drop_last(1) } else { text }
+  })
+
+  expect settled.beginning() == "a".repeat(kept) and settled.ending() == "a".repeat(kept)
+}
+
 test "a step's failure ends the loop" {
   expect settle(literal("ab"), text => text.repeat(Bounds.exactly(9), limit: 5)) fails TooLong {
     ..,

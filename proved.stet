@@ -1,8 +1,71 @@
 // This file is only here for its proofs, and the package's users can't import it.
-import ./partly { PartialText }
+import ./partly { PartialText, TooLong }
 
-// What `settle` claims is enough to cover every round of a real loop. This one appends a piece, and
-// then cuts the text down to a limit.
+// `settle` is proved for the steps that it's given. Nothing calls this function, so its `step`
+// stands for any at all, even one that fails or looks into its description. All that's asked of it
+// is that it describes what the real rounds did.
+pub fn settle_any_loop(
+  start: PartialText,
+  step: pure fn(PartialText) -> PartialText fails TooLong,
+) -> PartialText fails TooLong {
+  claim terminates
+  claim if succeeds {
+    every history: List<List<Char>> {
+      if history.size > 0
+          and start.describes(history[0])
+          and partly.rounds_fit(history, result, step(result)) {
+        every text in history { result.describes(text) }
+      }
+    }
+  }
+
+  settled = partly.settle(start, step)
+  next = step(settled)
+  prove every history: List<List<Char>> {
+    if history.size > 0
+        and start.describes(history[0])
+        and partly.rounds_fit(history, settled, next) {
+      every text in history { settled.describes(text) }
+    }
+  } by {
+    partly.every_round_fits(settled, next, history)
+  }
+
+  settled
+}
+
+// The README's advice for a loop that changes several texts: widen each until it covers its next
+// value. Whatever the steps are, that ends, on descriptions that one more round doesn't leave.
+pub fn settle_two(
+  start_a: PartialText,
+  start_b: PartialText,
+  next_a: pure fn(PartialText, PartialText) -> PartialText,
+  next_b: pure fn(PartialText, PartialText) -> PartialText,
+) -> (PartialText, PartialText) {
+  claim terminates
+  claim result.0.covers(next_a(result.0, result.1)) and result.1.covers(next_b(result.0, result.1))
+  claim every text: List<Char> {
+    (not start_a.describes(text) or result.0.describes(text))
+      and (not start_b.describes(text) or result.1.describes(text))
+  }
+
+  var a = copy start_a, b = copy start_b
+  while not (a.covers(next_a(a, b)) and b.covers(next_b(a, b))) {
+    invariant every text: List<Char> {
+      (not start_a.describes(text) or a.describes(text))
+        and (not start_b.describes(text) or b.describes(text))
+    }
+
+    decreases a.facts_left() + b.facts_left()
+
+    (a, b) = (a.widen(next_a(a, b)), b.widen(next_b(a, b)))
+  }
+
+  (a, b)
+}
+
+// One real loop, with nothing assumed of its step. It appends a piece, and then cuts the text down
+// to a limit.
 pub fn settle_appending(start: PartialText, piece: PartialText, limit: Size) -> PartialText {
   claim every first: List<Char>, pieces: List<List<Char>> {
     if start.describes(first) and are_appended(first, pieces, piece, limit) {

@@ -81,6 +81,8 @@ pub fn PartialText.either(self, other: PartialText) -> PartialText {
   // All that the two have in common at either end is kept.
   claim result.prefix == @prefix.common_prefix(other.prefix)
   claim result.suffix == @suffix.common_suffix(other.suffix)
+  claim if other.prefix.starts_with(@prefix) { result.prefix == @prefix }
+  claim if other.suffix.ends_with(@suffix) { result.suffix == @suffix }
   claim if @is_known() and other.is_exactly(@prefix) { result.is_exactly(@prefix) }
   claim result.length == @length.either(other.length)
   claim every c: Char {

@@ -20,6 +20,13 @@ pub fn settle<E>(
   claim if succeeds { result.covers(step(result)) }
   claim terminates
 
+  // If a round adds no text, nothing is lost of the ends or the length.
+  claim if succeeds and start.covers(step(start)) {
+    result.prefix == start.prefix
+      and result.suffix == start.suffix
+      and result.length == start.length
+  }
+
   var stable = copy start, next = step(start), patience = patient_rounds
   while not stable.covers(next) {
     // Each round only adds texts, and gives up at least one of a finite number of facts.
@@ -27,6 +34,7 @@ pub fn settle<E>(
       if start.describes(text) { stable.describes(text) }
     }
 
+    invariant if start.covers(step(start)) { stable == start and next == step(start) }
     decreases stable.facts_left()
 
     wider = stable.widen(next)
@@ -48,6 +56,10 @@ pub fn PartialText.covers(self, other: PartialText) -> Bool {
     if result and other.describes(text) { @describes(text) }
   }
 
+  // A loop that waits for this to be true isn't kept waiting by a text that hasn't changed.
+  claim if other == self { result }
+  claim if other.is_known() { result == @describes(other.prefix) }
+
   @length.covers(other.length)
     and other.prefix.starts_with(@prefix)
     and other.suffix.ends_with(@suffix)
@@ -67,6 +79,13 @@ pub fn PartialText.widen(self, next: PartialText) -> PartialText {
   } else {
     result.prefix == @prefix.common_prefix(next.prefix)
       and result.suffix == @suffix.common_suffix(next.suffix)
+  }
+
+  // A limit that `next` keeps to is kept, and no character is made up.
+  claim if next.length.min >= @length.min { result.length.min == @length.min }
+  claim if next.is_no_longer_than(self) { result.length.max == @length.max }
+  claim every c: Char {
+    if result.may_use(c) { @may_use(c) or @middle.holds(c) or next.may_use(c) }
   }
 
   claim @covers(next) or result.facts_left() < @facts_left()
@@ -104,6 +123,25 @@ fn PartialText.halve_ends_shorter_than(self, earlier: PartialText) -> PartialTex
     suffix: @suffix.last_items(back),
     length: @length,
     middle,
+  }
+}
+
+// `history` is a text before a loop, and after each of its rounds so far. Each round that began
+// with a text that fits `before` left one that fits `after`.
+pub spec fn rounds_fit(history: [List<Char>], before: PartialText, after: PartialText) -> Bool {
+  every at in 1..history.size {
+    if before.describes(history[at - 1]) { after.describes(history[at]) }
+  }
+}
+
+// A description that covers what one round makes of it holds after any number of rounds. Call this
+// to prove that of a loop of your own, with `next` as your step's answer for `settled`.
+pub proof fn every_round_fits(settled: PartialText, next: PartialText, history: [List<Char>]) {
+  claim if history.size > 0
+      and settled.describes(history[0])
+      and settled.covers(next)
+      and rounds_fit(history, settled, next) {
+    every text in history { settled.describes(text) }
   }
 }
 
