@@ -12,6 +12,9 @@ table Letter | text: Str {
 table Padding  | text: Str {
   spaces       | " "
   spaces_and_a | " a"
+  b_and_accent | "bé"
+  nothing      | ""
+  every_letter | "ab é"
 }
 
 type Word = List<Letter> where it.size <= 4
@@ -27,6 +30,8 @@ type Step =
   | append(Operand)
   | prepend(Operand)
   | either(Operand)
+  | widen(Operand)
+  | widen_other(Operand)
   | repeat(Few, Few?)
   | slice(Position, Position)
   | first(Position)
@@ -34,6 +39,7 @@ type Step =
   | drop_first(Position)
   | drop_last(Position)
   | trim
+  | trim_both(Padding)
   | trim_start(Padding)
   | trim_end(Padding)
 
@@ -71,7 +77,22 @@ fn cut(text: Str, from: Int, to: Int) -> Text {
   kept
 }
 
-fn padding_set(padding: Padding) -> AsciiSet { ascii_set_where(c => padding.text.has(c)) }
+// std only trims by sets of ASCII, so these take off one character at a time.
+fn strip_start(text: Str, padding: Padding) -> Text {
+  for c in padding.text.chars {
+    if text.strip_prefix("{c}") is some(rest) { return strip_start(rest, padding) }
+  }
+
+  text
+}
+
+fn strip_end(text: Str, padding: Padding) -> Text {
+  for c in padding.text.chars {
+    if text.strip_suffix("{c}") is some(rest) { return strip_end(rest, padding) }
+  }
+
+  text
+}
 
 fn piece_sample(piece: Piece) -> Sample {
   match piece {
@@ -100,6 +121,10 @@ fn joined(a: Sample, b: Sample) -> Sample {
   sample(a.described.followed_by(b.described), pairs(a.texts, b.texts))
 }
 
+fn widened(now: Sample, next: Sample) -> Sample {
+  sample(now.described.widen(next.described), now.texts + next.texts)
+}
+
 fn after_step(now: Sample, step: Step) -> Sample {
   match step {
     :append(operand) => joined(now, operand_sample(operand))
@@ -108,6 +133,8 @@ fn after_step(now: Sample, step: Step) -> Sample {
       other = operand_sample(operand)
       sample(now.described.either(other.described), now.texts + other.texts)
     }
+    :widen(operand) => widened(now, operand_sample(operand))
+    :widen_other(operand) => widened(operand_sample(operand), now)
     :repeat(least, extra) => {
       counts = List.filled_by((extra else 2) + 1, more => least + more)
       texts = now.texts.flat_map(text => counts.map(n => text.repeat(n)))
@@ -122,12 +149,16 @@ fn after_step(now: Sample, step: Step) -> Sample {
       sample(now.described.drop_last(n), now.texts.map(t => cut(t, 0, t.char_count() - n)))
     }
     :trim => sample(now.described.trim(), now.texts.map(t => "{t.trim()}"))
+    :trim_both(padding) => {
+      texts = now.texts.map(t => strip_end(strip_start(t, padding), padding))
+      sample(now.described.trim(Alphabet.of(padding.text)), texts)
+    }
     :trim_start(padding) => {
-      texts = now.texts.map(t => "{t.trim_start_chars(padding_set(padding))}")
+      texts = now.texts.map(t => strip_start(t, padding))
       sample(now.described.trim_start(Alphabet.of(padding.text)), texts)
     }
     :trim_end(padding) => {
-      texts = now.texts.map(t => "{t.trim_end_chars(padding_set(padding))}")
+      texts = now.texts.map(t => strip_end(t, padding))
       sample(now.described.trim_end(Alphabet.of(padding.text)), texts)
     }
   }
@@ -158,7 +189,7 @@ fn fully_known(step: Step) -> Step? {
   match step {
     :append(operand) => :append(Operand { ..operand, piece: :known([]) })
     :prepend(operand) => :prepend(Operand { ..operand, piece: :known([]) })
-    :either(_) => none
+    :either(_) | :widen(_) | :widen_other(_) => none
     :repeat(least, _) => :repeat(least, 0)
     else => step
   }
@@ -215,6 +246,18 @@ test "two descriptions that share a text may be equal" (start: Operand, a: Steps
   if answer == :always { expect left.texts.size == 1 and left.texts == right.texts }
 }
 
+test "a choice covers both of its sides" (start: Operand, other: Operand, a: Steps, b: Steps) {
+  left = final_sample(start, a).described
+  right = final_sample(each(start, other), b).described
+  for both in [left.either(right), left.widen(right)] {
+    expect both.covers(left) and both.covers(right)
+    expect both.beginning() == left.beginning().common_prefix(right.beginning())
+    expect both.ending() == left.ending().common_suffix(right.ending())
+  }
+
+  expect left.either(right) == right.either(left)
+}
+
 type Body = List<Step> where it.size <= 3
 
 fn after_round(start: Sample, body: Body) -> Sample {
@@ -223,14 +266,43 @@ fn after_round(start: Sample, body: Body) -> Sample {
   now
 }
 
+// Repeats make the texts grow so fast that only the short ones can be followed.
+fn short_ones(described: PartialText, texts: [Text]) -> Sample {
+  sample(described, texts.filter(text => text.size <= 100))
+}
+
 test "a settled description holds after every round" (start: Operand, body: Body) {
   var now = operand_sample(start)
   settled = partly.settle(now.described, text => after_round(sample(text, []), body).described)
   expect settled.covers(after_round(sample(settled, []), body).described)
   for _ in 0..6 {
     expect_fit(sample(settled, now.texts))
+    now = after_round(short_ones(settled, now.texts), body)
+  }
+}
 
-    // Repeats make the texts grow so fast that only the short ones can be followed.
-    now = after_round(sample(settled, now.texts.filter(text => text.size <= 100)), body)
+// Each round makes one text from the other, and the other from both.
+fn after_crossing(a: Sample, b: Sample, first: Body, second: Body) -> (Sample, Sample) {
+  (after_round(b, first), after_round(joined(a, b), second))
+}
+
+test "two texts that are widened by hand hold after every round" (
+  start_a: Operand,
+  start_b: Operand,
+  first: Body,
+  second: Body,
+) {
+  var a = operand_sample(start_a), b = operand_sample(start_b)
+  var wide_a = copy a.described, wide_b = copy b.described
+  loop {
+    (next_a, next_b) = after_crossing(sample(wide_a, []), sample(wide_b, []), first, second)
+    if wide_a.covers(next_a.described) and wide_b.covers(next_b.described) { break }
+    (wide_a, wide_b) = (wide_a.widen(next_a.described), wide_b.widen(next_b.described))
+  }
+
+  for _ in 0..6 {
+    expect_fit(sample(wide_a, a.texts))
+    expect_fit(sample(wide_b, b.texts))
+    (a, b) = after_crossing(short_ones(wide_a, a.texts), short_ones(wide_b, b.texts), first, second)
   }
 }
