@@ -208,6 +208,18 @@ test "a huge length doesn't slow a question down" {
   expect name.starts_with("a1z") == :never and name.equals(name) == :maybe
 }
 
+test "a huge piece of one character is never spelled out" {
+  huge = 1 << 50
+  zeros = unknown(Bounds.exactly(huge), Alphabet.of("0"))
+  name = join([literal(" <"), zeros, literal("> ")]).trim()
+  expect zeros.known() is none and zeros.first(3).known() is none
+  expect "{name.slice(1, huge + 2)}" == `[0]* ">" (length 1125899906842625)`
+  expect name.last(huge).drop_last(1).trim(Alphabet.of("0")) == literal("")
+  expect name.either(zeros).widen(zeros.repeat(Bounds.exactly(2))).length == Bounds.at_least(huge)
+  expect name.ends_with("<0>") == :never and name.equals(zeros) == :never
+  expect not name.admits("<0>") and name.uses_only(Alphabet.of("<0>")) == :always
+}
+
 test "can two names collide" {
   letters = unknown(Bounds.between(1, 8), Alphabet.range('a', 'z'))
   expect literal("a").equals(literal("a")) == :always
