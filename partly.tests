@@ -42,6 +42,11 @@ test "joining keeps the outer ends and adds the lengths" {
   expect join([]) == literal("")
 }
 
+test "known text can be added and cut off again" (before: Text, after: Text) {
+  name = literal(before).followed_by(user_file()).followed_by(literal(after))
+  expect name.drop_first(before.char_count() + 6).drop_last(after.char_count() + 5) == number(1, 8)
+}
+
 test "text between two unknown pieces goes into the middle" {
   expect "{join([number(1, 2), literal("/"), number(1, 2)])}" == "[/-9]* (length 3 to 5)"
 }
@@ -273,6 +278,16 @@ test "an end that wears away is followed exactly for 64 rounds, and then halved"
   })
 
   expect settled.beginning() == "a".repeat(kept) and settled.ending() == "a".repeat(kept)
+}
+
+test "halving an end that wears away leaves the other end alone" {
+  start = join([literal("log/"), number(1, 1), literal("a".repeat(200))])
+  settled = settle(start, text => literal("log/").followed_by(text.drop_first(5)))
+  expect "{settled}" == `"log/" [0-9a]* (length 4 to 205)`
+
+  // This step looks at its description, so it can't put back a beginning that was forgotten.
+  shrunk = settle(start, text => if text.length.min > 5 { text.drop_last(1) } else { text })
+  expect shrunk.beginning() == "log/" and shrunk.drop_first(4).contains("/") == :never
 }
 
 test "a step's failure ends the loop" {

@@ -18,6 +18,15 @@ pub fn PartialText.followed_by(self, next: PartialText) -> PartialText {
     if result.may_use(c) { @may_use(c) or next.may_use(c) }
   }
 
+  // Adding known text puts nothing in the middle, so a slice can take it off again.
+  claim every c: Char {
+    if @is_known() and result.middle.holds(c) { next.middle.holds(c) }
+  }
+
+  claim every c: Char {
+    if next.is_known() and result.middle.holds(c) { @middle.holds(c) }
+  }
+
   // A known text extends the other's end. Otherwise the two ends that meet go into the middle.
   prefix = if @is_known() { @prefix + next.prefix } else { copy @prefix }
   suffix = if next.is_known() { @suffix + next.suffix } else { copy next.suffix }
