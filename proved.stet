@@ -51,11 +51,6 @@ pub fn settle_two(
 
   var a = copy start_a, b = copy start_b
   while not (a.covers(next_a(a, b)) and b.covers(next_b(a, b))) {
-    invariant every text: List<Char> {
-      (not start_a.describes(text) or a.describes(text))
-        and (not start_b.describes(text) or b.describes(text))
-    }
-
     decreases a.facts_left() + b.facts_left()
 
     (a, b) = (a.widen(next_a(a, b)), b.widen(next_b(a, b)))

@@ -34,14 +34,8 @@ pub fn PartialText.trim(self, chars: Alphabet = whitespace) -> PartialText {
       and unpadded.prefix.starts_with(trimmed_end(@prefix, chars))
   }
 
-  proof trimming_keeps_order(trimmed_end(@prefix, chars), unpadded.prefix, chars)
-  proof trimming_keeps_order(trimmed_end(@suffix, chars), unpadded.suffix, chars)
-  proof trims_commute(@prefix, chars)
-  proof trims_commute(@suffix, chars)
-  prove if @is_untangled() { started.prefix.starts_with(trimmed(@prefix, chars)) }
-  prove if @is_untangled() { started.suffix.ends_with(trimmed(@suffix, chars)) }
-  proof trimming_keeps_order(trimmed(@prefix, chars), started.prefix, chars)
-  proof trimming_keeps_order(trimmed(@suffix, chars), started.suffix, chars)
+  proof end_survives_trim(@prefix, unpadded.prefix, started.prefix, chars)
+  proof end_survives_trim(@suffix, unpadded.suffix, started.suffix, chars)
   started.trim_end(chars)
 }
 
@@ -145,6 +139,28 @@ proof fn padding_is_ignored(text: [Char], padding: Size, chars: Alphabet) {
   require padding <= text.size
   require every at in text.size - padding..text.size { chars.holds(text[at]) }
   claim trimmed(without_last(text, padding), chars) == trimmed(text, chars)
+}
+
+// Follows one known end through the three stages of `trim`.
+proof fn end_survives_trim(
+  end: List<Char>,
+  unpadded: List<Char>,
+  started: List<Char>,
+  chars: Alphabet,
+) {
+  claim if unpadded.starts_with(trimmed_end(end, chars))
+      and started.starts_with(trimmed_start(unpadded, chars)) {
+    trimmed_end(started, chars).starts_with(trimmed(end, chars))
+  }
+
+  claim if unpadded.ends_with(trimmed_end(end, chars))
+      and started.ends_with(trimmed_start(unpadded, chars)) {
+    trimmed_end(started, chars).ends_with(trimmed(end, chars))
+  }
+
+  trims_commute(end, chars)
+  trimming_keeps_order(trimmed_end(end, chars), unpadded, chars)
+  trimming_keeps_order(trimmed(end, chars), started, chars)
 }
 
 proof fn trimming_keeps_order(part: [Char], whole: [Char], chars: Alphabet) {
