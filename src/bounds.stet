@@ -101,6 +101,7 @@ pub fn Bounds.times(self, other: Bounds) -> Bounds {
 
   claim result.min == min(@min * other.min, largest)
   claim if @max is some(a) and other.max is some(b) and a * b <= largest { result.max == a * b }
+  claim if @max == 0 or other.max == 0 { result.max == 0 }
 
   if @max == 0 or other.max == 0 { return Bounds.exactly(0) }
   most: i128? = if @max is some(a) and other.max is some(b) { i128(a) * b } else { none }
