@@ -159,7 +159,6 @@ proof fn end_survives_trim(
   }
 
   trims_commute(end, chars)
-  trimming_keeps_order(trimmed_end(end, chars), unpadded, chars)
   trimming_keeps_order(trimmed(end, chars), started, chars)
 }
 
