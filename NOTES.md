@@ -10,6 +10,7 @@
 3. If my inputs are fully known, I get the exact ordinary result, and no answer is "maybe".
 4. Alternatives keep all of the beginning and ending that they have in common.
 5. Text that grows in a loop settles, on a description that holds after any number of rounds.
+6. A definite answer stays definite: where README.md says when I get "always" or "never", I don't get "maybe".
 
 ## Other rules
 - An unknown piece stays unknown even if its alphabet has one character, so its length never costs memory. To have it known, repeat a literal.

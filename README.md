@@ -58,16 +58,38 @@ To read a description, use `length`, `beginning()`, `ending()`, `possible_chars(
 An unknown piece costs the same at any length. Known text is stored and copied, and most calls take about a tenth of a second or less on a million known characters. So use `join` for many parts, since each `followed_by` copies all that's known so far. `repeat` spells a known text out, so give it a `limit` if the count isn't trusted, and it fails with `TooLong` past that. On very repetitive text, a search or a comparison can take as long as the product of the two known lengths, and `contains` longer still.
 
 ## What's proved
-These hold for every description, and every real text that can fit in memory.
+These hold for every description, and every real text that can fit in memory. They assume the claims of Stet's standard library, and are about calls that don't run out of memory.
+
+**Descriptions and answers are reliable.**
 - Whatever joining, choosing, repeating, slicing or trimming makes of texts that fit their descriptions fits the resulting description. `literal` and `unknown` describe just the texts that they should, and `admits` says exactly which texts fit.
 - `:always` is true of every text that fits, and `:never` is true of none.
-- Joining, repeating a fixed number of times, slicing or trimming fully known texts gives the exact result, and no question about them is answered `:maybe`.
-- `either` keeps exactly what the two known beginnings have in common, and the same for the endings.
-- `widen` admits all that its two descriptions do, and can't go on changing a description forever.
-- For a loop that appends a piece and cuts the text to a limit, `settle` ends, and its result holds after any number of rounds (proved.stet).
+- `known()` returns a text just when the description is fully known, and then no other text fits. `beginning()` and `ending()` return the whole of each known end, and every text that fits has them. A literal reads back byte for byte.
+- Joining, repeating a fixed number of times, slicing or trimming fully known texts gives the exact result, and no question about them is answered `:maybe`. `==` tells whether two of them are the same.
 - No size overflows, and no index is out of range.
 
-The rest is only tested, mostly by running generated programs on both descriptions and real strings:
-- `settle` with other loops.
-- That answers about partly known text are usefully definite.
-- The texts that `known`, `beginning` and `ending` return, printing, and that the default whitespace is that of `Str.trim`.
+**Answers are definite.**
+- `has_length` says `:maybe` only if the description's `length` has numbers both inside and outside the bounds.
+- `uses_only` says `:always` if the alphabet has all of `possible_chars()`. It says `:never` if it lacks a character of a known end, or all of those of a middle that can't be empty.
+- `starts_with`, `ends_with` and `contains` say `:always` just when the known beginning or ending has the part. If they say `:maybe`, some text that fits does have it. That's proved where the shortest text has room for both ends side by side and the middle has an alphabet, as for any unknown piece between two literals. Where the ends may overlap, `:maybe` only means that each of the part's characters fits its position.
+- Against a fully known text, `equals` says `:never` just when that text doesn't fit. Between partly known texts, it says `:never` if their lengths, beginnings or endings disagree, or if one has no place for an end of the other. It looks at the two ends separately, so it can say `:maybe` of two descriptions that share no text.
+
+**Operations keep what's known.**
+- `either` keeps exactly what the two known beginnings have in common, and the same for the endings.
+- Joining keeps the first part's beginning and the last part's ending. Repeating keeps both ends, unless the count may be 0.
+- `first` and `slice` keep what they take of the beginning, and `last` of the ending. `drop_first` and `drop_last` keep what's left of the end that they cut, and as much of the other as the shortest result has.
+- If the two ends can't overlap, trimming keeps each of them, less its padding.
+- Joining, choosing, repeating and slicing work out both limits of the length exactly from those of their inputs, up to 2^56. Trimming never raises the upper limit.
+- None of these makes a character possible that wasn't possible in its inputs.
+
+**Loops settle.**
+- `settle` ends, and its result holds after any number of rounds, for any step that itself ends and describes what the real round does (`settle_any_loop` in proved.stet passes it an arbitrary one). That your step matches your real loop is up to you. To prove it, call the lemma `every_round_fits` as that function does.
+- `widen` admits all that its two descriptions do, keeps their common ends and each limit that isn't passed, and can't go on changing a description forever. Widening two texts by hand ends too, with each covering its next value.
+
+## What's only tested
+The tests run generated programs on both descriptions and real strings, and compare answers with a list of every text of some small templates.
+- That the operations which the proofs speak of are the same as `Str`'s, and that the default whitespace is that of `Str.trim`.
+- That a slice leaves out the characters that it can't reach, and keeps part of the far end when the length is fixed. That trimming removes unknown padding, and loses nothing where there can't be any.
+- How much `settle` keeps of a text that changes, such as a limit that the loop enforces, and that it takes few rounds.
+- That `covers` is true of each side of an `either` or a `widen`. It's proved never to be true wrongly, and to be exact about a known text.
+- That a huge unknown piece stays cheap. The times under Cost were measured by hand.
+- Printing.
