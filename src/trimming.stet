@@ -159,6 +159,9 @@ proof fn end_survives_trim(
   }
 
   trims_commute(end, chars)
+
+  // The second stage, and then the third. The proof is much slower without the first of these.
+  trimming_keeps_order(trimmed_end(end, chars), unpadded, chars)
   trimming_keeps_order(trimmed(end, chars), started, chars)
 }
 
