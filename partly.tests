@@ -129,6 +129,12 @@ test "a cut that may fall in the ending takes only the characters that it can re
   expect "{user_file().drop_first(9)}" == `[.0-9j]* "son" (length 3 to 10)`
 }
 
+test "a slice that starts past a slash doesn't contain it" {
+  page = number(1, 2).followed_by(literal("/index"))
+  expect page.slice(3, 6).contains("/") == :never
+  expect "{page.slice(3, 6)}" == "[dein]* (length 3)"
+}
+
 test "a fixed length says where the ending is" {
   date = join([number(4, 4), literal("-01-01")])
   expect "{date.first(7)}" == `[0-9]* "-01" (length 7)`
