@@ -16,6 +16,11 @@ pub fn PartialText.slice(self, from: Size, to: Size) -> PartialText {
   claim result.prefix.starts_with(without_first(first_of(@prefix, to), from))
   claim result.length == cut_to(@length, to).minus(from) and result.uses_chars_of(self)
 
+  // A character is only possible if it can stand at one of these positions.
+  claim every c: Char {
+    if result.may_use(c) { @may_use_within(c, from, to) }
+  }
+
   @first(to).drop_first(from)
 }
 
@@ -98,6 +103,22 @@ fn PartialText.reversed(self) -> PartialText {
   claim every c: Char { result.may_use(c) == @may_use(c) }
 
   PartialText { ..self, prefix: @suffix.reversed(), suffix: @prefix.reversed() }
+}
+
+// At some length, the character can stand at one of the positions in from..to.
+pub spec fn PartialText.may_use_within(self, c: Char, from: Int, to: Int) -> Bool {
+  in_prefix = any at in 0..@prefix.size { @prefix[at] == c and from <= at < to }
+
+  // The ending moves with the length. It's furthest left in the shortest text.
+  in_suffix = any at in 0..@suffix.size {
+    @suffix[at] == c
+      and @length.min - @suffix.size + at < to
+      and @length.reaches(from + @suffix.size - at)
+  }
+
+  middle_at = max(from, @prefix.size)
+  in_middle = @middle.holds(c) and middle_at < to and @length.reaches(middle_at + 1 + @suffix.size)
+  from < to and (in_prefix or in_suffix or in_middle)
 }
 
 // The bounds of a length once the text is cut down to n characters.

@@ -121,6 +121,10 @@ test "a slice of a simple template has just the characters that it could" {
       expect_tight(described.last(n), texts.map(t => "{t.last_bytes(n)}"))
       expect_tight(described.drop_first(n), texts.map(t => "{t[min(n, t.size)..]}"))
       expect_tight(described.drop_last(n), texts.map(t => "{t[..max(t.size - n, 0)]}"))
+      for from in 0..6 {
+        sliced = texts.map(t => "{t.slice(from, min(n, t.size)) else ""}")
+        expect_tight(described.slice(from, n), sliced)
+      }
     }
   }
 }
