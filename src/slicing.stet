@@ -21,7 +21,9 @@ pub fn PartialText.slice(self, from: Size, to: Size) -> PartialText {
     if result.may_use(c) { @may_use_within(c, from, to) }
   }
 
-  @first(to).drop_first(from)
+  // The start has to go first. `first` may mix the ending into the middle, and then there's no
+  // telling which of its characters come before `from`.
+  @drop_first(from).first(max(to - from, 0))
 }
 
 // The first n characters, or all of them if there are fewer.
