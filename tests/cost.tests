@@ -1,5 +1,5 @@
 // The README's promises about cost, at sizes where a slower kind of growth runs out of time.
-import partly { Alphabet, Bounds, PartialText, join, literal, unknown }
+import partly { Alphabet, Answer, Bounds, PartialText, join, literal, unknown }
 import random
 
 // Text with no pattern to it.
@@ -14,4 +14,42 @@ test "a page with a long header can be compared with one that has a long footer"
   with_header = literal(prose(100_000, 1)).followed_by(body)
   with_footer = body.followed_by(literal(prose(100_000, 2)))
   expect with_header.equals(with_footer) == :maybe
+}
+
+// Each way to put known text around an unknown piece, whose length is free, limited or fixed.
+fn shapes(before: Str, after: Str, chars: Alphabet) -> List<PartialText> {
+  lengths = [Bounds.at_least(0), Bounds.at_most(2 * before.size), Bounds.exactly(before.size)]
+  lengths.flat_map(length => {
+    piece = unknown(length, chars)
+    [
+      literal(before).followed_by(piece),
+      piece.followed_by(literal(after)),
+      join([literal(before), piece, literal(after)]),
+    ]
+  })
+}
+
+test "no question takes quadratic time on ordinary text" {
+  size = 100_000
+  (before, after, filling) = (prose(size, 1), prose(size, 2), prose(size, 3))
+  letters = Alphabet.range('a', 'z')
+  all = shapes(before, after, letters)
+  described = all[each(0..9)]
+
+  // The filling fits the piece, and the digit fits nowhere, wherever the search comes to it.
+  expect described.contains(filling) == :maybe
+  expect described.contains("{filling}0") == :never and described.contains("0{filling}") == :never
+  expect described.contains("{before.last_bytes(3)}{filling}0{after.first_bytes(3)}") == :never
+
+  (beginning, ending) = (described.beginning(), described.ending())
+  expect described.starts_with("{beginning}{filling}") == :maybe
+  expect described.starts_with("{beginning}{filling}0") == :never
+  expect described.ends_with("{filling}{ending}") == :maybe
+  expect described.ends_with("0{filling}{ending}") == :never
+  expect described.equals(literal("{beginning}{filling}{ending}")) == :maybe
+  expect described.uses_only(letters) == :always
+  for other in all {
+    expected: Answer = if described.has_length(other.length) == :never { :never } else { :maybe }
+    expect described.equals(other) == expected
+  }
 }
