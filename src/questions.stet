@@ -188,7 +188,7 @@ fn PartialText.may_have_after_prefix(self, part: [Char]) -> Bool {
   claim every text: List<Char> {
     every at in max(@prefix.size - part.size + 1, 0)..=text.size {
       if @describes(text)
-          and occurs_at(text, part, at)
+          and @has_before_suffix(text, part, at)
           and (at < @prefix.size or at + part.size <= text.size - @suffix.size) {
         result
       }
@@ -244,11 +244,14 @@ fn PartialText.starts_with_chars(self, part: [Char]) -> Answer {
   if @may_have_at(part, 0, @length) { :maybe } else { :never }
 }
 
-// Whether a text whose length is within `length` may have `part` at this position.
+// Whether a text whose length is within `length` may have `part` at this position, unless that's
+// after the suffix has started.
 fn PartialText.may_have_at(self, part: [Char], at: Size, length: Bounds) -> Bool {
   proved require @length.covers(length)
   claim every text: List<Char> {
-    if @describes(text) and length.holds(text.size) and occurs_at(text, part, at) { result }
+    if @describes(text) and length.holds(text.size) and @has_before_suffix(text, part, at) {
+      result
+    }
   }
 
   claim if result {
@@ -262,23 +265,32 @@ fn PartialText.may_have_at(self, part: [Char], at: Size, length: Bounds) -> Bool
   known = between(@prefix, at, at + part.size)
   if not part.starts_with(known) { return false }
 
-  // Once the suffix is clear of the part, a longer text makes no difference.
-  shortest = max(length.min, at + part.size)
-  longest = length.cap(max(shortest, at + part.size + @suffix.size))
-  for size in shortest..longest + 1 {
+  // The suffix takes over at some cut in the part, which depends on the text's length. That can't
+  // be later than the first character that the middle lacks.
+  beside_cut = at + @suffix.size
+  earliest = (length.min - beside_cut).clamp(0, part.size)
+  fitting = known.size + count_leading(part[known.size..], @middle)
+  latest = length.cap(beside_cut + fitting) - beside_cut
+  for cut in earliest..latest + 1 {
     invariant every text: List<Char> {
-      if @describes(text) and length.holds(text.size) and occurs_at(text, part, at) {
-        min(text.size, longest) >= size
+      if @describes(text) and length.holds(text.size) and @has_before_suffix(text, part, at) {
+        min(text.size - beside_cut, part.size) >= cut
       }
     }
 
-    if every i in known.size..part.size { @allows(part[i], at + i, size) } {
+    if @suffix.starts_with(part[cut..]) {
+      spec size = max(length.min, beside_cut + cut)
       prove length.holds(size) and @lines_up(part, at, size)
       return true
     }
   }
 
   false
+}
+
+// The part is at this position, which is no later than where the suffix starts.
+spec fn PartialText.has_before_suffix(self, text: [Char], part: [Char], at: Int) -> Bool {
+  occurs_at(text, part, at) and at <= text.size - @suffix.size
 }
 
 // The answer isn't contradicted by what's true of one real text.
