@@ -53,3 +53,9 @@ test "no question takes quadratic time on ordinary text" {
     expect described.equals(other) == expected
   }
 }
+
+test "a padded field can be searched for a padded word" {
+  padding = " ".repeat(4000)
+  field = join([literal(padding), unknown(Bounds.at_least(0), Alphabet.of(" ")), literal(padding)])
+  expect field.contains("{padding}x{padding}") == :never
+}
