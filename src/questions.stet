@@ -137,7 +137,11 @@ pub fn PartialText.equals(self, other: PartialText) -> Answer {
   }
 
   length = @length_if_equal(other) else return :never
+
+  // A place at the start of the mirror image is a place at the end of this text.
   proof places_mirrored(self, @reversed(), other.suffix)
+
+  // And the same for the other text.
   proof places_mirrored(other, other.reversed(), @suffix)
   if @may_start_alike(other, length) and @reversed().may_start_alike(other.reversed(), length) {
     :maybe
