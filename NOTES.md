@@ -1,8 +1,12 @@
 # Notes
 
 ## Open questions about the spec
-- **What is a length?** The spec doesn't say. Lengths and positions here count Unicode code points, so a slice never cuts one in two. A limit in bytes is the same thing only for ASCII text.
+- **What is a length?** The spec doesn't say. Lengths and positions here count Unicode code points, so a slice never cuts one in two. A limit in bytes is the same thing only for ASCII text: a name that *always* fits 255 characters may take 1,020 bytes.
 - **Should text in the middle be remembered?** The spec lists only the beginning, ending, length and possible characters. So unknown + "/" + unknown *maybe* contains a slash, though it always does.
+- **Is a piece with a one-character alphabet known?** Here it stays unknown, so that its length never costs memory. So three unknown characters out of "0" only *maybe* equal "000", and a choice between them and "007" has no known beginning. To have it known, repeat a literal.
+- **Should a loop keep a limit that only one branch enforces?** `text.either(text.followed_by(piece).first(12))` settles with no upper limit, though a short start never grows past 12. Keeping it would take a `settle` that tries some limits before it gives them up.
+- **Must hostile templates be quick?** Very repetitive text can take minutes (see Cost in README.md). Ruling that out would take a linear-time search, with its proof.
+- **Should printing escape control characters?** An alphabet does, but a known beginning or ending is printed with its newlines and terminal codes as they are.
 
 ## What must always hold
 1. Any real text that the same operations produce fits the description that I got.
@@ -13,7 +17,6 @@
 6. A definite answer stays definite: where README.md says when I get "always" or "never", I don't get "maybe".
 
 ## Other rules
-- An unknown piece stays unknown even if its alphabet has one character, so its length never costs memory. To have it known, repeat a literal.
 - Two descriptions stand for independent texts, so an unknown text only maybe equals itself.
 - A slice whose start is past its end is empty. Positions can't be negative: `last` and `drop_last` count from the end.
 - A length's upper limit that would pass 2^56 becomes "no limit", and its lower limit stops at 2^56. No real text is that long.

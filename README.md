@@ -46,7 +46,7 @@ Each question is answered `:always`, `:never` or `:maybe`.
 | `starts_with(text)`, `ends_with(text)`, `contains(text)` | Does it have this literal text there? |
 | `equals(other)` | Are the two real texts the same? `==` compares the descriptions instead |
 
-`:maybe` doesn't promise that both outcomes can happen. A description forgets the order of whatever lies between its beginning and its ending, so the example's `path` only maybe contains ".".
+`:maybe` doesn't promise that both outcomes can happen. A description forgets the order of whatever lies between its beginning and its ending, so the example's `path` only maybe contains ".". For the same reason, `trim` can't tell unknown padding from an unknown piece beside it, and `settle` only keeps a length limit if every branch of the step enforces it.
 
 To read a description, use `length`, `beginning()`, `ending()`, `possible_chars()` and `known()`, which is the text itself if it's fully known. `admits(text)` says whether a real text fits it.
 
@@ -55,7 +55,9 @@ To read a description, use `length`, `beginning()`, `ending()`, `possible_chars(
 - `between` and `range` fail if they run backward, and `unknown` fails if it needs characters and its alphabet has none.
 
 ## Cost
-An unknown piece costs the same at any length. Known text is stored and copied, and most calls take about a tenth of a second or less on a million known characters. So use `join` for many parts, since each `followed_by` copies all that's known so far. `repeat` spells a known text out, so give it a `limit` if the count isn't trusted, and it fails with `TooLong` past that. On very repetitive text, a search or a comparison can take as long as the product of the two known lengths, and `contains` longer still.
+An unknown piece costs the same at any length. Known text is stored and copied, and most calls take about a tenth of a second or less on a million known characters. So use `join` for many parts, since each `followed_by` copies all that's known so far. `repeat` spells a known text out, so give it a `limit` if the count isn't trusted, and it fails with `TooLong` past that. Widening by hand takes a round for each character that a loop wears off a known end, which `settle` avoids.
+
+Very repetitive text is slower, so limit the size of templates that aren't trusted. There a search or a comparison can take as long as the product of the two known lengths. `contains` can take the cube of the part's length if both ends repeat it too, which is about 10 seconds for runs of 8,000 spaces.
 
 ## What's proved
 These hold for every description, and every real text that can fit in memory. They assume the claims of Stet's standard library, and are about calls that don't run out of memory.
@@ -77,6 +79,7 @@ These hold for every description, and every real text that can fit in memory. Th
 - `either` keeps exactly what the two known beginnings have in common, and the same for the endings.
 - Joining keeps the first part's beginning and the last part's ending. Repeating keeps both ends, unless the count may be 0.
 - `first` and `slice` keep what they take of the beginning, and `last` of the ending. `drop_first` and `drop_last` keep what's left of the end that they cut, and as much of the other as the shortest result has.
+- A character is only possible in a `slice` if some length within the limits puts it at one of those positions.
 - If the two ends can't overlap, trimming keeps each of them, less its padding.
 - Joining, choosing, repeating and slicing work out both limits of the length exactly from those of their inputs, up to 2^56. Trimming never raises the upper limit.
 - None of these makes a character possible that wasn't possible in its inputs.
@@ -88,8 +91,8 @@ These hold for every description, and every real text that can fit in memory. Th
 ## What's only tested
 The tests run generated programs on both descriptions and real strings, and compare answers with a list of every text of some small templates.
 - That the operations which the proofs speak of are the same as `Str`'s, and that the default whitespace is that of `Str.trim`.
-- That a slice leaves out the characters that it can't reach, and keeps part of the far end when the length is fixed. That trimming removes unknown padding, and loses nothing where there can't be any.
+- That `first`, `last`, `drop_first` and `drop_last` leave out the characters that they can't reach, and that a cut keeps part of the far end when the length is fixed. That trimming takes unknown padding off one side of a known text, and loses nothing where there can't be any.
 - How much `settle` keeps of a text that changes, such as a limit that the loop enforces, and that it takes few rounds.
 - That `covers` is true of each side of an `either` or a `widen`. It's proved never to be true wrongly, and to be exact about a known text.
-- That a huge unknown piece stays cheap. The times under Cost were measured by hand.
+- That a huge unknown piece stays cheap, and so does each question about long, ordinary text. The times under Cost were measured by hand.
 - Printing.
