@@ -269,21 +269,21 @@ fn PartialText.may_have_at(self, part: [Char], at: Size, length: Bounds) -> Bool
   known = between(@prefix, at, at + part.size)
   if not part.starts_with(known) { return false }
 
-  // The suffix takes over at some cut in the part, which depends on the text's length. That can't
-  // be later than the first character that the middle lacks.
-  beside_cut = at + @suffix.size
-  earliest = (length.min - beside_cut).clamp(0, part.size)
+  // In a text whose length is `outer_size + cut`, the suffix starts `cut` characters into the part.
+  // That can't be later than the first character that the middle lacks.
+  outer_size = at + @suffix.size
+  earliest = (length.min - outer_size).clamp(0, part.size)
   fitting = known.size + count_leading(part[known.size..], @middle)
-  latest = length.cap(beside_cut + fitting) - beside_cut
+  latest = length.cap(outer_size + fitting) - outer_size
   for cut in earliest..latest + 1 {
     invariant every text: List<Char> {
       if @describes(text) and length.holds(text.size) and @has_before_suffix(text, part, at) {
-        min(text.size - beside_cut, part.size) >= cut
+        min(text.size - outer_size, part.size) >= cut
       }
     }
 
     if @suffix.starts_with(part[cut..]) {
-      spec size = max(length.min, beside_cut + cut)
+      spec size = max(length.min, outer_size + cut)
       prove length.holds(size) and @lines_up(part, at, size)
       return true
     }
