@@ -47,6 +47,8 @@ EmptyAlphabet is Shown {
 
 pub PartialText is Shown {
   fn text(self) -> Text {
+    claim alphabet.is_one_safe_line(result)
+
     if @is_known() { return quoted(@prefix) }
     var pieces = List<Text>()
     if not @prefix.is_empty() { pieces.push(quoted(@prefix)) }

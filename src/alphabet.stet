@@ -174,6 +174,11 @@ fn escaped(c: Char) -> Text {
   if c < ' ' or c.is_unsafe_to_print() { "\\u\{{Int(c).hex(4)}}" } else { "{c}" }
 }
 
+// It has no control character, line separator or mark that changes the direction of text.
+pub spec fn is_one_safe_line(text: Str) -> Bool {
+  every c in text.char_list() { c >= ' ' and not c.is_unsafe_to_print() }
+}
+
 // What `has` answers. The other modules' claims are written in terms of this.
 pub spec fn Alphabet.holds(self, c: Char) -> Bool {
   opaque
