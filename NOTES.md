@@ -6,7 +6,6 @@
 - **Is a piece with a one-character alphabet known?** Here it stays unknown, so that its length never costs memory. So three unknown characters out of "0" only *maybe* equal "000", and a choice between them and "007" has no known beginning. To have it known, repeat a literal.
 - **Should a loop keep a limit that only one branch enforces?** `text.either(text.followed_by(piece).first(12))` settles with no upper limit, though a short start never grows past 12. Keeping it would take a `settle` that tries some limits before it gives them up.
 - **Must hostile templates be quick?** Very repetitive text can take minutes (see Cost in README.md). Ruling that out would take a linear-time search, with its proof.
-- **Should printing escape control characters?** An alphabet does, but a known beginning or ending is printed with its newlines and terminal codes as they are.
 
 ## What must always hold
 1. Any real text that the same operations produce fits the description that I got.
@@ -15,6 +14,7 @@
 4. Alternatives keep all of the beginning and ending that they have in common.
 5. Text that grows in a loop settles, on a description that holds after any number of rounds.
 6. A definite answer stays definite: where README.md says when I get "always" or "never", I don't get "maybe".
+7. A printed description is one line with no control characters, and two different known texts never print alike.
 
 ## Other rules
 - Two descriptions stand for independent texts, so an unknown text only maybe equals itself.

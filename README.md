@@ -50,6 +50,8 @@ Each question is answered `:always`, `:never` or `:maybe`.
 
 To read a description, use `length`, `beginning()`, `ending()`, `possible_chars()` and `known()`, which is the text itself if it's fully known. `admits(text)` says whether a real text fits it.
 
+A description prints on one line. In a known text or end, `"` and `\` get a backslash. Characters that aren't safe for a terminal (control characters, line separators and marks that change the direction of text) print as `\u{000a}`, there and in an alphabet. The calls above return the real characters.
+
 - `Bounds` come from `exactly(n)`, `between(min, max)`, `at_least(min)` and `at_most(max)`.
 - An `Alphabet` comes from `of("abc")`, `range('a', 'z')`, `everything()` or `empty()`, and has `union`, `without` and `complement`.
 - `between` and `range` fail if they run backward, and `unknown` fails if it needs characters and its alphabet has none.
@@ -88,6 +90,9 @@ These hold for every description, and every real text that can fit in memory. Th
 - `settle` ends, and its result holds after any number of rounds, for any step that itself ends and describes what the real round does (`settle_any_loop` in proved.stet passes it an arbitrary one). That your step matches your real loop is up to you. To prove it, call the lemma `every_round_fits` as that function does.
 - `widen` admits all that its two descriptions do, keeps their common ends and each limit that isn't passed, and can't go on changing a description forever. Widening two texts by hand ends too, with each covering its next value.
 
+**Printing is safe.**
+- A printed description is one line, with no control character or any other that `Char.is_unsafe_to_print` names.
+
 ## What's only tested
 The tests run generated programs on both descriptions and real strings, and compare answers with a list of every text of some small templates.
 - That the operations which the proofs speak of are the same as `Str`'s, and that the default whitespace is that of `Str.trim`.
@@ -95,4 +100,4 @@ The tests run generated programs on both descriptions and real strings, and comp
 - How much `settle` keeps of a text that changes, such as a limit that the loop enforces, and that it takes few rounds.
 - That `covers` is true of each side of an `either` or a `widen`. It's proved never to be true wrongly, and to be exact about a known text.
 - That a huge unknown piece stays cheap, and so does each question about long, ordinary text. The times under Cost were measured by hand.
-- Printing.
+- What a printed description says, including how each character is spelled, and that two different known texts never print alike.

@@ -50,11 +50,11 @@ pub PartialText is Shown {
     claim alphabet.is_one_safe_line(result)
 
     if @is_known() { return quoted(@prefix) }
-    var pieces = List<Text>()
-    if not @prefix.is_empty() { pieces.push(quoted(@prefix)) }
-    pieces.push("{@middle}*")
-    if not @suffix.is_empty() { pieces.push(quoted(@suffix)) }
-    "{pieces.join(" ")} (length {@length})"
+    before = if @prefix.is_empty() { "" } else { "{quoted(@prefix)} " }
+    after = if @suffix.is_empty() { "" } else { " {quoted(@suffix)}" }
+    prove alphabet.is_one_safe_line(before) and alphabet.is_one_safe_line(after)
+    prove alphabet.is_one_safe_line("{@length}")
+    "{before}{@middle}*{after} (length {@length})"
   }
 }
 
@@ -217,7 +217,18 @@ fn text_of(chars: [Char]) -> Text {
 }
 
 fn quoted(chars: [Char]) -> Text {
-  "\"{text_of(chars).replace("\\", "\\\\").replace("\"", "\\\"")}\""
+  claim alphabet.is_one_safe_line(result)
+
+  var text = "\""
+  for c in chars {
+    invariant alphabet.is_one_safe_line(text)
+
+    if c is '"' | '\\' { text.push('\\') }
+    if alphabet.control_escape(c) is some(escape) { text.add(escape) } else { text.push_char(c) }
+  }
+
+  text.push('"')
+  text
 }
 
 // What a description means. Every claim in the package is written in terms of this.

@@ -25,6 +25,8 @@ BackwardRange is Shown {
 // It's shown as in a regular expression: [0-9a-f], or [^/] if it has the very last character.
 pub Alphabet is Shown {
   fn text(self) -> Text {
+    claim is_one_safe_line(result)
+
     if not @has(char_at(rank_count - 1)) { return "[{listed(@runs)}]" }
     "[^{listed(@complement().runs)}]"
   }
@@ -159,8 +161,12 @@ fn char_at(rank: Rank) -> Char {
 }
 
 fn listed(runs: [Run]) -> Text {
+  claim is_one_safe_line(result)
+
   var text = ""
   for run in runs {
+    invariant is_one_safe_line(text)
+
     text.add(escaped(char_at(run.first)))
     if run.last > run.first + 1 { text.add("-") }
     if run.last > run.first { text.add(escaped(char_at(run.last))) }
@@ -170,8 +176,17 @@ fn listed(runs: [Run]) -> Text {
 }
 
 fn escaped(c: Char) -> Text {
+  claim is_one_safe_line(result)
+
   if c is '\\' | '[' | ']' | '^' | '-' { return "\\{c}" }
-  if c < ' ' or c.is_unsafe_to_print() { "\\u\{{Int(c).hex(4)}}" } else { "{c}" }
+  control_escape(c) else "{c}"
+}
+
+// What to print in place of a character that could break a line or control a terminal.
+pub fn control_escape(c: Char) -> Text? {
+  claim is_one_safe_line(result else "{c}")
+
+  if c < ' ' or c.is_unsafe_to_print() { "\\u\{{Int(c).hex(4)}}" } else { none }
 }
 
 // It has no control character, line separator or mark that changes the direction of text.
