@@ -179,6 +179,12 @@ test "trimming an unknown piece may leave nothing of it" {
     == `[0-9]* "5" (length 1 to 7)`
 }
 
+test "trimming one end of a widened text leaves the other alone" {
+  folder = literal("app-12/").widen(literal("app/"))
+  expect "{folder}" == `"app" [\-12]* "/" (length 3 to 7)`
+  expect folder.trim_end(Alphabet.of("/")).beginning() == "app"
+}
+
 test "will a name fit a limit" {
   expect user_file().has_length(Bounds.at_most(19)) == :always
   expect user_file().has_length(Bounds.at_most(18)) == :maybe
