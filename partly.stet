@@ -254,8 +254,12 @@ spec fn has_shape(
 
 // The character is in one of the ends, or in the middle's alphabet with room to stand there.
 pub spec fn PartialText.may_use(self, c: Char) -> Bool {
-  has_room = if @length.max is some(most) { most > @prefix.size + @suffix.size } else { true }
-  @prefix.has(c) or @suffix.has(c) or (has_room and @middle.holds(c))
+  @prefix.has(c) or @suffix.has(c) or (@has_room_for_middle() and @middle.holds(c))
+}
+
+// The longest text has something between its two ends.
+pub spec fn PartialText.has_room_for_middle(self) -> Bool {
+  if @length.max is some(most) { most > @prefix.size + @suffix.size } else { true }
 }
 
 // An operation that made this from `source` brought in no character of its own.

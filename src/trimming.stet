@@ -51,6 +51,8 @@ pub fn PartialText.trim_start(self, chars: Alphabet = whitespace) -> PartialText
     result.is_untangled() and result.suffix.ends_with(trimmed_start(@suffix, chars))
   }
 
+  claim if @has_room_for_middle() { result.suffix.ends_with(trimmed_start(@suffix, chars)) }
+
   padding = count_leading(@prefix, chars)
   rest = @drop_first(padding)
 
@@ -66,7 +68,9 @@ pub fn PartialText.trim_end(self, chars: Alphabet = whitespace) -> PartialText {
   claim if @is_known() { result.is_exactly(trimmed_end(@prefix, chars)) }
   claim result.is_no_longer_than(self) and result.uses_chars_of(self)
   claim result.suffix.ends_with(trimmed_end(@suffix, chars))
-  claim if @is_untangled() { result.prefix.starts_with(trimmed_end(@prefix, chars)) }
+  claim if @is_untangled() or @has_room_for_middle() {
+    result.prefix.starts_with(trimmed_end(@prefix, chars))
+  }
 
   @reversed().trim_start(chars).reversed()
 }

@@ -140,3 +140,15 @@ test "trimming loses nothing of a template that it can't change" {
     if keeps_start and keeps_end { expect described.trim(chars) == described }
   }
 }
+
+test "trimming keeps both ends of a widened template, less their padding" {
+  letter = each("a", "b")
+  chars = Alphabet.of(letter)
+  for Listed { described, before, after, .. } in templates() {
+    widened = partly.literal("{before}dddd{after}").widen(described)
+    for trimmed in [widened.trim(chars), widened.trim_start(chars).trim_end(chars)] {
+      expect trimmed.starts_with(partly.literal(before).trim(chars).beginning()) == :always
+      expect trimmed.ends_with(partly.literal(after).trim(chars).ending()) == :always
+    }
+  }
+}
