@@ -82,7 +82,7 @@ These hold for every description, and every real text that can fit in memory. Th
 - Joining keeps the first part's beginning and the last part's ending. Repeating keeps both ends, unless the count may be 0.
 - `first` and `slice` keep what they take of the beginning, and `last` of the ending. `drop_first` and `drop_last` keep what's left of the end that they cut, and as much of the other as the shortest result has.
 - A character is only possible in a `slice` if some length within the limits puts it at one of those positions.
-- If the two ends can't overlap, trimming keeps each of them, less its padding.
+- If the two ends can't overlap, trimming keeps each of them, less its padding. `trim_start` and `trim_end` also do so if the longest text has something between its ends.
 - Joining, choosing, repeating and slicing work out both limits of the length exactly from those of their inputs, up to 2^56. Trimming never raises the upper limit.
 - None of these makes a character possible that wasn't possible in its inputs.
 
@@ -96,7 +96,7 @@ These hold for every description, and every real text that can fit in memory. Th
 ## What's only tested
 The tests run generated programs on both descriptions and real strings, and compare answers with a list of every text of some small templates.
 - That the operations which the proofs speak of are the same as `Str`'s, and that the default whitespace is that of `Str.trim`.
-- That `first`, `last`, `drop_first` and `drop_last` leave out the characters that they can't reach, and that a cut keeps part of the far end when the length is fixed. That trimming takes unknown padding off one side of a known text, and loses nothing where there can't be any.
+- That `first`, `last`, `drop_first` and `drop_last` leave out the characters that they can't reach, and that a cut keeps part of the far end when the length is fixed. That trimming takes unknown padding off one side of a known text, and loses nothing where there can't be any. That `trim` keeps both ends of a widened text.
 - How much `settle` keeps of a text that changes, such as a limit that the loop enforces, and that it takes few rounds.
 - That `covers` is true of each side of an `either` or a `widen`. It's proved never to be true wrongly, and to be exact about a known text.
 - That a huge unknown piece stays cheap, and so does each question about long, ordinary text. The times under Cost were measured by hand.

@@ -178,6 +178,18 @@ fn PartialText.chars_inside(self, front: Size, back: Size) -> Alphabet {
   if longest > middle_start + middle_from_end { of_ends.union(@middle) } else { of_ends }
 }
 
+// Leaves out the lengths that aren't within `limits`, unless that's all of them.
+fn PartialText.with_length_in(self, limits: Bounds) -> PartialText {
+  claim every text: List<Char> {
+    if @describes(text) and limits.holds(text.size) { result.describes(text) }
+  }
+
+  claim result.length == (@length.intersection(limits) else @length) and result.uses_chars_of(self)
+
+  length = @length.intersection(limits) else return self
+  shaped(@prefix, @suffix, length, @middle)
+}
+
 // Builds a description, and notices if its two ends leave nothing unknown.
 fn shaped(prefix: [Char], suffix: [Char], length: Bounds, middle: Alphabet) -> PartialText {
   proved require prefix.size <= length.min and suffix.size <= length.min

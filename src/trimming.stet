@@ -26,7 +26,7 @@ pub fn PartialText.trim(self, chars: Alphabet = whitespace) -> PartialText {
     padding_is_ignored(text, padding, chars)
   }
 
-  unpadded = @drop_last(padding)
+  unpadded = @reversed().with_room_for_padding(chars).drop_first(padding).reversed()
   started = unpadded.trim_start(chars)
   prove if @is_untangled() {
     unpadded.is_untangled()
@@ -54,7 +54,7 @@ pub fn PartialText.trim_start(self, chars: Alphabet = whitespace) -> PartialText
   claim if @has_room_for_middle() { result.suffix.ends_with(trimmed_start(@suffix, chars)) }
 
   padding = count_leading(@prefix, chars)
-  rest = @drop_first(padding)
+  rest = @with_room_for_padding(chars).drop_first(padding)
 
   if not rest.may_start_with_any(chars) { return rest }
   rest.trim_unknown_start(chars)
@@ -73,6 +73,19 @@ pub fn PartialText.trim_end(self, chars: Alphabet = whitespace) -> PartialText {
   }
 
   @reversed().trim_start(chars).reversed()
+}
+
+// The same texts, with a lower limit that keeps the prefix's padding clear of what a trim leaves of
+// the suffix. Those can't overlap, but widening may have lowered the limit as if they could.
+fn PartialText.with_room_for_padding(self, chars: Alphabet) -> PartialText {
+  claim every text: List<Char> {
+    if @describes(text) { result.describes(text) }
+  }
+
+  claim if @is_untangled() { result == self }
+
+  kept = @suffix.size - count_leading(@suffix, chars)
+  @with_length_in(Bounds.at_least(count_leading(@prefix, chars) + kept))
 }
 
 fn PartialText.may_start_with_any(self, chars: Alphabet) -> Bool {
