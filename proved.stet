@@ -80,6 +80,13 @@ pub fn settle_appending(start: PartialText, piece: PartialText, limit: Size) -> 
   settled
 }
 
+// The same loop under an `if` with no `else`, which has to keep its limit too.
+pub fn settle_appending_or_not(start: PartialText, piece: PartialText, limit: Size) -> PartialText {
+  claim if start.length.max is some(most) { result.is_at_most(max(most, limit)) }
+
+  partly.settle(start, text => text.either(text.followed_by(piece).first(limit)))
+}
+
 spec fn after_rounds(first: [Char], pieces: [List<Char>], limit: Size) -> [Char] {
   last = pieces.last() else return first
   partly.first_of(after_rounds(first, pieces[..pieces.size - 1], limit) + last, limit)

@@ -27,6 +27,13 @@ pub fn settle<E>(
       and result.length == start.length
   }
 
+  // If no branch takes a text past a limit that the start is within, then neither does the loop.
+  claim if succeeds {
+    every limit: Size {
+      if start.is_at_most(limit) and always_keeps_to(limit, step) { result.is_at_most(limit) }
+    }
+  }
+
   var stable = copy start, next = step(start), patience = patient_rounds
   while not stable.covers(next) {
     // Each round only adds texts, and gives up at least one of a finite number of facts.
@@ -124,6 +131,28 @@ fn PartialText.halve_ends_shorter_than(self, earlier: PartialText) -> PartialTex
     length: @length,
     middle,
   }
+}
+
+pub spec fn PartialText.is_at_most(self, limit: Int) -> Bool {
+  @length.max is some(most) and most <= limit
+}
+
+// The step keeps to the limit whatever it's given.
+pub spec fn always_keeps_to<E>(
+  limit: Size,
+  step: pure fn(PartialText) -> PartialText fails E,
+) -> Bool {
+  opaque
+  every text: PartialText {
+    step(text) never fails and if step(text) returns next { keeps_to(limit, text, next) }
+  }
+}
+
+// What a round does to the upper limit if each branch either cuts the text to `limit` or less, or
+// doesn't lengthen it. Trimming may leave just a known end of a text that had no upper limit.
+pub spec fn keeps_to(limit: Size, before: PartialText, after: PartialText) -> Bool {
+  if before.length.max is some(most) { return after.is_at_most(max(limit, most)) }
+  after.length.max is none or after.is_at_most(max(limit, before.length.min))
 }
 
 // `history` is a text before a loop, and after each of its rounds so far. Each round that began
