@@ -4,7 +4,6 @@
 - **What is a length?** The spec doesn't say. Lengths and positions here count Unicode code points, so a slice never cuts one in two. A limit in bytes is the same thing only for ASCII text: a name that *always* fits 255 characters may take 1,020 bytes.
 - **Should text in the middle be remembered?** The spec lists only the beginning, ending, length and possible characters. So unknown + "/" + unknown *maybe* contains a slash, though it always does.
 - **Is a piece with a one-character alphabet known?** Here it stays unknown, so that its length never costs memory. So three unknown characters out of "0" only *maybe* equal "000", and a choice between them and "007" has no known beginning. To have it known, repeat a literal.
-- **Should a loop keep a limit that only one branch enforces?** `text.either(text.followed_by(piece).first(12))` settles with no upper limit, though a short start never grows past 12. Keeping it would take a `settle` that tries some limits before it gives them up.
 - **Must hostile templates be quick?** Very repetitive text can take minutes (see Cost in README.md). Ruling that out would take a linear-time search, with its proof.
 
 ## What must always hold
@@ -15,9 +14,12 @@
 5. Text that grows in a loop settles, on a description that holds after any number of rounds.
 6. A definite answer stays definite: where README.md says when I get "always" or "never", I don't get "maybe".
 7. A printed description is one line with no control characters, and two different known texts never print alike.
+8. If my text starts with a limit, and every branch of my loop either cuts it to a limit or doesn't lengthen it, the result keeps the largest of those limits.
 
 ## Other rules
 - Two descriptions stand for independent texts, so an unknown text only maybe equals itself.
 - A slice whose start is past its end is empty. Positions can't be negative: `last` and `drop_last` count from the end.
 - A length's upper limit that would pass 2^56 becomes "no limit", and its lower limit stops at 2^56. No real text is that long.
 - If a loop is still wearing away a known end after 64 rounds, `settle` forgets half of that end in each further round. Its result may then keep less of the end than it could.
+- If a step fails on an upper limit that `settle` only guessed, that limit is passed over, and the loop doesn't fail.
+- If a step says less about a text once that text has an upper limit, as an inner loop very rarely does of the lower limit, `settle` keeps the upper limit, and gives up what it must to stay stable.

@@ -46,7 +46,7 @@ Each question is answered `:always`, `:never` or `:maybe`.
 | `starts_with(text)`, `ends_with(text)`, `contains(text)` | Does it have this literal text there? |
 | `equals(other)` | Are the two real texts the same? `==` compares the descriptions instead |
 
-`:maybe` doesn't promise that both outcomes can happen. A description forgets the order of whatever lies between its beginning and its ending, so the example's `path` only maybe contains ".". For the same reason, `trim` can't tell unknown padding from an unknown piece beside it, and `settle` only keeps a length limit if every branch of the step enforces it.
+`:maybe` doesn't promise that both outcomes can happen. A description forgets the order of whatever lies between its beginning and its ending, so the example's `path` only maybe contains ".". For the same reason, `trim` can't tell unknown padding from an unknown piece beside it.
 
 To read a description, use `length`, `beginning()`, `ending()`, `possible_chars()` and `known()`, which is the text itself if it's fully known. `admits(text)` says whether a real text fits it.
 
@@ -55,6 +55,15 @@ A description prints on one line. In a known text or end, `"` and `\` get a back
 - `Bounds` come from `exactly(n)`, `between(min, max)`, `at_least(min)` and `at_most(max)`.
 - An `Alphabet` comes from `of("abc")`, `range('a', 'z')`, `everything()` or `empty()`, and has `union`, `without` and `complement`.
 - `between` and `range` fail if they run backward, and `unknown` fails if it needs characters and its alphabet has none.
+
+## A loop's length limit
+`settle` is sure to keep an upper limit if the start has one, and every branch of the step does one of these:
+- It never raises the upper limit, as when it leaves the text alone, trims it or drops characters.
+- Its result has a fixed upper limit, as after `first`, `last` or `slice`, even with pieces of limited length added afterwards.
+
+The limit is then no greater than the largest of the start's and those fixed ones. So `settle(literal("id"), text => text.either(text.followed_by(id).first(12)))` has a length of 2 to 12. That goes for a loop inside another too. Other steps may lose a limit, and a loop that can grow forever has none.
+
+To find the limit, `settle` may try your step on upper limits as large as 2^56. So if the step works out lengths itself, use `Bounds.plus` and `times`, which can't overflow.
 
 ## Cost
 An unknown piece costs the same at any length. Known text is stored and copied, and most calls take about a tenth of a second or less on a million known characters. So use `join` for many parts, since each `followed_by` copies all that's known so far. `repeat` spells a known text out, so give it a `limit` if the count isn't trusted, and it fails with `TooLong` past that. Widening by hand takes a round for each character that a loop wears off a known end, which `settle` avoids.
@@ -88,6 +97,7 @@ These hold for every description, and every real text that can fit in memory. Th
 
 **Loops settle.**
 - `settle` ends, and its result holds after any number of rounds, for any step that itself ends and describes what the real round does (`settle_any_loop` in proved.stet passes it an arbitrary one). That your step matches your real loop is up to you. To prove it, call the lemma `every_round_fits` as that function does.
+- `settle`'s result is within any limit that the start is within and that the step keeps to. That's a step which never fails, whose result's upper limit is at most the larger of that limit and its input's, and which gives an unlimited text either no limit, or at most the larger of that limit and the text's lower one (`always_keeps_to`). One such loop, which appends and cuts or else does nothing, is proved whole.
 - `widen` admits all that its two descriptions do, keeps their common ends and each limit that isn't passed, and can't go on changing a description forever. Widening two texts by hand ends too, with each covering its next value.
 
 **Printing is safe.**
@@ -97,7 +107,7 @@ These hold for every description, and every real text that can fit in memory. Th
 The tests run generated programs on both descriptions and real strings, and compare answers with a list of every text of some small templates.
 - That the operations which the proofs speak of are the same as `Str`'s, and that the default whitespace is that of `Str.trim`.
 - That `first`, `last`, `drop_first` and `drop_last` leave out the characters that they can't reach, and that a cut keeps part of the far end when the length is fixed. That trimming takes unknown padding off one side of a known text, and loses nothing where there can't be any. That `trim` keeps both ends of a widened text.
-- How much `settle` keeps of a text that changes, such as a limit that the loop enforces, and that it takes few rounds.
+- That other mixes of the two kinds of branch keep to their limit, and so do nested loops. How much `settle` keeps of a changing text's ends, lower limit and characters, and that it takes few rounds.
 - That `covers` is true of each side of an `either` or a `widen`. It's proved never to be true wrongly, and to be exact about a known text.
 - That a huge unknown piece stays cheap, and so does each question about long, ordinary text. The times under Cost were measured by hand.
 - What a printed description says, including how each character is spelled, and that two different known texts never print alike.

@@ -69,6 +69,12 @@ pub fn settle_appending(start: PartialText, piece: PartialText, limit: Size) -> 
   }
 
   settled = partly.settle(start, text => text.followed_by(piece).first(limit))
+  longer = settled.followed_by(piece)
+  next = longer.first(limit)
+  prove every text: List<Char> {
+    if next.describes(text) { settled.describes(text) }
+  }
+
   prove every first: List<Char>, pieces: List<List<Char>> {
     if start.describes(first) and are_appended(first, pieces, piece, limit) {
       settled.describes(after_rounds(first, pieces, limit))

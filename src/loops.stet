@@ -6,7 +6,8 @@ part of partly
 const patient_rounds = 64
 
 // Describes a text that begins as `start`, after any number of rounds of a loop, including none.
-// `step` does to a description what one round does to the text. It's called several times.
+// `step` does to a description what one round does to the text. It's called many times, and
+// may be tried on upper limits as large as a Size can be, so add lengths with `Bounds.plus`.
 pub fn settle<E>(
   start: PartialText,
   step: pure fn(PartialText) -> PartialText fails E,
@@ -34,6 +35,41 @@ pub fn settle<E>(
     }
   }
 
+  widened = settle_by_widening(start, step)
+  if widened.length.max is not none { return widened }
+  least = start.length.max else return widened
+  find_upper_limit(widened, least, step) else widened
+}
+
+// Like `settle`, but a text that grows only keeps an upper limit if every branch enforces one.
+fn settle_by_widening<E>(
+  start: PartialText,
+  step: pure fn(PartialText) -> PartialText fails E,
+) -> PartialText fails E {
+  claim if succeeds {
+    every text: List<Char> {
+      if start.describes(text) { result.describes(text) }
+    }
+  }
+
+  claim if succeeds { result.covers(step(result)) }
+  claim if succeeds { result.length.min <= start.length.min }
+  claim if succeeds and start.covers(step(start)) {
+    result.prefix == start.prefix
+      and result.suffix == start.suffix
+      and result.length == start.length
+  }
+
+  claim if start.length.max is some(most) and always_keeps_to(most, step) {
+    succeeds and result.length.max == most
+  }
+
+  claim if succeeds and result.length.max is some(most) {
+    every limit: Size {
+      if start.is_at_most(limit) and always_keeps_to(limit, step) { most <= limit }
+    }
+  }
+
   var stable = copy start, next = step(start), patience = patient_rounds
   while not stable.covers(next) {
     // Each round only adds texts, and gives up at least one of a finite number of facts.
@@ -42,8 +78,16 @@ pub fn settle<E>(
     }
 
     invariant if start.covers(step(start)) { stable == start and next == step(start) }
+    invariant next == step(stable)
+    invariant stable.length.min <= start.length.min
+    invariant stable.length.max == start.length.max or stable.length.max is none
+    invariant if start.length.max is some(most) and always_keeps_to(most, step) {
+      stable.length.max == most
+    }
+
     decreases stable.facts_left()
 
+    proof round_keeps_to_limits(stable, next, step)
     wider = stable.widen(next)
     stable = if patience > 0 { wider } else { wider.halve_ends_shorter_than(stable) }
     if patience > 0 { patience -= 1 }
@@ -53,7 +97,85 @@ pub fn settle<E>(
   // Widening gives up limits that the loop itself may enforce, as when it cuts the text short. One
   // more round brings those back.
   tighter = start.either(next)
+  proof round_keeps_to_limits(stable, next, step)
   if tighter.covers(step(tighter)) { tighter } else { stable }
+}
+
+// Looks for an upper limit of `least` or more that `widened` is still stable with.
+//
+// A branch that leaves the text alone hands back whatever limit it's given, and so hides the cuts
+// that the others make. But every limit from the largest cut up holds, so a search can find it.
+fn find_upper_limit<E>(
+  widened: PartialText,
+  least: Size,
+  step: pure fn(PartialText) -> PartialText fails E,
+) -> PartialText? {
+  proved require widened.length.max is none and widened.length.min <= least
+  claim if result is some(found) {
+    found.covers(step(found)) and found.has_texts_of(widened, least)
+  }
+
+  claim every limit: Size {
+    if least <= limit and always_keeps_to(limit, step) {
+      result is some(found) and found.is_at_most(limit)
+    }
+  }
+
+  // Two tries show whether there's anything to find. The first leaves room for a branch that adds
+  // characters and then drops them, which would overflow the largest limit.
+  var low: Int = least, high = (least + bounds.largest) / 2
+  var best = settle_within(widened, high, step)
+  if best is none {
+    (low, high) = (high, bounds.largest)
+    best = try settle_within(widened, high, step)
+  }
+
+  while low < high {
+    invariant least <= low <= high <= bounds.largest
+    invariant best is some(found)
+      and found.is_at_most(high)
+      and found.covers(step(found))
+      and found.has_texts_of(widened, least)
+    invariant every limit: Size {
+      if least <= limit and always_keeps_to(limit, step) { low <= limit }
+    }
+
+    decreases high - low
+
+    // Most limits are near the start's, so the tries spread out from there before they bisect.
+    tried = low + min(16 * (low - least), (high - low) / 2)
+    if settle_within(widened, tried, step) is some(lower) {
+      (best, high) = (lower, tried)
+    } else {
+      low = tried + 1
+    }
+  }
+
+  best
+}
+
+// Settles again from the texts of `widened` that are within `limit`, unless a round passes it. The
+// limit is only a guess, so if the step fails on it, that isn't a failure of the loop.
+fn settle_within<E>(
+  widened: PartialText,
+  limit: Size,
+  step: pure fn(PartialText) -> PartialText fails E,
+) -> PartialText? {
+  proved require widened.length.holds(limit)
+  claim if result is some(found) {
+    found.is_at_most(limit) and found.covers(step(found)) and found.has_texts_of(widened, limit)
+  }
+
+  claim if always_keeps_to(limit, step) { result is not none }
+
+  limited = widened.with_length_in(Bounds.at_most(limit))
+  next = step(limited) catch _ { return none }
+  if limited.covers(next) { return limited }
+  if next.length.reaches(limit + 1) { return none }
+
+  // The limit holds, but the step made something else of the shorter texts, as an inner loop may.
+  settled = settle_by_widening(limited, step) catch _ { return none }
+  if settled.length.reaches(limit + 1) { none } else { settled }
 }
 
 // Whether this description says nothing that `other` doesn't. If so, it admits every text that
@@ -95,6 +217,7 @@ pub fn PartialText.widen(self, next: PartialText) -> PartialText {
     if result.may_use(c) { @may_use(c) or @middle.holds(c) or next.may_use(c) }
   }
 
+  claim result.length.covers(@length)
   claim @covers(next) or result.facts_left() < @facts_left()
 
   if @covers(next) { return self }
@@ -119,7 +242,7 @@ fn PartialText.halve_ends_shorter_than(self, earlier: PartialText) -> PartialTex
     if @describes(text) { result.describes(text) }
   }
 
-  claim result.facts_left() <= @facts_left()
+  claim result.length == @length and result.facts_left() <= @facts_left()
 
   if @is_known() { return self }
   front = if @prefix.size < earlier.prefix.size { @prefix.size / 2 } else { @prefix.size }
@@ -133,6 +256,14 @@ fn PartialText.halve_ends_shorter_than(self, earlier: PartialText) -> PartialTex
   }
 }
 
+// It describes each text of `other` that has at most `limit` characters.
+spec fn PartialText.has_texts_of(self, other: PartialText, limit: Int) -> Bool {
+  every text: List<Char> {
+    if other.describes(text) and text.size <= limit { @describes(text) }
+  }
+}
+
+// It has an upper limit, which is `limit` or less.
 pub spec fn PartialText.is_at_most(self, limit: Int) -> Bool {
   @length.max is some(most) and most <= limit
 }
@@ -153,6 +284,17 @@ pub spec fn always_keeps_to<E>(
 pub spec fn keeps_to(limit: Size, before: PartialText, after: PartialText) -> Bool {
   if before.length.max is some(most) { return after.is_at_most(max(limit, most)) }
   after.length.max is none or after.is_at_most(max(limit, before.length.min))
+}
+
+proof fn round_keeps_to_limits<E>(
+  before: PartialText,
+  after: PartialText,
+  step: pure fn(PartialText) -> PartialText fails E,
+) {
+  require step(before) returns next and next == after
+  claim every limit: Size {
+    if always_keeps_to(limit, step) { keeps_to(limit, before, after) }
+  }
 }
 
 // `history` is a text before a loop, and after each of its rounds so far. Each round that began

@@ -82,11 +82,28 @@ test "a branch that adds characters and drops as many keeps the limit" {
 
 test "keeping a limit doesn't cost a trimmed text its beginning" {
   slash = literal("/")
-  folder = settle(literal("app-12//"), text => {
+  folder = settle(join([literal("app"), number(1, 2), slash]), text => {
     text.either(text.first(60).trim_end(Alphabet.of("/")).followed_by(slash))
   })
 
-  expect folder.beginning() == "app-12" and folder.ending() == "/" and folder.length.max == 8
+  expect folder.beginning() == "app" and folder.ending() == "/" and folder.length.max == 6
+}
+
+test "a step that refuses a guessed limit doesn't fail the loop" {
+  name = settle(literal("id"), text => {
+    _ = Bounds.between(text.length.max else 0, 100)
+    text.followed_by(literal("a"))
+  })
+
+  expect "{name}" == `"id" [a]* (length 2 or more)`
+}
+
+test "a limit is kept even if the step does something new once it has one" {
+  name = settle(literal("id"), text => {
+    if text.length.max == 12 { literal("it") } else { maybe_numbered(text) }
+  })
+
+  expect name.length == Bounds.between(2, 12) and name.admits("id-7") and name.admits("it")
 }
 
 // Generated loops, whose branches are all of the two kinds that are sure to keep a limit.

@@ -260,7 +260,7 @@ test "a choice covers both of its sides" (start: Operand, other: Operand, a: Ste
 
 type Body = List<Step> where it.size <= 3
 
-fn after_round(start: Sample, body: Body) -> Sample {
+fn after_round(start: Sample, body: [Step]) -> Sample {
   var now = copy start
   for step in body { now = after_step(now, step) }
   now
@@ -278,6 +278,24 @@ test "a settled description holds after every round" (start: Operand, body: Body
   for _ in 0..6 {
     expect_fit(sample(settled, now.texts))
     now = after_round(short_ones(settled, now.texts), body)
+  }
+}
+
+// A round whose body is under an `if`.
+fn after_round_or_not(start: Sample, body: [Step]) -> Sample {
+  changed = after_round(start, body)
+  sample(start.described.either(changed.described), start.texts + changed.texts)
+}
+
+test "a limit that a loop keeps holds after every round" (start: Operand, body: Body, n: Position) {
+  cut_body = body + [each(Step.first(n), Step.last(n))]
+  var now = operand_sample(start)
+  settled =
+    partly.settle(now.described, text => after_round_or_not(sample(text, []), cut_body).described)
+  expect (settled.length.max is none) == (now.described.length.max is none)
+  for _ in 0..6 {
+    expect_fit(sample(settled, now.texts))
+    now = after_round_or_not(sample(settled, now.texts), cut_body)
   }
 }
 
