@@ -83,10 +83,11 @@ test "a branch that adds characters and drops as many keeps the limit" {
 test "keeping a limit doesn't cost a trimmed text its beginning" {
   slash = literal("/")
   folder = settle(join([literal("app"), number(1, 2), slash]), text => {
-    text.either(text.first(60).trim_end(Alphabet.of("/")).followed_by(slash))
+    tidied = text.first(60).trim_end(Alphabet.of("/")).followed_by(slash)
+    text.either(tidied).either(join([literal("app"), number(0, 4), slash]))
   })
 
-  expect folder.beginning() == "app" and folder.ending() == "/" and folder.length.max == 6
+  expect folder.beginning() == "app" and folder.ending() == "/" and folder.length.max == 8
 }
 
 test "a step that refuses a guessed limit doesn't fail the loop" {
