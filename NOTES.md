@@ -1,11 +1,5 @@
 # Notes
 
-## Open questions about the spec
-- **What is a length?** The spec doesn't say. Lengths and positions here count Unicode code points, so a slice never cuts one in two. A limit in bytes is the same thing only for ASCII text: a name that *always* fits 255 characters may take 1,020 bytes.
-- **Should text in the middle be remembered?** The spec lists only the beginning, ending, length and possible characters. So unknown + "/" + unknown *maybe* contains a slash, though it always does.
-- **Is a piece with a one-character alphabet known?** Here it stays unknown, so that its length never costs memory. So three unknown characters out of "0" only *maybe* equal "000", and a choice between them and "007" has no known beginning. To have it known, repeat a literal.
-- **Must hostile templates be quick?** Very repetitive text can take minutes (see Cost in README.md). Ruling that out would take a linear-time search, with its proof.
-
 ## What must always hold
 1. Any real text that the same operations produce fits the description that I got.
 2. "Always" is true of every text that fits, and "never" is true of none.
@@ -22,4 +16,4 @@
 - A length's upper limit that would pass 2^56 becomes "no limit", and its lower limit stops at 2^56. No real text is that long.
 - If a loop is still wearing away a known end after 64 rounds, `settle` forgets half of that end in each further round. Its result may then keep less of the end than it could.
 - If a step fails on an upper limit that `settle` only guessed, that limit is passed over, and the loop doesn't fail.
-- If a step says less about a text once that text has an upper limit, as an inner loop very rarely does of the lower limit, `settle` keeps the upper limit, and gives up what it must to stay stable.
+- If a step says less about a text once that text has an upper limit, as an inner loop very rarely does of an end or the lower limit, `settle` keeps the upper limit, and gives up what it must to stay stable.

@@ -46,7 +46,9 @@ Each question is answered `:always`, `:never` or `:maybe`.
 | `starts_with(text)`, `ends_with(text)`, `contains(text)` | Does it have this literal text there? |
 | `equals(other)` | Are the two real texts the same? `==` compares the descriptions instead |
 
-`:maybe` doesn't promise that both outcomes can happen. A description forgets the order of whatever lies between its beginning and its ending, so the example's `path` only maybe contains ".". For the same reason, `trim` can't tell unknown padding from an unknown piece beside it.
+`:maybe` doesn't promise that both outcomes can happen. A description forgets the order of whatever lies between its beginning and its ending, so the example's `path` only maybe contains ".", and unknown + "/" + unknown only maybe contains a slash. For the same reason, `trim` can't tell unknown padding from an unknown piece beside it.
+
+A piece with a one-character alphabet stays unknown, so three characters out of "0" only maybe equal "000". To have it known, as when you pad with zeros, repeat a literal instead: `literal("0").repeat(Bounds.exactly(3))`.
 
 To read a description, use `length`, `beginning()`, `ending()`, `possible_chars()` and `known()`, which is the text itself if it's fully known. `admits(text)` says whether a real text fits it.
 
@@ -55,6 +57,17 @@ A description prints on one line. In a known text or end, `"` and `\` get a back
 - `Bounds` come from `exactly(n)`, `between(min, max)`, `at_least(min)` and `at_most(max)`.
 - An `Alphabet` comes from `of("abc")`, `range('a', 'z')`, `everything()` or `empty()`, and has `union`, `without` and `complement`.
 - `between` and `range` fail if they run backward, and `unknown` fails if it needs characters and its alphabet has none.
+
+## Limits in bytes
+Lengths count code points, and each takes up to four bytes in UTF-8. So a name that always fits 255 may take 1,020 bytes. To be sure of a limit in bytes, also ask whether the name uses only ASCII.
+
+```stet
+test "a name fits in 255 bytes" {
+  name = unknown(Bounds.between(1, 255), Alphabet.range('a', 'z'))
+  ascii = Alphabet.range('\u{0}', '\u{7f}')
+  expect name.has_length(Bounds.at_most(255)) == :always and name.uses_only(ascii) == :always
+}
+```
 
 ## A loop's length limit
 `settle` is sure to keep an upper limit if the start has one, and every branch of the step does one of these:
@@ -67,6 +80,8 @@ To find the limit, `settle` may try your step on upper limits as large as 2^56. 
 
 ## Cost
 An unknown piece costs the same at any length. Known text is stored and copied, and most calls take about a tenth of a second or less on a million known characters. So use `join` for many parts, since each `followed_by` copies all that's known so far. `repeat` spells a known text out, so give it a `limit` if the count isn't trusted, and it fails with `TooLong` past that. Widening by hand takes a round for each character that a loop wears off a known end, which `settle` avoids.
+
+When `settle` has to search for a limit, it calls the step about 10 more times for a limit of 12, and about 40 for a billion. Either takes well under a millisecond on short text. Those counts can multiply in nested loops: with a limit of a billion at each level, three levels can take 35 ms, and four 1.5 seconds.
 
 Very repetitive text is slower, so limit the size of templates that aren't trusted. There a search or a comparison can take as long as the product of the two known lengths. `contains` can take the cube of the part's length if both ends repeat it too, which is about 10 seconds for runs of 8,000 spaces.
 

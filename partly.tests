@@ -21,6 +21,16 @@ test "a length counts characters and not bytes" {
   expect not unknown(Bounds.exactly(2)).admits("é")
 }
 
+test "a name that fits a limit and uses only ASCII fits it in bytes" {
+  ascii = Alphabet.range('\u{0}', '\u{7f}')
+  name = unknown(Bounds.between(1, 255), Alphabet.range('a', 'z'))
+  expect name.has_length(Bounds.at_most(255)) == :always and name.uses_only(ascii) == :always
+
+  title = unknown(Bounds.between(1, 255))
+  widest = "😀".repeat(255)
+  expect title.admits(widest) and widest.size == 1020 and title.uses_only(ascii) == :maybe
+}
+
 test "a piece with no room or no characters is the empty text" {
   expect unknown(Bounds.exactly(0)) == literal("")
   expect unknown(Bounds.at_most(5), Alphabet.empty()) == literal("")
