@@ -38,7 +38,8 @@ pub fn settle<E>(
   widened = settle_by_widening(start, step)
   if widened.length.max is not none { return widened }
   least = start.length.max else return widened
-  find_upper_limit(widened, least, step) else widened
+  if find_upper_limit(widened, least, step) is some(limited) { return limited }
+  widened
 }
 
 // Like `settle`, but a text that grows only keeps an upper limit if every branch enforces one.
