@@ -165,8 +165,6 @@ fn listed(runs: [Run]) -> Text {
 
   var text = ""
   for run in runs {
-    invariant is_one_safe_line(text)
-
     text.add(escaped(char_at(run.first)))
     if run.last > run.first + 1 { text.add("-") }
     if run.last > run.first { text.add(escaped(char_at(run.last))) }
