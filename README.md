@@ -112,7 +112,7 @@ These hold for every description, and every real text that can fit in memory. Th
 
 **Loops settle.**
 - `settle` ends, and its result holds after any number of rounds, for any step that itself ends and describes what the real round does (`settle_any_loop` in proved.stet passes it an arbitrary one). That your step matches your real loop is up to you. To prove it, call the lemma `every_round_fits` as that function does.
-- `settle`'s result is within any limit that the start is within and that the step keeps to. That's a step which never fails, whose result's upper limit is at most the larger of that limit and its input's, and which gives an unlimited text either no limit, or at most the larger of that limit and the text's lower one (`always_keeps_to`). One such loop, which appends and cuts or else does nothing, is proved whole.
+- `settle`'s result is within any limit that the start is within and that the step keeps to. That's a step which never fails, whose result's upper limit is at most the larger of that limit and its input's, and which gives an unlimited text either no limit, or at most the larger of that limit and the text's lower one (`always_keeps_to`). A loop that either appends a piece and cuts with `first`, or does nothing, is proved to keep its limit.
 - `widen` admits all that its two descriptions do, keeps their common ends and each limit that isn't passed, and can't go on changing a description forever. Widening two texts by hand ends too, with each covering its next value.
 
 **Printing is safe.**
