@@ -1,5 +1,7 @@
 // Sets of characters. One is kept as runs of neighbors, so a large one costs no more than a small.
 
+part pairs
+
 // A character's rank is its place among all characters. That's its code point, less the gap that
 // Unicode leaves for surrogates, so every rank belongs to a character and no run can be hollow.
 const gap_start = 0xd800
@@ -126,6 +128,41 @@ pub fn Alphabet.overlaps(self, other: Alphabet) -> Bool {
   claim result == any c: Char { @holds(c) and other.holds(c) }
 
   not @complement().covers(other)
+}
+
+// The characters that are in both. It's quick if either is small, however large the other is.
+pub fn common(a: Alphabet, b: Alphabet) -> Alphabet {
+  claim every c: Char { result.holds(c) == (a.holds(c) and b.holds(c)) }
+
+  (few, many) = if a.runs.size <= b.runs.size {
+    (a.runs[..], b.runs[..])
+  } else {
+    (b.runs[..], a.runs[..])
+  }
+
+  var found = List<Run>()
+  for at, run in few {
+    invariant every n: Rank { spans(found, n) == (spans(few[..at], n) and spans(many, n)) }
+
+    found.append(clipped(many, run))
+  }
+
+  merged(found)
+}
+
+// The parts of these runs that are within `limits`.
+fn clipped(runs: [Run], limits: Run) -> List<Run> {
+  proved require are_apart(runs)
+  claim every n: Rank {
+    spans(result, n) == (spans(runs, n) and limits.first <= n <= limits.last)
+  }
+
+  from = runs.partition_point(run => run.last < limits.first)
+  to = runs.partition_point(run => run.first <= limits.last)
+  runs[from..to].map(run => Run {
+    first: max(run.first, limits.first),
+    last: min(run.last, limits.last),
+  })
 }
 
 // Joins the runs that overlap or touch.

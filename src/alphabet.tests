@@ -32,5 +32,55 @@ test "alphabets agree with plain lists" (a: List<Char>, b: List<Char>, extra: Ch
     expect left.has(c) == a.has(c) and left.complement().has(c) != a.has(c)
     expect left.union(right).has(c) == (a.has(c) or b.has(c))
     expect left.without(right).has(c) == (a.has(c) and not b.has(c))
+    expect common(left, right).has(c) == (a.has(c) and b.has(c))
   }
+}
+
+// Neighbors, so that rows can be joined, and both ends of Unicode.
+table Letter | char: Char {
+  lowest     | '\u{0}'
+  a          | 'a'
+  b          | 'b'
+  c          | 'c'
+  e          | 'e'
+  highest    | '\u{10ffff}'
+}
+
+type Word = List<Letter> where it.size <= 6
+
+// The pairs of a text, and those across two alphabets.
+data Recipe { text: Word, lefts: Word, rights: Word }
+
+fn chars_of(word: Word) -> List<Char> { word.map(letter => letter.char) }
+
+fn Recipe.pairs(self) -> Pairs {
+  across = Pairs.across(Alphabet.of_chars(chars_of(@lefts)), Alphabet.of_chars(chars_of(@rights)))
+  Pairs.of_chars(chars_of(@text)).union(across)
+}
+
+fn Recipe.plain(self) -> Set<(Letter, Letter)> {
+  var found = Set.of(@lefts.flat_map(a => @rights.map(b => (a, b))))
+  for at in 1..@text.size { found.add((@text[at - 1], @text[at])) }
+  found
+}
+
+test "pairs agree with plain sets" (left: Recipe, right: Recipe) {
+  (ours, theirs) = (left.pairs(), right.pairs())
+  expect ours.covers(theirs) == left.plain().has_all(right.plain())
+  for a in Letter.all {
+    for b in Letter.all {
+      (in_left, in_right) = (left.plain().has((a, b)), right.plain().has((a, b)))
+      expect ours.has(a.char, b.char) == in_left
+      expect ours.union(theirs).has(a.char, b.char) == (in_left or in_right)
+      expect ours.intersection(theirs).has(a.char, b.char) == (in_left and in_right)
+    }
+  }
+}
+
+test "pairs are the same however they were put together" (left: Recipe, right: Recipe) {
+  (ours, theirs) = (left.pairs(), right.pairs())
+  expect ours.union(theirs) == theirs.union(ours)
+  expect ours.union(theirs).intersection(ours) == ours
+  expect Pairs.of_chars(['a', 'a', 'b', 'b', 'a'])
+    == Pairs.across(Alphabet.of("ab"), Alphabet.of("ab"))
 }
