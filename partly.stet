@@ -7,12 +7,14 @@
 pub module
 
 part src/combining, src/repeating, src/slicing, src/trimming, src/questions, src/places, src/loops
+part src/outlines
 
 // Lengths and positions come from templates, so no size may overflow or reach out of range.
 must only panic explicitly
 
-import ./src/alphabet
+import ./src/alphabet { Pairs }
 import ./src/bounds
+import ./src/neighbors { Neighbors }
 
 pub type Alphabet = alphabet.Alphabet
 pub type BackwardRange = alphabet.BackwardRange
@@ -28,12 +30,15 @@ pub type PartialText {
   // The characters that may stand between the prefix and the suffix. Leaving those two out of it is
   // what lets a slice of "users/" + digits be free of slashes.
   middle: Alphabet,
+  // A fully known text doesn't store these, and nor does an outline that's still being worked on.
+  neighbors: Neighbors? = none,
 }
   claim @prefix.size <= @length.min and @suffix.size <= @length.min
   // If the two ends leave nothing unknown, then each of them has been filled out.
   claim if @length.max == @length.min and @prefix.size + @suffix.size >= @length.min {
     @prefix.size == @length.min and @prefix == @suffix and @middle == Alphabet.empty()
   }
+  claim if @length.max == @prefix.size { @neighbors is none }
 
 // `==` compares two descriptions, and not the texts that they stand for.
 pub PartialText is Equal
@@ -75,7 +80,10 @@ pub fn unknown(length: Bounds, chars: Alphabet = Alphabet.everything()) -> Parti
     }
   }
 
-  if not chars.is_empty() { return shaped([], [], length, chars) }
+  if not chars.is_empty() {
+    return shaped([], [], length, chars).within(Neighbors.among(chars))
+  }
+
   if length.min > 0 { fail EmptyAlphabet {} }
   spelled([])
 }
@@ -143,6 +151,7 @@ fn PartialText.is_known(self) -> Bool {
 fn PartialText.admits_chars(self, text: [Char]) -> Bool {
   claim result == @describes(text)
 
+  if @neighbors is some(stored) and not stored.allow(text) { return false }
   @length.has(text.size) and every at, c in text { @allows(c, at, text.size) }
 }
 
@@ -187,17 +196,18 @@ fn PartialText.with_length_in(self, limits: Bounds) -> PartialText {
   claim result.length == (@length.intersection(limits) else @length) and result.uses_chars_of(self)
 
   length = @length.intersection(limits) else return self
-  shaped(@prefix, @suffix, length, @middle)
+  outline = shaped(@prefix, @suffix, length, @middle)
+  if @neighbors is some(stored) { outline.within(stored) } else { outline }
 }
 
-// Builds a description, and notices if its two ends leave nothing unknown.
+// Builds an outline, and notices if its two ends leave nothing unknown.
 fn shaped(prefix: [Char], suffix: [Char], length: Bounds, middle: Alphabet) -> PartialText {
   proved require prefix.size <= length.min and suffix.size <= length.min
   claim every text: List<Char> {
     if has_shape(text, prefix, suffix, length, middle) { result.describes(text) }
   }
 
-  claim result.length == length
+  claim result.length == length and result.neighbors is none
   claim if length.max == length.min and prefix.size + suffix.size >= length.min {
     result.is_exactly(prefix + suffix[prefix.size + suffix.size - length.min..])
   } else {
@@ -246,6 +256,7 @@ fn quoted(chars: [Char]) -> Text {
 // What a description means. Every claim in the package is written in terms of this.
 pub spec fn PartialText.describes(self, text: [Char]) -> Bool {
   has_shape(text, @prefix, @suffix, @length, @middle)
+    and if @neighbors is some(stored) { stored.hold_for(text) } else { true }
 }
 
 spec fn has_shape(

@@ -184,7 +184,9 @@ test "trimming takes unknown padding off a known text" {
 
 test "trimming an unknown piece may leave nothing of it" {
   zeros = Alphabet.of("0")
-  expect number(3, 5).trim_start(zeros) == number(0, 5)
+  trimmed = number(3, 5).trim_start(zeros)
+  expect trimmed.outline() == number(0, 5).outline()
+  expect trimmed.starts_with("0") == :never and trimmed.admits("") and trimmed.admits("10000")
   expect "{number(3, 5).followed_by(literal("05")).trim_start(zeros)}"
     == `[0-9]* "5" (length 1 to 7)`
 }

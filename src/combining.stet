@@ -33,9 +33,12 @@ pub fn PartialText.followed_by(self, next: PartialText) -> PartialText {
   left = @chars_inside(@prefix.size, suffix.size - next.suffix.size)
   right = next.chars_inside(prefix.size - @prefix.size, next.suffix.size)
   length = @length.plus(next.length)
-  middle = left.union(right)
+  outline = shaped(prefix, suffix, length, left.union(right))
+  if outline.is_known() { return outline }
 
-  shaped(prefix, suffix, length, middle)
+  neighbors =
+    @all_neighbors().followed_by(next.all_neighbors(), @length.min == 0, next.length.min == 0)
+  PartialText { ..outline, neighbors }
 }
 
 // All the parts, one after another.
@@ -120,7 +123,9 @@ pub fn PartialText.either(self, other: PartialText) -> PartialText {
     @is_known() and other.is_exactly(@prefix)
   }
 
-  shaped(prefix, suffix, length, middle)
+  outline = shaped(prefix, suffix, length, middle)
+  if outline.is_known() { return outline }
+  PartialText { ..outline, neighbors: @all_neighbors().either(other.all_neighbors()) }
 }
 
 pub spec fn describe_each(parts: [PartialText], texts: [List<Char>]) -> Bool {

@@ -194,6 +194,7 @@ pub fn PartialText.covers(self, other: PartialText) -> Bool {
     and other.prefix.starts_with(@prefix)
     and other.suffix.ends_with(@suffix)
     and @middle.covers(other.chars_inside(@prefix.size, @suffix.size))
+    and if @neighbors is some(stored) { stored.covers(other.all_neighbors()) } else { true }
 }
 
 // Like `either`, but gives up a limit on the length as soon as `next` passes it. Widening again and
@@ -249,12 +250,7 @@ fn PartialText.halve_ends_shorter_than(self, earlier: PartialText) -> PartialTex
   front = if @prefix.size < earlier.prefix.size { @prefix.size / 2 } else { @prefix.size }
   back = if @suffix.size < earlier.suffix.size { @suffix.size / 2 } else { @suffix.size }
   middle = @middle.union(@chars_inside(front, back))
-  PartialText {
-    prefix: @prefix[..front],
-    suffix: @suffix.last_items(back),
-    length: @length,
-    middle,
-  }
+  PartialText { ..self, prefix: @prefix[..front], suffix: @suffix.last_items(back), middle }
 }
 
 // It describes each text of `other` that has at most `limit` characters.

@@ -58,7 +58,13 @@ pub fn PartialText.starts_with(self, part: Str) -> Answer {
   claim (result == :always) == @prefix.starts_with(part.char_list())
   claim if result == :maybe { @has_place_at_start(part.char_list(), @length) }
 
-  @starts_with_chars(part.char_list())
+  chars = part.char_list()
+  answer = @starts_with_chars(chars)
+  if answer == :maybe and @neighbors is some(stored) and not stored.allow_at_start(chars) {
+    return :never
+  }
+
+  answer
 }
 
 pub fn PartialText.ends_with(self, part: Str) -> Answer {
@@ -75,7 +81,12 @@ pub fn PartialText.ends_with(self, part: Str) -> Answer {
   chars = part.char_list()
   proof places_mirrored(self, @reversed(), chars)
 
-  @reversed().starts_with_chars(chars.reversed())
+  answer = @reversed().starts_with_chars(chars.reversed())
+  if answer == :maybe and @neighbors is some(stored) and not stored.allow_at_end(chars) {
+    return :never
+  }
+
+  answer
 }
 
 pub fn PartialText.contains(self, part: Str) -> Answer {
@@ -90,6 +101,7 @@ pub fn PartialText.contains(self, part: Str) -> Answer {
 
   chars = part.char_list()
   if @has_in_an_end(chars) { return :always }
+  if @neighbors is some(stored) and not stored.allow_inside(chars) { return :never }
 
   // Any other occurrence starts in the prefix, ends in the suffix, or lies between the two.
   mirror = @reversed()
@@ -136,6 +148,8 @@ pub fn PartialText.equals(self, other: PartialText) -> Answer {
     return if @prefix == other.prefix { :always } else { :never }
   }
 
+  if other.is_known() and not @admits_chars(other.prefix) { return :never }
+  if @is_known() and not other.admits_chars(@prefix) { return :never }
   length = @length_if_equal(other) else return :never
 
   // A place at the start of the mirror image is a place at the end of this text.

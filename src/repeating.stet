@@ -58,7 +58,9 @@ pub fn PartialText.repeat(self, count: Bounds, limit: Size = 1 << 48) -> Partial
     copies_at_both_ends(text, n, copies)
   }
 
-  shaped(prefix, suffix, length, middle)
+  outline = shaped(prefix, suffix, length, middle)
+  if outline.is_known() { return outline }
+  PartialText { ..outline, neighbors: @all_neighbors().repeated(count) }
 }
 
 proof fn copies_at_both_ends(text: [Char], n: Int, copies: Int) {

@@ -46,7 +46,7 @@ pub fn PartialText.first(self, n: Size) -> PartialText {
   length = Bounds { min: min(@length.min, n), max: n }
   middle = @chars_inside(prefix.size, least_cut + kept)
 
-  shaped(prefix, suffix, length, middle)
+  shaped(prefix, suffix, length, middle).as_start_of(self)
 }
 
 // What follows the first n characters.
@@ -60,12 +60,13 @@ pub fn PartialText.drop_first(self, n: Size) -> PartialText {
   claim result.suffix == last_of(@suffix, result.length.min)
   claim result.length == @length.minus(n) and result.uses_chars_of(self)
 
+  if n == 0 { return self }
   length = @length.minus(n)
   prefix = @prefix[min(n, @prefix.size)..]
   suffix = @suffix.last_items(length.min)
   middle = @chars_inside(n + prefix.size, suffix.size)
 
-  shaped(prefix, suffix, length, middle)
+  shaped(prefix, suffix, length, middle).as_end_of(self)
 }
 
 // The last n characters, or all of them if there are fewer.
@@ -78,7 +79,8 @@ pub fn PartialText.last(self, n: Size) -> PartialText {
   claim result.suffix == last_of(@suffix, n)
   claim result.length == cut_to(@length, n) and result.uses_chars_of(self)
 
-  @reversed().first(n).reversed()
+  if not @length.reaches(n + 1) { return self }
+  @reversed().first(n).reversed().as_end_of(self)
 }
 
 // What comes before the last n characters.
@@ -92,10 +94,11 @@ pub fn PartialText.drop_last(self, n: Size) -> PartialText {
   claim result.prefix == first_of(@prefix, result.length.min)
   claim result.length == @length.minus(n) and result.uses_chars_of(self)
 
-  @reversed().drop_first(n).reversed()
+  if n == 0 { return self }
+  @reversed().drop_first(n).reversed().as_start_of(self)
 }
 
-// Lets each operation on the beginning serve for the ending too.
+// The outline's mirror image, which lets each operation on the beginning serve for the ending too.
 fn PartialText.reversed(self) -> PartialText {
   claim every text: List<Char> {
     if @describes(text) { result.describes(text.reversed()) }
@@ -104,7 +107,12 @@ fn PartialText.reversed(self) -> PartialText {
   claim if @is_known() { result.is_exactly(@prefix.reversed()) }
   claim every c: Char { result.may_use(c) == @may_use(c) }
 
-  PartialText { ..self, prefix: @suffix.reversed(), suffix: @prefix.reversed() }
+  PartialText {
+    prefix: @suffix.reversed(),
+    suffix: @prefix.reversed(),
+    length: @length,
+    middle: @middle,
+  }
 }
 
 // At some length, the character can stand at one of the positions in from..to.

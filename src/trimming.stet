@@ -16,27 +16,9 @@ pub fn PartialText.trim(self, chars: Alphabet = whitespace) -> PartialText {
       and result.suffix.ends_with(trimmed(@suffix, chars))
   }
 
-  // Known padding comes off the end first, or trimming the start could mix it into the middle.
-  padding = count_leading(@suffix.reversed(), chars)
-  prove every text: List<Char> {
-    if @describes(text) {
-      trimmed(without_last(text, padding), chars) == trimmed(text, chars)
-    }
-  } by {
-    padding_is_ignored(text, padding, chars)
-  }
-
-  unpadded = @reversed().with_room_for_padding(chars).drop_first(padding).reversed()
-  started = unpadded.trim_start(chars)
-  prove if @is_untangled() {
-    unpadded.is_untangled()
-      and unpadded.suffix.ends_with(trimmed_end(@suffix, chars))
-      and unpadded.prefix.starts_with(trimmed_end(@prefix, chars))
-  }
-
-  proof end_survives_trim(@prefix, unpadded.prefix, started.prefix, chars)
-  proof end_survives_trim(@suffix, unpadded.suffix, started.suffix, chars)
-  started.trim_end(chars)
+  if not @may_start_padded(chars) { return @trim_end(chars) }
+  if not @may_end_padded(chars) { return @trim_start(chars) }
+  @strip(chars).as_trimmed(self, chars.complement(), chars.complement())
 }
 
 pub fn PartialText.trim_start(self, chars: Alphabet = whitespace) -> PartialText {
@@ -53,11 +35,8 @@ pub fn PartialText.trim_start(self, chars: Alphabet = whitespace) -> PartialText
 
   claim if @has_room_for_middle() { result.suffix.ends_with(trimmed_start(@suffix, chars)) }
 
-  padding = count_leading(@prefix, chars)
-  rest = @with_room_for_padding(chars).drop_first(padding)
-
-  if not rest.may_start_with_any(chars) { return rest }
-  rest.trim_unknown_start(chars)
+  if not @may_start_padded(chars) { return self }
+  @strip_start(chars).as_trimmed(self, chars.complement(), @last_chars())
 }
 
 pub fn PartialText.trim_end(self, chars: Alphabet = whitespace) -> PartialText {
@@ -72,7 +51,101 @@ pub fn PartialText.trim_end(self, chars: Alphabet = whitespace) -> PartialText {
     result.prefix.starts_with(trimmed_end(@prefix, chars))
   }
 
-  @reversed().trim_start(chars).reversed()
+  if not @may_end_padded(chars) { return self }
+  @strip_end(chars).as_trimmed(self, @first_chars(), chars.complement())
+}
+
+fn PartialText.may_start_padded(self, chars: Alphabet) -> Bool {
+  @prefix.first_items(1).any(c => chars.has(c)) or @first_chars().overlaps(chars)
+}
+
+fn PartialText.may_end_padded(self, chars: Alphabet) -> Bool {
+  @suffix.last_items(1).any(c => chars.has(c)) or @last_chars().overlaps(chars)
+}
+
+// Adds to the outline of what trimming left of `whole`, which starts and ends within these.
+fn PartialText.as_trimmed(
+  take self,
+  whole: PartialText,
+  first: Alphabet,
+  last: Alphabet,
+) -> PartialText {
+  if @is_known() { return self }
+  @within(Neighbors { ..whole.all_neighbors(), first, last })
+}
+
+// The outline of `trim`.
+fn PartialText.strip(self, chars: Alphabet) -> PartialText {
+  claim every text: List<Char> {
+    if @describes(text) { result.describes(trimmed(text, chars)) }
+  }
+
+  claim if @is_known() { result.is_exactly(trimmed(@prefix, chars)) }
+  claim result.is_no_longer_than(self) and result.uses_chars_of(self)
+  claim if @is_untangled() {
+    result.prefix.starts_with(trimmed(@prefix, chars))
+      and result.suffix.ends_with(trimmed(@suffix, chars))
+  }
+
+  // Known padding comes off the end first, or trimming the start could mix it into the middle.
+  padding = count_leading(@suffix.reversed(), chars)
+  prove every text: List<Char> {
+    if @describes(text) {
+      trimmed(without_last(text, padding), chars) == trimmed(text, chars)
+    }
+  } by {
+    padding_is_ignored(text, padding, chars)
+  }
+
+  unpadded = @reversed().with_room_for_padding(chars).drop_first(padding).reversed()
+  started = unpadded.strip_start(chars)
+  prove if @is_untangled() {
+    unpadded.is_untangled()
+      and unpadded.suffix.ends_with(trimmed_end(@suffix, chars))
+      and unpadded.prefix.starts_with(trimmed_end(@prefix, chars))
+  }
+
+  proof end_survives_trim(@prefix, unpadded.prefix, started.prefix, chars)
+  proof end_survives_trim(@suffix, unpadded.suffix, started.suffix, chars)
+  started.strip_end(chars)
+}
+
+// The outline of `trim_start`.
+fn PartialText.strip_start(self, chars: Alphabet) -> PartialText {
+  claim every text: List<Char> {
+    if @describes(text) { result.describes(trimmed_start(text, chars)) }
+  }
+
+  claim if @is_known() { result.is_exactly(trimmed_start(@prefix, chars)) }
+  claim result.is_no_longer_than(self) and result.uses_chars_of(self)
+  claim result.prefix.starts_with(trimmed_start(@prefix, chars))
+  claim if @is_untangled() {
+    result.is_untangled() and result.suffix.ends_with(trimmed_start(@suffix, chars))
+  }
+
+  claim if @has_room_for_middle() { result.suffix.ends_with(trimmed_start(@suffix, chars)) }
+
+  padding = count_leading(@prefix, chars)
+  rest = @outline().with_room_for_padding(chars).drop_first(padding)
+
+  if not rest.may_start_with_any(chars) { return rest }
+  rest.trim_unknown_start(chars)
+}
+
+// The outline of `trim_end`.
+fn PartialText.strip_end(self, chars: Alphabet) -> PartialText {
+  claim every text: List<Char> {
+    if @describes(text) { result.describes(trimmed_end(text, chars)) }
+  }
+
+  claim if @is_known() { result.is_exactly(trimmed_end(@prefix, chars)) }
+  claim result.is_no_longer_than(self) and result.uses_chars_of(self)
+  claim result.suffix.ends_with(trimmed_end(@suffix, chars))
+  claim if @is_untangled() or @has_room_for_middle() {
+    result.prefix.starts_with(trimmed_end(@prefix, chars))
+  }
+
+  @reversed().strip_start(chars).reversed()
 }
 
 // The same texts, with a lower limit that keeps the prefix's padding clear of what a trim leaves of
@@ -158,7 +231,7 @@ proof fn padding_is_ignored(text: [Char], padding: Size, chars: Alphabet) {
   claim trimmed(without_last(text, padding), chars) == trimmed(text, chars)
 }
 
-// Follows one known end through the three stages of `trim`.
+// Follows one known end through the three stages of `strip`.
 proof fn end_survives_trim(
   end: List<Char>,
   unpadded: List<Char>,

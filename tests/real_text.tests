@@ -324,3 +324,146 @@ test "two texts that are widened by hand hold after every round" (
     (a, b) = after_crossing(short_ones(wide_a, a.texts), short_ones(wide_b, b.texts), first, second)
   }
 }
+
+// The first characters, last characters and pairs that a text may have, or that some texts do.
+data Seen { first: Set<Text>, last: Set<Text>, pairs: Set<Text> }
+
+fn not_ruled_out(described: PartialText) -> Seen {
+  letters: List<Text> = Letter.all.map(letter => letter.text)
+  Seen {
+    first: Set.of(letters.filter(c => described.starts_with(c) != :never)),
+    last: Set.of(letters.filter(c => described.ends_with(c) != :never)),
+    pairs: Set.of(pairs(letters, letters).filter(pair => described.contains(pair) != :never)),
+  }
+}
+
+fn seen_in(texts: [Text]) -> Seen {
+  letters: List<Text> = Letter.all.map(letter => letter.text)
+  Seen {
+    first: Set.of(letters.filter(c => texts.any(text => text.starts_with(c)))),
+    last: Set.of(letters.filter(c => texts.any(text => text.ends_with(c)))),
+    pairs: Set.of(pairs(letters, letters).filter(pair => texts.any(text => text.contains(pair)))),
+  }
+}
+
+// Enough of the texts to show each first character, last character and pair, and the empty text.
+fn telling_ones(texts: [Text]) -> List<Text> {
+  var kept: List<Text> = texts.filter(text => text.is_empty()).first_items(1)
+  for text in texts {
+    if seen_in(kept + [text]) != seen_in(kept) { kept.push(text) }
+  }
+
+  kept
+}
+
+type Link = append(Piece) | prepend(Piece) | either(Piece) | double
+type Links = List<Link> where it.size <= 5
+
+fn linked(now: Sample, link: Link) -> Sample {
+  (a, b) = match link {
+    :append(piece) | :either(piece) => (copy now, piece_sample(piece))
+    :prepend(piece) => (piece_sample(piece), copy now)
+    :double => (copy now, copy now)
+  }
+
+  if link is :either(_) {
+    return Sample { described: a.described.either(b.described), texts: a.texts + b.texts }
+  }
+
+  texts = pairs(telling_ones(a.texts), telling_ones(b.texts))
+  Sample { described: a.described.followed_by(b.described), texts }
+}
+
+fn after_links(start: Sample, links: [Link]) -> Sample {
+  var now = copy start
+  for link in links { now = linked(now, link) }
+  now
+}
+
+test "joining and choosing rule out all that no real text has" (start: Piece, links: Links) {
+  built = after_links(piece_sample(start), links)
+  expect not_ruled_out(built.described) == seen_in(built.texts)
+}
+
+test "a loop that only adds text rules out all that no real text has" (start: Piece, links: Links) {
+  var now = piece_sample(start)
+  adding = links.filter(link => link is not :either(_))
+  settled = partly.settle(
+    now.described,
+    text => text.either(after_links(sample(text, []), adding).described),
+  )
+
+  for _ in 0..3 {
+    now.texts = telling_ones(now.texts + after_links(now, adding).texts)
+  }
+
+  expect not_ruled_out(settled) == seen_in(now.texts)
+}
+
+fn with_seam(left: Seen, right: Seen) -> Set<Text> {
+  left.pairs.union(right.pairs).union(Set.of(pairs(left.last.keys(), right.first.keys())))
+}
+
+test "a join or a repeat only adds what can meet at the seam" (start: Operand, a: Steps, b: Steps) {
+  (left, right) = (final_sample(start, a).described, final_sample(start, b).described)
+  (ours, theirs) = (not_ruled_out(left), not_ruled_out(right))
+  expect not_ruled_out(left.followed_by(right)) == Seen {
+    first: if left.length.min == 0 { ours.first.union(theirs.first) } else { ours.first },
+    last: if right.length.min == 0 { ours.last.union(theirs.last) } else { theirs.last },
+    pairs: with_seam(ours, theirs),
+  }
+
+  expect not_ruled_out(left.repeat(Bounds.at_most(1))) == ours
+  expect not_ruled_out(left.repeat(Bounds.at_least(0)))
+    == Seen { ..ours, pairs: with_seam(ours, ours) }
+}
+
+test "a cut or a trim adds nothing but at the end that it works on" (
+  start: Operand,
+  steps: Steps,
+  n: Position,
+  padding: Padding,
+) {
+  whole = final_sample(start, steps).described
+  (had, chars) = (not_ruled_out(whole), Alphabet.of(padding.text))
+  starts: List<PartialText> = [
+    whole.first(n),
+    whole.slice(0, n),
+    whole.drop_last(n),
+    whole.trim_end(chars),
+  ]
+  ends: List<PartialText> = [whole.last(n), whole.drop_first(n), whole.trim_start(chars)]
+  for part in starts { expect had.first.has_all(not_ruled_out(part).first) }
+  for part in ends { expect had.last.has_all(not_ruled_out(part).last) }
+  for part in starts + ends + [whole.slice(1, n), whole.trim(chars)] {
+    expect had.pairs.has_all(not_ruled_out(part).pairs)
+  }
+
+  expect whole.drop_first(0) == whole and whole.drop_last(0) == whole
+  if whole.length.max is some(most) {
+    expect whole.first(most) == whole
+      and whole.last(most) == whole
+      and whole.slice(0, most) == whole
+  }
+}
+
+test "a trimmed end has no padding, and one that had none is left alone" (
+  start: Operand,
+  steps: Steps,
+  padding: Padding,
+) {
+  whole = final_sample(start, steps).described
+  (had, chars) = (not_ruled_out(whole), Alphabet.of(padding.text))
+  padded = Set.of(padding.text.char_list().map(c => "{c}"))
+  for part in [whole.trim_start(chars), whole.trim(chars)] {
+    expect not not_ruled_out(part).first.has_any(padded)
+  }
+
+  for part in [whole.trim_end(chars), whole.trim(chars)] {
+    expect not not_ruled_out(part).last.has_any(padded)
+  }
+
+  if not had.first.has_any(padded) { expect whole.trim_start(chars) == whole }
+  if not had.last.has_any(padded) { expect whole.trim_end(chars) == whole }
+  if not had.first.union(had.last).has_any(padded) { expect whole.trim(chars) == whole }
+}

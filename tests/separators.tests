@@ -1,0 +1,98 @@
+// Templates with several unknown pieces, and what's known to stand between them.
+import partly { Alphabet, Bounds, PartialText, join, literal, settle, unknown }
+
+fn letters(min: Size = 1, max: Size = 8) -> PartialText {
+  unknown(Bounds.between(min, max), Alphabet.range('a', 'z'))
+}
+
+fn digits() -> PartialText { unknown(Bounds.between(1, 3), Alphabet.range('0', '9')) }
+
+fn around(
+  separator: Str,
+  left: PartialText = letters(),
+  right: PartialText = letters(),
+) -> PartialText {
+  join([left, literal(separator), right])
+}
+
+test "a file name can't climb out of its folder" {
+  path = literal("up/").followed_by(around("."))
+  expect path.contains(each("..", "/.", "/../")) == :never and path.contains("a.b") == :maybe
+  expect path.ends_with(".") == :never
+  expect path.admits("up/a.b") and not path.admits("up/a..b")
+  expect "{path}" == `"up/" [.a-z]* (length 6 to 20)`
+
+  hidden = literal("up/").followed_by(around(".", letters(0, 8)))
+  expect hidden.contains("/.") == :maybe and hidden.contains("..") == :never
+}
+
+test "a host name that's cut and trimmed has no stray hyphen" {
+  cut = around("-", letters(1, 70)).first(63)
+  expect cut.starts_with("-") == :never and cut.contains("--") == :never
+  expect cut.contains("-") == :maybe and cut.ends_with("-") == :maybe
+
+  host = cut.trim_end(Alphabet.of("-"))
+  expect host.ends_with("-") == :never
+}
+
+test "a loop that adds folders has no empty one, unless a folder's name can be empty" {
+  path = settle(letters(), text => text.either(around("/", text)))
+  expect path.contains("//") == :never and path.contains("/") == :maybe
+  expect path.starts_with("/") == :never and path.ends_with("/") == :never
+
+  loose = settle(letters(), text => text.either(around("/", text, letters(0, 8))))
+  expect loose.contains("//") == :maybe and loose.ends_with("/") == :maybe
+  expect loose.starts_with("/") == :never
+}
+
+test "a loop that cuts and trims keeps its limit, and has no stray hyphen" {
+  name = settle(literal("id"), text => {
+    text.either(around("-", text, digits()).first(12).trim_end(Alphabet.of("-")))
+  })
+
+  expect name.contains("--") == :never and name.ends_with("-") == :never
+  expect name.has_length(Bounds.at_most(12)) == :always
+}
+
+test "alternatives keep what both say about a separator" {
+  address = around("@").either(literal("root@localhost"))
+  expect address.contains("@@") == :never and address.starts_with("@") == :never
+
+  user = around("@").either(literal("root"))
+  expect user.contains("@") == :maybe and user.contains("@@") == :never
+}
+
+fn upload() -> PartialText {
+  join([letters(), literal("/up"), literal("loads/"), digits()])
+}
+
+test "copies only meet if there can be two" {
+  expect upload().contains("1a") == :never
+  expect upload().repeat(Bounds.at_most(1)).contains("1a") == :never
+
+  several = upload().repeat(Bounds.between(2, 3))
+  expect several.contains("1a") == :maybe and several.contains("//") == :never
+}
+
+test "a pair rules out a beginning, an ending or a whole text" {
+  name = around("-", right: digits())
+  expect name.starts_with("a--") == :never and name.ends_with("--1") == :never
+  expect name.starts_with("a-1") == :maybe and name.ends_with("a-1") == :maybe
+  expect name.equals(literal("a-1-2")) == :never and literal("a-1-2").equals(name) == :never
+}
+
+test "a trimmed text has no padding at its ends" {
+  expect around(" ").trim().has_length(Bounds.between(3, 17)) == :always
+
+  title = unknown(Bounds.at_most(8), Alphabet.range('a', 'z').union(Alphabet.of(" "))).trim()
+  expect title.starts_with(" ") == :never and title.ends_with(" ") == :never
+  expect title.contains(" ") == :maybe
+
+  tag = join([literal("<"), title, literal(">")])
+  expect tag.contains("< ") == :never and tag.contains("<>") == :maybe
+}
+
+test "a join doesn't bring back a pair that a cut ruled out" {
+  initial = letters().first(1)
+  expect join([digits(), initial, digits()]).contains("ab") == :never
+}
