@@ -45,6 +45,10 @@ pub fn PartialText.uses_only(self, chars: Alphabet) -> Answer {
     return :always
   }
 
+  if @length.min > 0 and not (chars.overlaps(@first_chars()) and chars.overlaps(@last_chars())) {
+    return :never
+  }
+
   has_middle = @length.min > @prefix.size + @suffix.size
   if has_middle and not chars.overlaps(@middle) { :never } else { :maybe }
 }
@@ -148,6 +152,7 @@ pub fn PartialText.equals(self, other: PartialText) -> Answer {
     return if @prefix == other.prefix { :always } else { :never }
   }
 
+  if @differs_at_an_edge(other) { return :never }
   if other.is_known() and not @admits_chars(other.prefix) { return :never }
   if @is_known() and not other.admits_chars(@prefix) { return :never }
   length = @length_if_equal(other) else return :never
@@ -162,6 +167,16 @@ pub fn PartialText.equals(self, other: PartialText) -> Answer {
   } else {
     :never
   }
+}
+
+// One can't be empty, and they have no first character in common, or no last.
+fn PartialText.differs_at_an_edge(self, other: PartialText) -> Bool {
+  claim every text: List<Char> {
+    if @describes(text) and other.describes(text) { not result }
+  }
+
+  if @length.min == 0 and other.length.min == 0 { return false }
+  not @first_chars().overlaps(other.first_chars()) or not @last_chars().overlaps(other.last_chars())
 }
 
 // The lengths that a text could have if it fits both descriptions.

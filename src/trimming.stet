@@ -18,7 +18,7 @@ pub fn PartialText.trim(self, chars: Alphabet = whitespace) -> PartialText {
 
   if not @may_start_padded(chars) { return @trim_end(chars) }
   if not @may_end_padded(chars) { return @trim_start(chars) }
-  @strip(chars).as_trimmed(self, chars.complement(), chars.complement())
+  @strip(chars).as_trimmed(self, chars, chars.complement(), chars.complement())
 }
 
 pub fn PartialText.trim_start(self, chars: Alphabet = whitespace) -> PartialText {
@@ -36,7 +36,7 @@ pub fn PartialText.trim_start(self, chars: Alphabet = whitespace) -> PartialText
   claim if @has_room_for_middle() { result.suffix.ends_with(trimmed_start(@suffix, chars)) }
 
   if not @may_start_padded(chars) { return self }
-  @strip_start(chars).as_trimmed(self, chars.complement(), @last_chars())
+  @strip_start(chars).as_trimmed(self, chars, chars.complement(), @last_chars())
 }
 
 pub fn PartialText.trim_end(self, chars: Alphabet = whitespace) -> PartialText {
@@ -52,7 +52,7 @@ pub fn PartialText.trim_end(self, chars: Alphabet = whitespace) -> PartialText {
   }
 
   if not @may_end_padded(chars) { return self }
-  @strip_end(chars).as_trimmed(self, @first_chars(), chars.complement())
+  @strip_end(chars).as_trimmed(self, chars, @first_chars(), chars.complement())
 }
 
 fn PartialText.may_start_padded(self, chars: Alphabet) -> Bool {
@@ -63,15 +63,17 @@ fn PartialText.may_end_padded(self, chars: Alphabet) -> Bool {
   @suffix.last_items(1).any(c => chars.has(c)) or @last_chars().overlaps(chars)
 }
 
-// Adds to the outline of what trimming left of `whole`, which starts and ends within these.
+// Adds to the outline of what's left of `whole` without `chars`, given how that can start and end.
 fn PartialText.as_trimmed(
   take self,
   whole: PartialText,
+  chars: Alphabet,
   first: Alphabet,
   last: Alphabet,
 ) -> PartialText {
   if @is_known() { return self }
-  @within(Neighbors { ..whole.all_neighbors(), first, last })
+  least = if whole.uses_only(chars) == :never { 1 } else { 0 }
+  @with_length_in(Bounds.at_least(least)).within(Neighbors { ..whole.all_neighbors(), first, last })
 }
 
 // The outline of `trim`.

@@ -467,3 +467,18 @@ test "a trimmed end has no padding, and one that had none is left alone" (
   if not had.last.has_any(padded) { expect whole.trim_end(chars) == whole }
   if not had.first.union(had.last).has_any(padded) { expect whole.trim(chars) == whole }
 }
+
+test "a text with an end that isn't padding is never trimmed to nothing" (
+  start: Operand,
+  steps: Steps,
+  padding: Padding,
+) {
+  whole = final_sample(start, steps).described
+  (had, chars) = (not_ruled_out(whole), Alphabet.of(padding.text))
+  padded = Set.of(padding.text.char_list().map(c => "{c}"))
+  if whole.length.min > 0 and not (had.first.has_any(padded) and had.last.has_any(padded)) {
+    for part in [whole.trim_start(chars), whole.trim_end(chars), whole.trim(chars)] {
+      expect part.length.min > 0
+    }
+  }
+}

@@ -32,7 +32,10 @@ test "a host name that's cut and trimmed has no stray hyphen" {
   expect cut.contains("-") == :maybe and cut.ends_with("-") == :maybe
 
   host = cut.trim_end(Alphabet.of("-"))
-  expect host.ends_with("-") == :never
+  expect host.ends_with("-") == :never and host.has_length(Bounds.between(1, 63)) == :always
+
+  numbered = around("-", host, digits())
+  expect numbered.contains("--") == :never and numbered.starts_with("-") == :never
 }
 
 test "a loop that adds folders has no empty one, unless a folder's name can be empty" {
@@ -79,6 +82,14 @@ test "a pair rules out a beginning, an ending or a whole text" {
   expect name.starts_with("a--") == :never and name.ends_with("--1") == :never
   expect name.starts_with("a-1") == :maybe and name.ends_with("a-1") == :maybe
   expect name.equals(literal("a-1-2")) == :never and literal("a-1-2").equals(name) == :never
+}
+
+test "names that start or end differently can't collide" {
+  name = around("-", right: digits())
+  expect name.equals(around("-", digits())) == :never
+  expect name.equals(each(around("-"), around("-", digits(), digits()))) == :never
+  expect name.equals(letters().followed_by(literal("-1"))) == :maybe
+  expect name.repeat(Bounds.at_most(1)).equals(around("-").repeat(Bounds.at_most(1))) == :maybe
 }
 
 test "a trimmed text has no padding at its ends" {
