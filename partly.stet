@@ -7,7 +7,7 @@
 pub module
 
 part src/combining, src/repeating, src/slicing, src/trimming, src/questions, src/places, src/loops
-part src/outlines
+part src/outlines, src/contents
 
 // Lengths and positions come from templates, so no size may overflow or reach out of range.
 must only panic explicitly
@@ -30,15 +30,16 @@ pub type PartialText {
   // The characters that may stand between the prefix and the suffix. Leaving those two out of it is
   // what lets a slice of "users/" + digits be free of slashes.
   middle: Alphabet,
-  // A fully known text doesn't store these, and nor does an outline that's still being worked on.
+  // A fully known text leaves these two out, and so does an outline that's still being worked on.
   neighbors: Neighbors? = none,
+  contents: Contents = Contents {},
 }
   claim @prefix.size <= @length.min and @suffix.size <= @length.min
   // If the two ends leave nothing unknown, then each of them has been filled out.
   claim if @length.max == @length.min and @prefix.size + @suffix.size >= @length.min {
     @prefix.size == @length.min and @prefix == @suffix and @middle == Alphabet.empty()
   }
-  claim if @length.max == @prefix.size { @neighbors is none }
+  claim if @length.max == @prefix.size { @neighbors is none and @contents == Contents {} }
 
 // `==` compares two descriptions, and not the texts that they stand for.
 pub PartialText is Equal
@@ -152,7 +153,9 @@ fn PartialText.admits_chars(self, text: [Char]) -> Bool {
   claim result == @describes(text)
 
   if @neighbors is some(stored) and not stored.allow(text) { return false }
-  @length.has(text.size) and every at, c in text { @allows(c, at, text.size) }
+  @length.has(text.size)
+    and (every at, c in text { @allows(c, at, text.size) })
+    and @contents.are_in(text)
 }
 
 // Whether a text that has `size` characters may have c at this position.
@@ -197,7 +200,8 @@ fn PartialText.with_length_in(self, limits: Bounds) -> PartialText {
 
   length = @length.intersection(limits) else return self
   outline = shaped(@prefix, @suffix, length, @middle)
-  if @neighbors is some(stored) { outline.within(stored) } else { outline }
+  stored = @neighbors else return outline
+  outline.within(stored, @contents)
 }
 
 // Builds an outline, and notices if its two ends leave nothing unknown.
@@ -207,7 +211,7 @@ fn shaped(prefix: [Char], suffix: [Char], length: Bounds, middle: Alphabet) -> P
     if has_shape(text, prefix, suffix, length, middle) { result.describes(text) }
   }
 
-  claim result.length == length and result.neighbors is none
+  claim result.length == length and result.neighbors is none and result.contents == Contents {}
   claim if length.max == length.min and prefix.size + suffix.size >= length.min {
     result.is_exactly(prefix + suffix[prefix.size + suffix.size - length.min..])
   } else {
@@ -256,6 +260,7 @@ fn quoted(chars: [Char]) -> Text {
 // What a description means. Every claim in the package is written in terms of this.
 pub spec fn PartialText.describes(self, text: [Char]) -> Bool {
   has_shape(text, @prefix, @suffix, @length, @middle)
+    and @contents.hold_for(text)
     and if @neighbors is some(stored) { stored.hold_for(text) } else { true }
 }
 

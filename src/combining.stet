@@ -38,7 +38,8 @@ pub fn PartialText.followed_by(self, next: PartialText) -> PartialText {
 
   neighbors =
     @all_neighbors().followed_by(next.all_neighbors(), @length.min == 0, next.length.min == 0)
-  PartialText { ..outline, neighbors }
+  seam: List<Char> = if @is_known() or next.is_known() { [] } else { @suffix + next.prefix }
+  PartialText { ..outline, neighbors, contents: @contents.followed_by(seam, next.contents) }
 }
 
 // All the parts, one after another.
@@ -125,7 +126,8 @@ pub fn PartialText.either(self, other: PartialText) -> PartialText {
 
   outline = shaped(prefix, suffix, length, middle)
   if outline.is_known() { return outline }
-  PartialText { ..outline, neighbors: @all_neighbors().either(other.all_neighbors()) }
+  neighbors = @all_neighbors().either(other.all_neighbors())
+  PartialText { ..outline, neighbors, contents: @common_contents(other, prefix.size, suffix.size) }
 }
 
 pub spec fn describe_each(parts: [PartialText], texts: [List<Char>]) -> Bool {

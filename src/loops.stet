@@ -194,6 +194,7 @@ pub fn PartialText.covers(self, other: PartialText) -> Bool {
     and other.prefix.starts_with(@prefix)
     and other.suffix.ends_with(@suffix)
     and @middle.covers(other.chars_inside(@prefix.size, @suffix.size))
+    and @has_contents_within(other)
     and if @neighbors is some(stored) { stored.covers(other.all_neighbors()) } else { true }
 }
 

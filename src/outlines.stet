@@ -1,5 +1,5 @@
 // A description's outline is its ends, its length and its middle's alphabet. Each operation works
-// that out first, and then adds what it knows of the text's neighboring characters.
+// that out first, and then adds what it knows of the text's neighboring characters and contents.
 
 part of partly
 
@@ -48,9 +48,13 @@ fn PartialText.as_end_of(take self, whole: PartialText) -> PartialText {
   @within(Neighbors { ..stored, first: Alphabet.everything() })
 }
 
-// Adds those of `allowed` that the outline has a place for. If the others were kept, the next join
-// could make room for them, and so bring back a pair that a cut had ruled out.
-fn PartialText.within(take self, allowed: Neighbors) -> PartialText {
+// Adds the contents, and those of `allowed` that the outline has a place for. If the others were
+// kept, the next join could make room for them, and so bring back a pair that a cut had ruled out.
+fn PartialText.within(
+  take self,
+  allowed: Neighbors,
+  take contents: Contents = Contents {},
+) -> PartialText {
   if @is_known() { return self }
   ends = @prefix.size + @suffix.size
   (before, after) =
@@ -73,6 +77,7 @@ fn PartialText.within(take self, allowed: Neighbors) -> PartialText {
     pairs: allowed.pairs.intersection(in_ends).union(allowed.pairs.intersection(past_ends)),
   }
 
+  @contents = contents
   self
 }
 

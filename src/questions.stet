@@ -45,6 +45,8 @@ pub fn PartialText.uses_only(self, chars: Alphabet) -> Answer {
     return :always
   }
 
+  if not chars.covers(@contents.chars) { return :never }
+  if @contents.pieces.any(piece => piece.value.any(c => not chars.has(c))) { return :never }
   if @length.min > 0 and not (chars.overlaps(@first_chars()) and chars.overlaps(@last_chars())) {
     return :never
   }
@@ -104,7 +106,7 @@ pub fn PartialText.contains(self, part: Str) -> Answer {
   claim if result == :maybe { @has_place_for(part.char_list()) }
 
   chars = part.char_list()
-  if @has_in_an_end(chars) { return :always }
+  if @surely_has(chars) { return :always }
   if @neighbors is some(stored) and not stored.allow_inside(chars) { return :never }
 
   // Any other occurrence starts in the prefix, ends in the suffix, or lies between the two.
@@ -156,6 +158,8 @@ pub fn PartialText.equals(self, other: PartialText) -> Answer {
   if other.is_known() and not @admits_chars(other.prefix) { return :never }
   if @is_known() and not other.admits_chars(@prefix) { return :never }
   length = @length_if_equal(other) else return :never
+  if @uses_only(other.possible_chars()) == :never { return :never }
+  if other.uses_only(@possible_chars()) == :never { return :never }
 
   // A place at the start of the mirror image is a place at the end of this text.
   proof places_mirrored(self, @reversed(), other.suffix)

@@ -60,7 +60,9 @@ pub fn PartialText.repeat(self, count: Bounds, limit: Size = 1 << 48) -> Partial
 
   outline = shaped(prefix, suffix, length, middle)
   if outline.is_known() { return outline }
-  PartialText { ..outline, neighbors: @all_neighbors().repeated(count) }
+  seam: List<Char> = if @is_known() or count.min < 2 { [] } else { @suffix + @prefix }
+  contents = if count.min > 0 { @contents.followed_by(seam, Contents {}) } else { Contents {} }
+  PartialText { ..outline, neighbors: @all_neighbors().repeated(count), contents }
 }
 
 proof fn copies_at_both_ends(text: [Char], n: Int, copies: Int) {

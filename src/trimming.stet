@@ -18,7 +18,7 @@ pub fn PartialText.trim(self, chars: Alphabet = whitespace) -> PartialText {
 
   if not @may_start_padded(chars) { return @trim_end(chars) }
   if not @may_end_padded(chars) { return @trim_start(chars) }
-  @strip(chars).as_trimmed(self, chars, chars.complement(), chars.complement())
+  @strip(chars).as_trimmed(self, chars, :both)
 }
 
 pub fn PartialText.trim_start(self, chars: Alphabet = whitespace) -> PartialText {
@@ -36,7 +36,7 @@ pub fn PartialText.trim_start(self, chars: Alphabet = whitespace) -> PartialText
   claim if @has_room_for_middle() { result.suffix.ends_with(trimmed_start(@suffix, chars)) }
 
   if not @may_start_padded(chars) { return self }
-  @strip_start(chars).as_trimmed(self, chars, chars.complement(), @last_chars())
+  @strip_start(chars).as_trimmed(self, chars, :start)
 }
 
 pub fn PartialText.trim_end(self, chars: Alphabet = whitespace) -> PartialText {
@@ -52,7 +52,7 @@ pub fn PartialText.trim_end(self, chars: Alphabet = whitespace) -> PartialText {
   }
 
   if not @may_end_padded(chars) { return self }
-  @strip_end(chars).as_trimmed(self, chars, @first_chars(), chars.complement())
+  @strip_end(chars).as_trimmed(self, chars, :end)
 }
 
 fn PartialText.may_start_padded(self, chars: Alphabet) -> Bool {
@@ -63,17 +63,22 @@ fn PartialText.may_end_padded(self, chars: Alphabet) -> Bool {
   @suffix.last_items(1).any(c => chars.has(c)) or @last_chars().overlaps(chars)
 }
 
-// Adds to the outline of what's left of `whole` without `chars`, given how that can start and end.
+// Which ends a trim works on.
+type Ends = start | end | both
+
+// Adds to the outline of what trimming left of `whole`.
 fn PartialText.as_trimmed(
   take self,
   whole: PartialText,
   chars: Alphabet,
-  first: Alphabet,
-  last: Alphabet,
+  ends: Ends,
 ) -> PartialText {
   if @is_known() { return self }
+  var allowed = whole.all_neighbors()
+  if ends != :end { allowed.first = chars.complement() }
+  if ends != :start { allowed.last = chars.complement() }
   least = if whole.uses_only(chars) == :never { 1 } else { 0 }
-  @with_length_in(Bounds.at_least(least)).within(Neighbors { ..whole.all_neighbors(), first, last })
+  @with_length_in(Bounds.at_least(least)).within(allowed, whole.contents.trimmed(chars, ends))
 }
 
 // The outline of `trim`.

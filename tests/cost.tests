@@ -59,3 +59,35 @@ test "a padded field can be searched for a padded word" {
   field = join([literal(padding), unknown(Bounds.at_least(0), Alphabet.of(" ")), literal(padding)])
   expect field.contains("{padding}x{padding}") == :never
 }
+
+fn word(most: Size = 8) -> PartialText {
+  unknown(Bounds.between(1, most), Alphabet.range('a', 'z'))
+}
+
+test "a template of ten thousand parts knows each of its separators" {
+  var parts = List<PartialText>(), real = ""
+  for n in 1..=5000 {
+    parts.extend([word(), literal("/{n}/")])
+    real.add("abc/{n}/")
+  }
+
+  path = join(parts)
+  expect path.contains("/4999/") == :always and path.contains("//") == :never
+  expect path.admits(real) and not path.admits(real.replace("/4999/", "/4998/"))
+}
+
+test "a million known characters can stand between two unknown pieces" {
+  text = join([word(), literal("0123456789".repeat(100_000)), word()])
+  expect text.contains("8901") == :always and text.contains("09") == :never
+}
+
+test "a separator is known between huge pieces" {
+  name = join([word(1_000_000_000), literal("."), word(1_000_000_000)])
+  expect name.contains(".") == :always and name.contains("..") == :never
+}
+
+test "a text that doubles keeps each literal once" {
+  var text = join([word(), literal("/"), word()])
+  for _ in 0..50 { text = text.followed_by(text) }
+  expect text.contains("/") == :always and text.contains("//") == :never
+}

@@ -482,3 +482,47 @@ test "a text with an end that isn't padding is never trimmed to nothing" (
     }
   }
 }
+
+fn sure_parts(described: PartialText, size: Size) -> Set<Text> {
+  letters: List<Text> = Letter.all.map(letter => letter.text)
+  var parts = copy letters
+  for _ in 1..size { parts = pairs(parts, letters) }
+  Set.of(parts.filter(part => described.contains(part) == :always))
+}
+
+test "what's surely there stays there" (
+  start: Operand,
+  other: Operand,
+  a: Steps,
+  b: Steps,
+  padding: Padding,
+) {
+  (left, right) = (final_sample(start, a).described, final_sample(other, b).described)
+  chars = Alphabet.of(padding.text)
+  for size in 1..=3 {
+    had = sure_parts(left, size)
+    for more in [
+      left.followed_by(right),
+      right.followed_by(left),
+      left.repeat(Bounds.at_least(1)),
+    ] {
+      expect sure_parts(more, size).has_all(had)
+    }
+
+    unpadded = had.filter(part => not Alphabet.of(part).overlaps(chars))
+    for less in [left.trim(chars), left.trim_start(chars), left.trim_end(chars)] {
+      expect sure_parts(less, size).has_all(unpadded)
+    }
+  }
+
+  for both in [left.either(right), left.widen(right)] {
+    expect sure_parts(both, 1) == sure_parts(left, 1).intersection(sure_parts(right, 1))
+  }
+
+  grown = partly.settle(left, text => text.either(partly.join([right, text, right])))
+  expect sure_parts(grown, 1) == sure_parts(left, 1)
+  for c in sure_parts(left, 1) {
+    expect left.uses_only(Alphabet.of(c).complement()) == :never
+    if right.contains(c) == :never { expect left.equals(right) == :never }
+  }
+}

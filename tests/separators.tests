@@ -18,8 +18,8 @@ fn around(
 test "a file name can't climb out of its folder" {
   path = literal("up/").followed_by(around("."))
   expect path.contains(each("..", "/.", "/../")) == :never and path.contains("a.b") == :maybe
-  expect path.ends_with(".") == :never
-  expect path.admits("up/a.b") and not path.admits("up/a..b")
+  expect path.contains(".") == :always and path.ends_with(".") == :never
+  expect path.admits("up/a.b") and not path.admits("up/abc") and not path.admits("up/a..b")
   expect "{path}" == `"up/" [.a-z]* (length 6 to 20)`
 
   hidden = literal("up/").followed_by(around(".", letters(0, 8)))
@@ -35,6 +35,7 @@ test "a host name that's cut and trimmed has no stray hyphen" {
   expect host.ends_with("-") == :never and host.has_length(Bounds.between(1, 63)) == :always
 
   numbered = around("-", host, digits())
+  expect numbered.contains("-") == :always
   expect numbered.contains("--") == :never and numbered.starts_with("-") == :never
 }
 
@@ -59,6 +60,7 @@ test "a loop that cuts and trims keeps its limit, and has no stray hyphen" {
 
 test "alternatives keep what both say about a separator" {
   address = around("@").either(literal("root@localhost"))
+  expect address.contains("@") == :always and address.uses_only(Alphabet.range('a', 'z')) == :never
   expect address.contains("@@") == :never and address.starts_with("@") == :never
 
   user = around("@").either(literal("root"))
@@ -67,6 +69,43 @@ test "alternatives keep what both say about a separator" {
 
 fn upload() -> PartialText {
   join([letters(), literal("/up"), literal("loads/"), digits()])
+}
+
+test "neighboring literals are there as one, unless the text may be left out" {
+  expect upload().contains(each("/uploads/", "plo")) == :always
+  expect upload().repeat(Bounds.between(2, 3)).contains("/uploads/") == :always
+  expect upload().repeat(Bounds.at_most(3)).contains("/uploads/") == :maybe
+
+  tag = join([literal("<"), letters(), literal(">")])
+  expect tag.repeat(Bounds.at_least(2)).contains("><") == :always
+  expect tag.repeat(Bounds.at_least(1)).contains("><") == :maybe
+}
+
+test "a literal is still there after trimming, less the padding that could go" {
+  blank = unknown(Bounds.at_most(2), Alphabet.of(" x"))
+  line = around(" a b ", blank, blank)
+  expect line.trim().contains("a b") == :always and line.trim().contains(each(" a", "b ")) == :maybe
+  expect line.trim_start().contains("a b ") == :always
+    and line.trim_end().contains(" a b") == :always
+}
+
+test "a literal is still there after a choice or a loop that only adds to it" {
+  expect upload().either(literal("/").followed_by(upload())).contains("/uploads/") == :always
+  expect settle(upload(), text => around("-", text, text)).contains("/uploads/") == :always
+  expect settle(literal("a@b"), text => around("-", around("-", right: text))).contains("@")
+    == :always
+}
+
+test "a text doesn't fit without each of the literals, in whatever order" {
+  name = around("-", around("."))
+  expect name.admits("a.b-c") and name.admits("a-b.c") and not name.admits(each("a.b.c", "a-b-c"))
+}
+
+test "names with different separators can't collide" {
+  (hyphen, underscore) = (around("-", right: digits()), around("_", right: digits()))
+  expect hyphen.equals(underscore) == :never
+  expect hyphen.equals(around("", right: digits())) == :never
+    and around("", right: digits()).equals(hyphen) == :never
 }
 
 test "copies only meet if there can be two" {
@@ -94,6 +133,7 @@ test "names that start or end differently can't collide" {
 
 test "a trimmed text has no padding at its ends" {
   expect around(" ").trim().has_length(Bounds.between(3, 17)) == :always
+  expect around(" ").trim().contains(" ") == :always
 
   title = unknown(Bounds.at_most(8), Alphabet.range('a', 'z').union(Alphabet.of(" "))).trim()
   expect title.starts_with(" ") == :never and title.ends_with(" ") == :never
