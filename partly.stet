@@ -81,12 +81,16 @@ pub fn unknown(length: Bounds, chars: Alphabet = Alphabet.everything()) -> Parti
     }
   }
 
-  if not chars.is_empty() {
-    return shaped([], [], length, chars).within(Neighbors.among(chars))
+  if chars.is_empty() and length.min > 0 { fail EmptyAlphabet {} }
+  if chars.is_empty() or length.max == 0 { return spelled([]) }
+  pairs = if length.reaches(2) { Pairs.across(chars, chars) } else { Pairs.empty() }
+  PartialText {
+    prefix: [],
+    suffix: [],
+    length,
+    middle: chars,
+    neighbors: Neighbors { first: chars, last: chars, pairs },
   }
-
-  if length.min > 0 { fail EmptyAlphabet {} }
-  spelled([])
 }
 
 // Whether a real text is one of those that this describes.
@@ -201,7 +205,14 @@ fn PartialText.with_length_in(self, limits: Bounds) -> PartialText {
   length = @length.intersection(limits) else return self
   outline = shaped(@prefix, @suffix, length, @middle)
   stored = @neighbors else return outline
-  outline.within(stored, @contents)
+  if outline.is_known() { return outline }
+  neighbors = Neighbors {
+    first: alphabet.common(stored.first, outline.placed_first()),
+    last: alphabet.common(stored.last, outline.placed_last()),
+    pairs: outline.pairs_after_cut(stored.pairs, @length),
+  }
+
+  PartialText { ..outline, neighbors, contents: @contents }
 }
 
 // Builds an outline, and notices if its two ends leave nothing unknown.

@@ -88,6 +88,7 @@ pub fn Alphabet.is_empty(self) -> Bool {
 pub fn Alphabet.union(self, other: Alphabet) -> Alphabet {
   claim every c: Char { result.holds(c) == (@holds(c) or other.holds(c)) }
 
+  if other.runs.is_empty() or other == self { return self }
   merged((copy @runs) + (copy other.runs))
 }
 
@@ -120,7 +121,7 @@ pub fn Alphabet.covers(self, other: Alphabet) -> Bool {
     if other.holds(c) { @holds(c) }
   }
 
-  other.without(self).is_empty()
+  other.runs.is_empty() or other == self or other.without(self).is_empty()
 }
 
 // Whether some character is in both.

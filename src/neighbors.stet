@@ -20,9 +20,10 @@ pub fn Neighbors.of_chars(text: [Char]) -> Neighbors {
   }
 }
 
-// Those of any text of these characters.
-pub fn Neighbors.among(chars: Alphabet) -> Neighbors {
-  Neighbors { first: chars, last: chars, pairs: Pairs.across(chars, chars) }
+// Rules nothing out.
+pub fn Neighbors.any() -> Neighbors {
+  all = Alphabet.everything()
+  Neighbors { first: all, last: all, pairs: Pairs.across(all, all) }
 }
 
 pub fn Neighbors.followed_by(

@@ -19,7 +19,7 @@ fn PartialText.all_neighbors(self) -> Neighbors {
   claim every a: Char, b: Char { result.pairs.holds(a, b) == @may_pair(a, b) }
 
   if @neighbors is some(stored) { return stored }
-  if @is_known() { Neighbors.of_chars(@prefix) } else { Neighbors.among(Alphabet.everything()) }
+  if @is_known() { Neighbors.of_chars(@prefix) } else { Neighbors.any() }
 }
 
 fn PartialText.first_chars(self) -> Alphabet {
@@ -39,46 +39,77 @@ fn PartialText.last_chars(self) -> Alphabet {
 // Adds to the outline of a part that starts where `whole` does.
 fn PartialText.as_start_of(take self, whole: PartialText) -> PartialText {
   stored = whole.neighbors else return self
-  @within(Neighbors { ..stored, last: Alphabet.everything() })
+  if @is_known() { return self }
+  first = alphabet.common(stored.first, @placed_first())
+  @neighbors = Neighbors {
+    first,
+    last: @placed_last(),
+    pairs: @pairs_after_cut(stored.pairs, whole.length),
+  }
+
+  self
 }
 
 // Adds to the outline of a part that ends where `whole` does.
 fn PartialText.as_end_of(take self, whole: PartialText) -> PartialText {
   stored = whole.neighbors else return self
-  @within(Neighbors { ..stored, first: Alphabet.everything() })
-}
-
-// Adds the contents, and those of `allowed` that the outline has a place for. If the others were
-// kept, the next join could make room for them, and so bring back a pair that a cut had ruled out.
-fn PartialText.within(
-  take self,
-  allowed: Neighbors,
-  take contents: Contents = Contents {},
-) -> PartialText {
   if @is_known() { return self }
-  ends = @prefix.size + @suffix.size
-  (before, after) =
-    (Alphabet.of_chars(@prefix.last_items(1)), Alphabet.of_chars(@suffix.first_items(1)))
-  inner = if @length.reaches(ends + 1) { copy @middle } else { Alphabet.empty() }
-
-  // The ends touch in a text that has no middle.
-  after_prefix = if @length.has(ends) { inner.union(after) } else { inner }
-  before_suffix = if @length.has(ends) { inner.union(before) } else { inner }
-  after_inner = if @length.reaches(ends + 2) { inner.union(after) } else { after }
-  first = if @prefix.is_empty() { after_prefix } else { Alphabet.of_chars(@prefix[..1]) }
-  last = if @suffix.is_empty() { before_suffix } else { Alphabet.of_chars(@suffix.last_items(1)) }
-
-  // Putting these two together first could cost the product of their sizes.
-  in_ends = Pairs.of_chars(@prefix).union(Pairs.of_chars(@suffix))
-  past_ends = Pairs.across(before, after_prefix).union(Pairs.across(inner, after_inner))
+  last = alphabet.common(stored.last, @placed_last())
   @neighbors = Neighbors {
-    first: alphabet.common(allowed.first, first),
-    last: alphabet.common(allowed.last, last),
-    pairs: allowed.pairs.intersection(in_ends).union(allowed.pairs.intersection(past_ends)),
+    first: @placed_first(),
+    last,
+    pairs: @pairs_after_cut(stored.pairs, whole.length),
   }
 
-  @contents = contents
   self
+}
+
+// A cut that spares the shortest text, and leaves room for two characters in the middle, leaves a
+// place for every pair. That's the usual cut in a loop, and then the ends needn't be read again.
+fn PartialText.pairs_after_cut(self, pairs: Pairs, uncut: Bounds) -> Pairs {
+  is_roomy = @length.min == uncut.min and @length.reaches(@prefix.size + @suffix.size + 2)
+  if is_roomy { pairs } else { @placed_pairs(pairs) }
+}
+
+// Those of `pairs` that the outline has a place for. If the others were kept, the next join could
+// make room for them, and so bring back a pair that a cut had ruled out.
+fn PartialText.placed_pairs(self, pairs: Pairs) -> Pairs {
+  in_ends = Pairs.of_chars(@prefix).union(Pairs.of_chars(@suffix))
+  ends = @prefix.size + @suffix.size
+  var past_ends =
+    Pairs.across(Alphabet.of_chars(@prefix.last_items(1)), @beside_an_end(@suffix.first_items(1)))
+  if @length.reaches(ends + 1) {
+    past_ends = past_ends.union(Pairs.across(@middle, Alphabet.of_chars(@suffix.first_items(1))))
+  }
+
+  if @length.reaches(ends + 2) { past_ends = past_ends.union(Pairs.across(@middle, @middle)) }
+
+  // Putting these two together first could cost the product of their sizes.
+  pairs.intersection(in_ends).union(pairs.intersection(past_ends))
+}
+
+// The first characters that the outline has a place for.
+fn PartialText.placed_first(self) -> Alphabet {
+  if @prefix.is_empty() {
+    @beside_an_end(@suffix.first_items(1))
+  } else {
+    Alphabet.of_chars(@prefix[..1])
+  }
+}
+
+fn PartialText.placed_last(self) -> Alphabet {
+  if @suffix.is_empty() {
+    @beside_an_end(@prefix.last_items(1))
+  } else {
+    Alphabet.of_chars(@suffix.last_items(1))
+  }
+}
+
+// What may stand next to one end. That's the middle, or else the `nearest` character of the other.
+fn PartialText.beside_an_end(self, nearest: [Char]) -> Alphabet {
+  ends = @prefix.size + @suffix.size
+  touching = if @length.has(ends) { Alphabet.of_chars(nearest) } else { Alphabet.empty() }
+  if @length.reaches(ends + 1) { @middle.union(touching) } else { touching }
 }
 
 // The description doesn't rule out this first character.

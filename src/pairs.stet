@@ -7,31 +7,27 @@ part of alphabet
 data Row { run: Run, place: Size }
 
 // Rows share their alphabets, or every pair of an alphabet would cost the square of its runs. The
-// first alphabet is empty, and stands for the characters that have no row. Only a Builder makes
-// these, so equal sets have equal fields.
-pub type Pairs { rows: List<Row>, alphabets: List<Alphabet> }
+// first alphabet is empty, and stands for the characters that have no row. No alphabet is there
+// twice, they're in the order of their first rows, and rows that can be one are. So equal sets have
+// equal fields.
+pub type Pairs { rows: Frozen<List<Row>>, alphabets: Frozen<List<Alphabet>> }
   claim is_table(@rows, @alphabets)
 
 pub Pairs is Equal
+
+pub fn Pairs.empty() -> Pairs {
+  claim every a: Char, b: Char { not result.holds(a, b) }
+
+  Builder.new().finish()
+}
 
 // Each character of `lefts`, followed by each of `rights`.
 pub fn Pairs.across(lefts: Alphabet, rights: Alphabet) -> Pairs {
   claim every a: Char, b: Char { result.holds(a, b) == (lefts.holds(a) and rights.holds(b)) }
 
-  var builder = Builder.new()
-  if lefts.is_empty() { return builder.finish() }
-  place = builder.place_of(rights)
-  for at, run in lefts.runs {
-    invariant builder.ends_before(if at == 0 { 0 } else { lefts.runs[at - 1].last + 1 })
-    invariant place < builder.alphabets.size and builder.alphabets[place] == rights
-    invariant every n: Rank, c: Char {
-      builder.lists(n, c) == (spans(lefts.runs[..at], n) and rights.holds(c))
-    }
-
-    builder.add(run, place)
-  }
-
-  builder.finish()
+  if lefts.is_empty() or rights.is_empty() { return Pairs.empty() }
+  rows = lefts.runs.map(run => Row { run, place: 1 })
+  Pairs { rows: Frozen.of(rows), alphabets: Frozen.of([Alphabet.empty(), rights]) }
 }
 
 // The characters that stand side by side in a text.
@@ -209,7 +205,9 @@ fn Builder.add(edit self, run: Run, place: Size) {
   }
 }
 
-fn Builder.finish(take self) -> Pairs { Pairs { rows: @rows, alphabets: @alphabets } }
+fn Builder.finish(take self) -> Pairs {
+  Pairs { rows: Frozen.of(@rows), alphabets: Frozen.of(@alphabets) }
+}
 
 // What `has` answers. The other modules' claims are written in terms of this.
 pub spec fn Pairs.holds(self, a: Char, b: Char) -> Bool {

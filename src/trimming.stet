@@ -67,18 +67,25 @@ fn PartialText.may_end_padded(self, chars: Alphabet) -> Bool {
 type Ends = start | end | both
 
 // Adds to the outline of what trimming left of `whole`.
-fn PartialText.as_trimmed(
-  take self,
-  whole: PartialText,
-  chars: Alphabet,
-  ends: Ends,
-) -> PartialText {
-  if @is_known() { return self }
-  var allowed = whole.all_neighbors()
-  if ends != :end { allowed.first = chars.complement() }
-  if ends != :start { allowed.last = chars.complement() }
+fn PartialText.as_trimmed(self, whole: PartialText, chars: Alphabet, ends: Ends) -> PartialText {
   least = if whole.uses_only(chars) == :never { 1 } else { 0 }
-  @with_length_in(Bounds.at_least(least)).within(allowed, whole.contents.trimmed(chars, ends))
+  outline = @with_length_in(Bounds.at_least(least))
+  if outline.is_known() { return outline }
+
+  had = whole.all_neighbors()
+  neighbors = Neighbors {
+    first: alphabet.common(
+      outline.placed_first(),
+      if ends == :end { had.first } else { chars.complement() },
+    ),
+    last: alphabet.common(
+      outline.placed_last(),
+      if ends == :start { had.last } else { chars.complement() },
+    ),
+    pairs: outline.placed_pairs(had.pairs),
+  }
+
+  PartialText { ..outline, neighbors, contents: whole.contents.trimmed(chars, ends) }
 }
 
 // The outline of `trim`.
