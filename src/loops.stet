@@ -89,7 +89,11 @@ fn settle_by_widening<E>(
     decreases stable.facts_left()
 
     proof round_keeps_to_limits(stable, next, step)
-    wider = stable.widen(next)
+    var wider = stable.widen(next)
+    if next.length.min < stable.length.min {
+      wider = wider.with_lower_limit(find_lower_limit(wider, next.length.min, step))
+    }
+
     stable = if patience > 0 { wider } else { wider.halve_ends_shorter_than(stable) }
     if patience > 0 { patience -= 1 }
     next = step(stable)
@@ -100,6 +104,48 @@ fn settle_by_widening<E>(
   tighter = start.either(next)
   proof round_keeps_to_limits(stable, next, step)
   if tighter.covers(step(tighter)) { tighter } else { stable }
+}
+
+// Widening gave up a lower limit. This looks for a smaller one, up to `most`, that a round keeps
+// to. Otherwise, knowing more of the start's length could mean knowing less of the result's.
+fn find_lower_limit<E>(
+  widened: PartialText,
+  most: Size,
+  step: pure fn(PartialText) -> PartialText fails E,
+) -> Size {
+  proved require widened.length.min <= most and widened.length.reaches(most + 1)
+  claim widened.length.min <= result <= most
+
+  // Two tries settle it for a round that cuts to a limit, and for one that always shortens.
+  var low: Int = widened.length.min, high: Int = most
+  if low == high or keeps_lower_limit(widened, high, step) { return high }
+  if not keeps_lower_limit(widened, low + 1, step) { return low }
+  while high - low > 1 {
+    invariant widened.length.min <= low < high <= most
+
+    tried = (low + high) / 2
+    if keeps_lower_limit(widened, tried, step) { low = tried } else { high = tried }
+  }
+
+  low
+}
+
+// The limit is only a guess, so if the step fails on it, that isn't a failure of the loop.
+fn keeps_lower_limit<E>(
+  widened: PartialText,
+  least: Size,
+  step: pure fn(PartialText) -> PartialText fails E,
+) -> Bool {
+  proved require widened.length.min <= least and widened.length.reaches(least + 1)
+
+  next = step(widened.with_lower_limit(least)) catch _ { return false }
+  next.length.min >= least
+}
+
+fn PartialText.with_lower_limit(take self, least: Size) -> PartialText {
+  proved require @length.min <= least and @length.reaches(least + 1)
+
+  PartialText { ..self, length: Bounds { min: least, max: @length.max } }
 }
 
 // Looks for an upper limit of `least` or more that `widened` is still stable with.

@@ -107,6 +107,29 @@ test "a limit is kept even if the step does something new once it has one" {
   expect name.length == Bounds.between(2, 12) and name.admits("id-7") and name.admits("it")
 }
 
+// Trimming used to forget the length of a text like this, and leave a lower limit that no round
+// passed.
+fn two_numbers(size: Size) -> PartialText {
+  join([number(size, size), literal(" "), number(1, 1)]).trim()
+}
+
+test "knowing more of the start's length doesn't cost a loop its lower limit" {
+  start = number(3, 3).followed_by(two_numbers(each(1, 1_000_000_000)))
+  expect settle(start, text => text.either(number(3, 3))).length.min == 3
+  expect settle(start, text => text.either(number(3, 3).followed_by(text.drop_first(4)))).length.min
+    == 3
+  expect settle(start, text => text.drop_last(1)).length.min == 0
+}
+
+test "a step that refuses a guessed lower limit doesn't fail the loop" {
+  shortened = settle(number(9, 9), text => {
+    if text.length.min > 0 { _ = Bounds.between(9, text.length.min) }
+    text.drop_last(1)
+  })
+
+  expect shortened == number(0, 9)
+}
+
 // Generated loops, whose branches are all of the two kinds that are sure to keep a limit.
 
 type Letter = a | b | c
