@@ -39,7 +39,7 @@ pub type PartialText {
   claim if @length.max == @length.min and @prefix.size + @suffix.size >= @length.min {
     @prefix.size == @length.min and @prefix == @suffix and @middle == Alphabet.empty()
   }
-  claim if @length.max == @prefix.size { @neighbors is none and @contents == Contents {} }
+  claim if @length.max == @prefix.size { @is_outline() }
 
 // `==` compares two descriptions, and not the texts that they stand for.
 pub PartialText is Equal
@@ -78,6 +78,14 @@ pub fn unknown(length: Bounds, chars: Alphabet = Alphabet.everything()) -> Parti
   claim if succeeds {
     every text: List<Char> {
       result.describes(text) == (length.holds(text.size) and every c in text { chars.holds(c) })
+    }
+  }
+
+  claim if succeeds {
+    every a: Char, b: Char {
+      result.may_start(a) == (length.reaches(1) and chars.holds(a))
+        and result.may_end(a) == result.may_start(a)
+        and result.may_pair(a, b) == (length.reaches(2) and chars.holds(a) and chars.holds(b))
     }
   }
 
@@ -202,6 +210,8 @@ fn PartialText.with_length_in(self, limits: Bounds) -> PartialText {
 
   claim result.length == (@length.intersection(limits) else @length) and result.uses_chars_of(self)
 
+  claim if @is_outline() { result.is_outline() }
+
   length = @length.intersection(limits) else return self
   outline = shaped(@prefix, @suffix, length, @middle)
   stored = @neighbors else return outline
@@ -222,7 +232,7 @@ fn shaped(prefix: [Char], suffix: [Char], length: Bounds, middle: Alphabet) -> P
     if has_shape(text, prefix, suffix, length, middle) { result.describes(text) }
   }
 
-  claim result.length == length and result.neighbors is none and result.contents == Contents {}
+  claim result.length == length and result.is_outline()
   claim if length.max == length.min and prefix.size + suffix.size >= length.min {
     result.is_exactly(prefix + suffix[prefix.size + suffix.size - length.min..])
   } else {
@@ -270,9 +280,14 @@ fn quoted(chars: [Char]) -> Text {
 
 // What a description means. Every claim in the package is written in terms of this.
 pub spec fn PartialText.describes(self, text: [Char]) -> Bool {
-  has_shape(text, @prefix, @suffix, @length, @middle)
+  @outlines(text)
     and @contents.hold_for(text)
     and if @neighbors is some(stored) { stored.hold_for(text) } else { true }
+}
+
+// The text fits the description's ends, its length and its middle's alphabet.
+pub spec fn PartialText.outlines(self, text: [Char]) -> Bool {
+  has_shape(text, @prefix, @suffix, @length, @middle)
 }
 
 spec fn has_shape(

@@ -251,13 +251,13 @@ spec fn are_apart(runs: [Run]) -> Bool {
 pub spec fn Alphabet.count_left_out(self) -> Int {
   opaque
 
-  claim result >= 0
+  claim 0 <= result <= rank_count
 
   left_out_below(@runs, rank_count)
 }
 
 spec fn left_out_below(runs: [Run], end: Int) -> Int {
-  claim result >= 0
+  claim 0 <= result <= max(end, 0)
 
   if end <= 0 { return 0 }
   left_out_below(runs, end - 1) + if spans(runs, end - 1) { 0 } else { 1 }

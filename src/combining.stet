@@ -27,6 +27,31 @@ pub fn PartialText.followed_by(self, next: PartialText) -> PartialText {
     if next.is_known() and result.middle.holds(c) { @middle.holds(c) }
   }
 
+  // It only starts and ends as its parts allow, and its only new pairs are those at the seam.
+  claim every c: Char {
+    result.may_start(c) == (@may_start(c) or (@length.min == 0 and next.may_start(c)))
+  }
+
+  claim every c: Char {
+    result.may_end(c) == (next.may_end(c) or (next.length.min == 0 and @may_end(c)))
+  }
+
+  claim every a: Char, b: Char {
+    result.may_pair(a, b)
+      == (@may_pair(a, b) or next.may_pair(a, b) or (@may_end(a) and next.may_start(b)))
+  }
+
+  // What was surely there still is, and so are the literals at the seam, as one.
+  claim every part: List<Char> {
+    if @is_sure_of(part) or next.is_sure_of(part) or occurs_in(@suffix + next.prefix, part) {
+      result.is_sure_of(part)
+    }
+  }
+
+  claim if @contents.are_none() and next.contents.are_none() and (@is_known() or next.is_known()) {
+    result.contents.are_none()
+  }
+
   // A known text extends the other's end. Otherwise the two ends that meet go into the middle.
   prefix = if @is_known() { @prefix + next.prefix } else { copy @prefix }
   suffix = if next.is_known() { @suffix + next.suffix } else { copy next.suffix }
@@ -34,12 +59,26 @@ pub fn PartialText.followed_by(self, next: PartialText) -> PartialText {
   right = next.chars_inside(prefix.size - @prefix.size, next.suffix.size)
   length = @length.plus(next.length)
   outline = shaped(prefix, suffix, length, left.union(right))
+  prove every a: List<Char>, b: List<Char> {
+    if @describes(a) and next.describes(b) and fits_in_memory(a + b) { outline.describes(a + b) }
+  }
+
+  prove every part: List<Char> {
+    if occurs_in(@prefix, part)
+        or occurs_in(@suffix, part)
+        or occurs_in(next.prefix, part)
+        or occurs_in(next.suffix, part) {
+      occurs_in(prefix, part) or occurs_in(suffix, part) or occurs_in(@suffix + next.prefix, part)
+    }
+  } by {
+    parts_survive_adding(@suffix, next.prefix, part)
+  }
+
   if outline.is_known() { return outline }
 
   neighbors =
     @all_neighbors().followed_by(next.all_neighbors(), @length.min == 0, next.length.min == 0)
-  seam: List<Char> = if @is_known() or next.is_known() { [] } else { @suffix + next.prefix }
-  PartialText { ..outline, neighbors, contents: @contents.followed_by(seam, next.contents) }
+  PartialText { ..outline, neighbors, contents: @joined_contents(next) }
 }
 
 // All the parts, one after another.
@@ -102,6 +141,18 @@ pub fn PartialText.either(self, other: PartialText) -> PartialText {
     if result.may_use(c) { @may_use(c) or other.may_use(c) }
   }
 
+  // Choosing adds no first character, last character or pair, and keeps each character of both.
+  claim every c: Char { result.may_start(c) == (@may_start(c) or other.may_start(c)) }
+  claim every c: Char { result.may_end(c) == (@may_end(c) or other.may_end(c)) }
+  claim every a: Char, b: Char {
+    result.may_pair(a, b) == (@may_pair(a, b) or other.may_pair(a, b))
+  }
+
+  claim every c: Char { result.must_use(c) == (@must_use(c) and other.must_use(c)) }
+  claim result.is_known()
+    or result.contents.are_common_to(self, other, result.prefix.size, result.suffix.size)
+  claim result.is_known() or result.neighbors is not none
+
   prefix = @prefix.common_prefix(other.prefix)
   suffix = @suffix.common_suffix(other.suffix)
   ours = @chars_inside(prefix.size, suffix.size)
@@ -127,7 +178,20 @@ pub fn PartialText.either(self, other: PartialText) -> PartialText {
   outline = shaped(prefix, suffix, length, middle)
   if outline.is_known() { return outline }
   neighbors = @all_neighbors().either(other.all_neighbors())
-  PartialText { ..outline, neighbors, contents: @common_contents(other, prefix.size, suffix.size) }
+  contents = @common_contents(other, prefix.size, suffix.size)
+  prove every c: Char {
+    if prefix.has(c) or suffix.has(c) { @must_use(c) and other.must_use(c) }
+  }
+
+  prove every c: Char {
+    if contents.chars.holds(c) { @must_use(c) and other.must_use(c) }
+  }
+
+  prove every piece in contents.pieces {
+    every c in piece.value { @must_use(c) and other.must_use(c) }
+  }
+
+  PartialText { ..outline, neighbors, contents }
 }
 
 pub spec fn describe_each(parts: [PartialText], texts: [List<Char>]) -> Bool {

@@ -8,32 +8,87 @@ type Piece = Frozen<List<Char>>
 // The pieces are in the order of their template. `chars` is what alternatives had in common.
 data Contents { pieces: Set<Piece> = Set(), chars: Alphabet = Alphabet.empty() }
 
-// These, a literal where the two texts meet, and those of the next.
-fn Contents.followed_by(take self, take seam: List<Char>, next: Contents) -> Contents {
-  if not seam.is_empty() { @pieces.put(Frozen.of(seam)) }
-  Contents { pieces: @pieces.union(next.pieces), chars: @chars.union(next.chars) }
+// Those of this text and the next, and the ends that meet, unless they extend a known text.
+fn PartialText.joined_contents(self, next: PartialText) -> Contents {
+  claim every a: List<Char>, b: List<Char> {
+    if @describes(a) and next.describes(b) { result.hold_for(a + b) }
+  }
+
+  claim every part: List<Char> {
+    if @contents.include(part) or next.contents.include(part) { result.include(part) }
+  }
+
+  claim every part: List<Char> {
+    if not @is_known()
+        and not next.is_known()
+        and part.size > 0
+        and occurs_in(@suffix + next.prefix, part) {
+      result.include(part)
+    }
+  }
+
+  claim if @contents.are_none() and next.contents.are_none() and (@is_known() or next.is_known()) {
+    result.are_none()
+  }
+
+  seam: List<Char> = if @is_known() or next.is_known() { [] } else { @suffix + next.prefix }
+  prove every a: List<Char>, b: List<Char> {
+    if @describes(a) and next.describes(b) {
+      @contents.hold_for(a + b) and next.contents.hold_for(a + b) and occurs_in(a + b, seam)
+    }
+  } by {
+    prove occurs_at(a + b, a, 0) and occurs_at(a + b, b, a.size)
+    prove occurs_at(a + b, seam, a.size - @suffix.size)
+    contents_survive_adding(@contents, a, a + b)
+    contents_survive_adding(next.contents, b, a + b)
+  }
+
+  var pieces = copy @contents.pieces
+  if not seam.is_empty() { pieces.put(Frozen.of(seam)) }
+  pieces.add_all(next.contents.pieces)
+  Contents { pieces, chars: @contents.chars.union(next.contents.chars) }
 }
 
 // What's sure to be left once the padding is off these ends. A piece may be at either one.
 fn Contents.trimmed(self, padding: Alphabet, ends: Ends) -> Contents {
+  claim every text: List<Char> {
+    if @hold_for(text) { result.hold_for(trimmed_at(text, padding, ends)) }
+  }
+
   var pieces = Set<Piece>()
   for piece in @pieces {
-    rest = if ends == :end {
-      piece.value[..]
-    } else {
-      piece.value[count_leading(piece.value, padding)..]
+    invariant every left in pieces {
+      any whole in @pieces { left.value == trimmed_at(whole.value, padding, ends) }
     }
 
-    kept = if ends == :start {
-      rest
-    } else {
-      rest[..rest.size - count_leading(rest.reversed(), padding)]
-    }
-
+    kept = without_padding(piece.value, padding, ends)
     if not kept.is_empty() { pieces.put(Frozen.of(copy kept)) }
   }
 
+  prove every text: List<Char> {
+    every piece in @pieces {
+      if occurs_in(text, piece.value) {
+        occurs_in(trimmed_at(text, padding, ends), trimmed_at(piece.value, padding, ends))
+      }
+    }
+  } by {
+    part_survives_trim(text, piece.value, padding, ends)
+  }
+
+  prove every text: List<Char>, c: Char {
+    if text.has(c) and not padding.holds(c) { trimmed_at(text, padding, ends).has(c) }
+  } by {
+    char_survives_trim(text, c, padding, ends)
+  }
+
   Contents { pieces, chars: @chars.without(padding) }
+}
+
+fn without_padding(text: [Char], padding: Alphabet, ends: Ends) -> [Char] {
+  claim result == trimmed_at(text, padding, ends)
+
+  rest = if ends == :end { text } else { text[count_leading(text, padding)..] }
+  if ends == :start { rest } else { rest[..rest.size - count_leading(rest.reversed(), padding)] }
 }
 
 // Whether a real text has all of these.
@@ -51,6 +106,19 @@ fn Contents.are_in(self, text: [Char]) -> Bool {
 
 // Whether the part is within an end or a piece, or is a character that's surely there.
 fn PartialText.surely_has(self, part: [Char]) -> Bool {
+  claim result == @is_sure_of(part)
+  claim every text: List<Char> {
+    if result and @describes(text) { occurs_in(text, part) }
+  }
+
+  prove every text: List<Char> {
+    every piece in @contents.pieces {
+      if occurs_in(text, piece.value) and occurs_in(piece.value, part) { occurs_in(text, part) }
+    }
+  } by {
+    occurs_within(text, piece.value, part)
+  }
+
   @has_in_an_end(part)
     or @contents.pieces.any(piece => has_part(piece.value, part))
     or (part.size == 1 and @contents.chars.has(part[0]))
@@ -58,6 +126,17 @@ fn PartialText.surely_has(self, part: [Char]) -> Bool {
 
 // Whether every text of `other` is sure to have our contents.
 fn PartialText.has_contents_within(self, other: PartialText) -> Bool {
+  claim every text: List<Char> {
+    if result and other.describes(text) { @contents.hold_for(text) }
+  }
+
+  claim if other.is_known() { result == @contents.hold_for(other.prefix) }
+  claim if other.contents.pieces.has_all(@contents.pieces) and every c: Char {
+    if @contents.chars.holds(c) { other.must_use(c) }
+  } {
+    result
+  }
+
   if other.is_known() { return @contents.are_in(other.prefix) }
   missing = @contents.chars.without(other.contents.chars)
   @contents.pieces.all(piece => other.contents.pieces.has(piece) or other.surely_has(piece.value))
@@ -66,6 +145,12 @@ fn PartialText.has_contents_within(self, other: PartialText) -> Bool {
 
 // What both are sure to contain, if their first `front` and last `back` characters stay known.
 fn PartialText.common_contents(self, other: PartialText, front: Size, back: Size) -> Contents {
+  claim every text: List<Char> {
+    if @describes(text) or other.describes(text) { result.hold_for(text) }
+  }
+
+  claim result.are_common_to(self, other, front, back)
+
   pieces = @contents.pieces.intersection(other.contents.pieces)
   ours = @sure_chars_inside(front, back, pieces)
   theirs = other.sure_chars_inside(front, back, pieces)
@@ -74,8 +159,26 @@ fn PartialText.common_contents(self, other: PartialText, front: Size, back: Size
 
 // The characters that are surely there, apart from the first `front`, the last `back` and `kept`.
 fn PartialText.sure_chars_inside(self, front: Size, back: Size, kept: Set<Piece>) -> Alphabet {
+  claim every c: Char { result.holds(c) == @must_use_inside(c, front, back, kept) }
+  claim every text: List<Char>, c: Char {
+    if @describes(text) and result.holds(c) { text.has(c) }
+  }
+
   var found = between(@prefix, front, @prefix.size) + between(@suffix, 0, @suffix.size - back)
+  spec in_ends = found
+  prove every at in front..@prefix.size { in_ends[at - front] == @prefix[at] }
+  prove every at in 0..@suffix.size - back {
+    in_ends[max(@prefix.size - front, 0) + at] == @suffix[at]
+  }
+
   for piece in @contents.pieces {
+    invariant every c: Char {
+      found.has(c)
+        == (in_ends.has(c) or any done in @contents.pieces {
+          not _rest.has(done) and not kept.has(done) and done.value.has(c)
+        })
+    }
+
     if not kept.has(piece) { found.extend(piece.value) }
   }
 
@@ -101,4 +204,136 @@ spec fn Contents.hold_for(self, text: [Char]) -> Bool {
   (every piece in @pieces { occurs_in(text, piece.value) }) and every c: Char {
     if @chars.holds(c) { text.has(c) }
   }
+}
+
+spec fn Contents.are_none(self) -> Bool { @pieces.size == 0 and @chars == Alphabet.empty() }
+
+// The part is within a known end or a literal that was joined in, or is a character of each choice.
+pub spec fn PartialText.is_sure_of(self, part: [Char]) -> Bool {
+  occurs_in(@prefix, part) or occurs_in(@suffix, part) or @contents.include(part)
+}
+
+spec fn Contents.include(self, part: [Char]) -> Bool {
+  opaque
+  (any piece in @pieces { occurs_in(piece.value, part) })
+    or (part.size == 1 and @chars.holds(part[0]))
+}
+
+// The same, for one character.
+pub spec fn PartialText.must_use(self, c: Char) -> Bool {
+  @prefix.has(c)
+    or @suffix.has(c)
+    or (any piece in @contents.pieces { piece.value.has(c) })
+    or @contents.chars.holds(c)
+}
+
+// These are the pieces that both have, and the other characters that both must have.
+spec fn Contents.are_common_to(
+  self,
+  a: PartialText,
+  b: PartialText,
+  front: Int,
+  back: Int,
+) -> Bool {
+  (every piece: Piece {
+    @pieces.has(piece) == (a.contents.pieces.has(piece) and b.contents.pieces.has(piece))
+  })
+    and @pieces.size <= a.contents.pieces.size
+    and (@pieces.size < a.contents.pieces.size or b.contents.pieces.has_all(a.contents.pieces))
+    and every c: Char {
+      @chars.holds(c)
+        == (a.must_use_inside(c, front, back, @pieces)
+          and b.must_use_inside(c, front, back, @pieces))
+    }
+}
+
+spec fn PartialText.must_use_inside(
+  self,
+  c: Char,
+  front: Int,
+  back: Int,
+  kept: Set<Piece>,
+) -> Bool {
+  (any at in 0..@prefix.size { at >= front and @prefix[at] == c })
+    or (any at in 0..@suffix.size { at < @suffix.size - back and @suffix[at] == c })
+    or (any piece in @contents.pieces { not kept.has(piece) and piece.value.has(c) })
+    or @contents.chars.holds(c)
+}
+
+// A part of a part is a part.
+proof fn occurs_within(text: [Char], piece: [Char], part: [Char]) {
+  claim if occurs_in(text, piece) and occurs_in(piece, part) { occurs_in(text, part) }
+
+  prove every at in 0..=text.size {
+    every inner in 0..=piece.size {
+      if occurs_at(text, piece, at) and occurs_at(piece, part, inner) {
+        occurs_at(text, part, at + inner)
+      }
+    }
+  }
+}
+
+proof fn contents_survive_adding(contents: Contents, text: [Char], longer: [Char]) {
+  claim if contents.hold_for(text) and occurs_in(longer, text) { contents.hold_for(longer) }
+
+  prove every piece in contents.pieces {
+    if occurs_in(longer, text) and occurs_in(text, piece.value) { occurs_in(longer, piece.value) }
+  } by {
+    occurs_within(longer, text, piece.value)
+  }
+}
+
+proof fn char_survives_trim(text: [Char], c: Char, padding: Alphabet, ends: Ends) {
+  require text.has(c), not padding.holds(c)
+  claim trimmed_at(text, padding, ends).has(c)
+
+  prove trimmed_start(text, padding).has(c) and trimmed_end(text, padding).has(c)
+}
+
+proof fn part_survives_trim(text: [Char], part: [Char], padding: Alphabet, ends: Ends) {
+  require occurs_in(text, part)
+  claim occurs_in(trimmed_at(text, padding, ends), trimmed_at(part, padding, ends))
+
+  part_survives_trim_start(text, part, padding)
+  part_survives_trim_end(text, part, padding)
+  part_survives_trim_end(trimmed_start(text, padding), trimmed_start(part, padding), padding)
+}
+
+proof fn part_survives_trim_start(text: [Char], part: [Char], padding: Alphabet) {
+  require occurs_in(text, part)
+  claim occurs_in(trimmed_start(text, padding), trimmed_start(part, padding))
+
+  prove every at in 0..=text.size {
+    if occurs_at(text, part, at) {
+      occurs_at(
+        trimmed_start(text, padding),
+        trimmed_start(part, padding),
+        max(at + leading(part, padding) - leading(text, padding), 0),
+      )
+    }
+  }
+}
+
+proof fn part_survives_trim_end(text: [Char], part: [Char], padding: Alphabet) {
+  require occurs_in(text, part)
+  claim occurs_in(trimmed_end(text, padding), trimmed_end(part, padding))
+
+  prove every at in 0..=text.size {
+    if occurs_at(text, part, at) {
+      occurs_at(
+        trimmed_end(text, padding),
+        trimmed_end(part, padding),
+        min(at, trimmed_end(text, padding).size),
+      )
+    }
+  }
+}
+
+proof fn parts_survive_adding(a: [Char], b: [Char], part: [Char]) {
+  claim if occurs_in(a, part) or occurs_in(b, part) { occurs_in(a + b, part) }
+
+  prove occurs_at(a + b, a, 0) and occurs_at(a + b, b, a.size)
+
+  occurs_within(a + b, a, part)
+  occurs_within(a + b, b, part)
 }

@@ -78,8 +78,11 @@ fn settle_by_widening<E>(
       if start.describes(text) { stable.describes(text) }
     }
 
-    invariant if start.covers(step(start)) { stable == start and next == step(start) }
-    invariant next == step(stable)
+    invariant if start.covers(step(start)) {
+      identical(stable, start) and identical(next, step(start))
+    }
+
+    invariant identical(next, step(stable))
     invariant stable.length.min <= start.length.min
     invariant stable.length.max == start.length.max or stable.length.max is none
     invariant if start.length.max is some(most) and always_keeps_to(most, step) {
@@ -89,11 +92,7 @@ fn settle_by_widening<E>(
     decreases stable.facts_left()
 
     proof round_keeps_to_limits(stable, next, step)
-    var wider = stable.widen(next)
-    if next.length.min < stable.length.min {
-      wider = wider.with_lower_limit(find_lower_limit(wider, next.length.min, step))
-    }
-
+    wider = widen_for_step(stable, next, step)
     stable = if patience > 0 { wider } else { wider.halve_ends_shorter_than(stable) }
     if patience > 0 { patience -= 1 }
     next = step(stable)
@@ -106,8 +105,29 @@ fn settle_by_widening<E>(
   if tighter.covers(step(tighter)) { tighter } else { stable }
 }
 
-// Widening gave up a lower limit. This looks for a smaller one, up to `most`, that a round keeps
-// to. Otherwise, knowing more of the start's length could mean knowing less of the result's.
+// Like `widen`, but a lower limit that's passed gives way to a smaller one if the step keeps to
+// that. Otherwise, knowing more of the start's length could mean knowing less of the result's.
+fn widen_for_step<E>(
+  stable: PartialText,
+  next: PartialText,
+  step: pure fn(PartialText) -> PartialText fails E,
+) -> PartialText {
+  claim every text: List<Char> {
+    if stable.describes(text) { result.describes(text) }
+  }
+
+  claim result.length.min <= stable.length.min
+  claim result.length.max == if next.is_no_longer_than(stable) { stable.length.max } else { none }
+  claim stable.covers(next) or result.facts_left() < stable.facts_left()
+
+  wider = stable.widen(next)
+  if next.length.min >= stable.length.min { return wider }
+  raised = wider.with_lower_limit(find_lower_limit(wider, next.length.min, step))
+  prove raised.large_facts_left() < stable.large_facts_left()
+  raised
+}
+
+// The largest lower limit that's found, up to `most`, which a round doesn't pass.
 fn find_lower_limit<E>(
   widened: PartialText,
   most: Size,
@@ -117,8 +137,8 @@ fn find_lower_limit<E>(
   claim widened.length.min <= result <= most
 
   // Two tries settle it for a round that cuts to a limit, and for one that always shortens.
-  var low: Int = widened.length.min, high: Int = most
-  if low == high or keeps_lower_limit(widened, high, step) { return high }
+  var low: Size = widened.length.min, high: Size = most
+  if low >= high or keeps_lower_limit(widened, high, step) { return high }
   if not keeps_lower_limit(widened, low + 1, step) { return low }
   while high - low > 1 {
     invariant widened.length.min <= low < high <= most
@@ -236,12 +256,29 @@ pub fn PartialText.covers(self, other: PartialText) -> Bool {
   claim if other == self { result }
   claim if other.is_known() { result == @describes(other.prefix) }
 
+  @covers_outline(other) and @has_contents_within(other) and @covers_neighbors(other)
+}
+
+fn PartialText.covers_neighbors(self, other: PartialText) -> Bool {
+  claim result
+    == (@neighbors is none
+      or (other.has_pairs_of(self) and every c: Char {
+        (not other.may_start(c) or @may_start(c)) and (not other.may_end(c) or @may_end(c))
+      }))
+
+  claim every text: List<Char> {
+    if result and other.describes(text) and @neighbors is some(stored) { stored.hold_for(text) }
+  }
+
+  stored = @neighbors else return true
+  stored.covers(other.all_neighbors())
+}
+
+fn PartialText.covers_outline(self, other: PartialText) -> Bool {
   @length.covers(other.length)
     and other.prefix.starts_with(@prefix)
     and other.suffix.ends_with(@suffix)
     and @middle.covers(other.chars_inside(@prefix.size, @suffix.size))
-    and @has_contents_within(other)
-    and if @neighbors is some(stored) { stored.covers(other.all_neighbors()) } else { true }
 }
 
 // Like `either`, but gives up a limit on the length as soon as `next` passes it. Widening again and
@@ -253,7 +290,7 @@ pub fn PartialText.widen(self, next: PartialText) -> PartialText {
   }
 
   claim if @covers(next) {
-    result == self
+    identical(result, self)
   } else {
     result.prefix == @prefix.common_prefix(next.prefix)
       and result.suffix == @suffix.common_suffix(next.suffix)
@@ -266,8 +303,9 @@ pub fn PartialText.widen(self, next: PartialText) -> PartialText {
     if result.may_use(c) { @may_use(c) or @middle.holds(c) or next.may_use(c) }
   }
 
-  claim result.length.covers(@length)
+  claim result.length.covers(@length) and result.length.min <= next.length.min
   claim @covers(next) or result.facts_left() < @facts_left()
+  claim result.large_facts_left() - result.length.min <= @large_facts_left() - @length.min
 
   if @covers(next) { return self }
   both = @either(next)
@@ -282,7 +320,26 @@ pub fn PartialText.widen(self, next: PartialText) -> PartialText {
 
   middle = @middle.union(both.middle)
   proof alphabet.growing_leaves_fewer_out(@middle, middle)
-  PartialText { ..both, length, middle }
+  wider = PartialText { ..both, length, middle }
+  prove wider.large_facts_left() <= @large_facts_left()
+  prove wider.large_facts_left() < @large_facts_left()
+      or wider.small_facts_left() < @small_facts_left() by {
+    if wider.large_facts_left() == @large_facts_left() {
+      prove wider.prefix == @prefix and wider.suffix == @suffix
+      prove @covers_outline(next)
+      prove next.contents.pieces.has_all(@contents.pieces)
+      prove every c: Char {
+        if wider.contents.chars.holds(c) { @contents.chars.holds(c) and next.must_use(c) }
+      }
+
+      alphabet.growing_leaves_fewer_out(wider.contents.chars, @contents.chars)
+      if @neighbors is some(before) and wider.neighbors is some(after) {
+        neighbors.growing_leaves_fewer_out(before, after)
+      }
+    }
+  }
+
+  wider
 }
 
 // Forgets half of each end that has shrunk, so that a long one is gone in a few more rounds.
@@ -335,7 +392,7 @@ proof fn round_keeps_to_limits<E>(
   after: PartialText,
   step: pure fn(PartialText) -> PartialText fails E,
 ) {
-  require step(before) returns next and next == after
+  require step(before) returns next and identical(next, after)
   claim every limit: Size {
     if always_keeps_to(limit, step) { keeps_to(limit, before, after) }
   }
@@ -362,8 +419,24 @@ pub proof fn every_round_fits(settled: PartialText, next: PartialText, history: 
 
 // A count of what the description rules out, which each widening makes smaller.
 pub spec fn PartialText.facts_left(self) -> Int {
+  opaque
+
   claim result >= 0
 
+  // Giving up a large fact may add small ones, such as a piece's characters, so it outweighs them
+  // all.
+  @large_facts_left() * (1 << 42) + @small_facts_left()
+}
+
+spec fn PartialText.large_facts_left(self) -> Int {
   upper_limits = if @length.max is none { 0 } else { 1 }
-  @prefix.size + @suffix.size + @length.min + upper_limits + @middle.count_left_out()
+  of_outline = @prefix.size + @suffix.size + @length.min + upper_limits + @middle.count_left_out()
+  of_outline + @contents.pieces.size + if @neighbors is none { 1 } else { 0 }
+}
+
+spec fn PartialText.small_facts_left(self) -> Int {
+  claim 0 <= result < 1 << 42
+
+  ruled_out = if @neighbors is some(stored) { stored.count_left_out() } else { 0 }
+  ruled_out + 0x11_0000 - @contents.chars.count_left_out()
 }

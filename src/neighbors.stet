@@ -41,6 +41,19 @@ pub fn Neighbors.followed_by(
     }
   }
 
+  claim every c: Char {
+    result.first.holds(c) == (@first.holds(c) or (may_be_empty and next.first.holds(c)))
+  }
+
+  claim every c: Char {
+    result.last.holds(c) == (next.last.holds(c) or (next_may_be_empty and @last.holds(c)))
+  }
+
+  claim every a: Char, b: Char {
+    result.pairs.holds(a, b)
+      == (@pairs.holds(a, b) or next.pairs.holds(a, b) or (@last.holds(a) and next.first.holds(b)))
+  }
+
   Neighbors {
     first: if may_be_empty { @first.union(next.first) } else { @first },
     last: if next_may_be_empty { @last.union(next.last) } else { next.last },
@@ -66,8 +79,31 @@ pub fn Neighbors.repeated(take self, count: Bounds) -> Neighbors {
     if (old self).hold_for(text) and count.holds(n) { result.hold_for(text.repeat(n)) }
   }
 
+  claim result.first == old @first and result.last == old @last
+  claim every a: Char, b: Char {
+    result.pairs.holds(a, b)
+      == ((old @pairs).holds(a, b)
+        or (count.reaches(2) and result.last.holds(a) and result.first.holds(b)))
+  }
+
   if count.reaches(2) { @pairs = @pairs.union(Pairs.across(@last, @first)) }
+  prove every text: List<Char>, n: Size {
+    if (old self).hold_for(text) and count.holds(n) { @hold_for(text.repeat(n)) }
+  } by {
+    hold_for_copies(self, text, n)
+  }
+
   self
+}
+
+proof fn hold_for_copies(neighbors: Neighbors, text: [Char], n: Int) {
+  require n >= 0, neighbors.hold_for(text)
+  require n < 2 or text.is_empty() or neighbors.pairs.holds(text[text.size - 1], text[0])
+  claim neighbors.hold_for(text.repeat(n))
+  claim text.repeat(n).is_empty() == (n == 0 or text.is_empty())
+  claim n == 0 or (text.repeat(n).first() == text.first() and text.repeat(n).last() == text.last())
+
+  if n > 0 { hold_for_copies(neighbors, text, n - 1) }
 }
 
 // Whether it allows all that `other` does.
@@ -75,6 +111,8 @@ pub fn Neighbors.covers(self, other: Neighbors) -> Bool {
   claim every text: List<Char> {
     if result and other.hold_for(text) { @hold_for(text) }
   }
+
+  claim result == @include(other)
 
   @first.covers(other.first) and @last.covers(other.last) and @pairs.covers(other.pairs)
 }
@@ -86,19 +124,19 @@ pub fn Neighbors.allow(self, text: [Char]) -> Bool {
 }
 
 pub fn Neighbors.allow_at_start(self, part: [Char]) -> Bool {
-  claim result == ((part.is_empty() or @first.holds(part[0])) and @has_pairs_of(part))
+  claim result == ((part.is_empty() or @first.holds(part[0])) and @pairs.hold_for(part))
 
   part.first_items(1).all(c => @first.has(c)) and @allow_inside(part)
 }
 
 pub fn Neighbors.allow_at_end(self, part: [Char]) -> Bool {
-  claim result == ((part.is_empty() or @last.holds(part[part.size - 1])) and @has_pairs_of(part))
+  claim result == ((part.is_empty() or @last.holds(part[part.size - 1])) and @pairs.hold_for(part))
 
   part.last_items(1).all(c => @last.has(c)) and @allow_inside(part)
 }
 
 pub fn Neighbors.allow_inside(self, part: [Char]) -> Bool {
-  claim result == @has_pairs_of(part)
+  claim result == @pairs.hold_for(part)
 
   every at in 1..part.size { @pairs.has(part[at - 1], part[at]) }
 }
@@ -107,9 +145,38 @@ pub fn Neighbors.allow_inside(self, part: [Char]) -> Bool {
 pub spec fn Neighbors.hold_for(self, text: [Char]) -> Bool {
   opaque
   text.is_empty()
-    or (@first.holds(text[0]) and @last.holds(text[text.size - 1]) and @has_pairs_of(text))
+    or (@first.holds(text[0]) and @last.holds(text[text.size - 1]) and @pairs.hold_for(text))
 }
 
-pub spec fn Neighbors.has_pairs_of(self, text: [Char]) -> Bool {
-  every at in 1..text.size { @pairs.holds(text[at - 1], text[at]) }
+// It allows each first character, last character and pair that `other` does.
+pub spec fn Neighbors.include(self, other: Neighbors) -> Bool {
+  (every c: Char {
+    if other.first.holds(c) { @first.holds(c) }
+  })
+    and (every c: Char {
+      if other.last.holds(c) { @last.holds(c) }
+    })
+    and every a: Char, b: Char {
+      if other.pairs.holds(a, b) { @pairs.holds(a, b) }
+    }
+}
+
+// How many first characters, last characters and pairs are ruled out.
+pub spec fn Neighbors.count_left_out(self) -> Int {
+  opaque
+
+  claim 0 <= result < 1 << 41
+
+  @first.count_left_out() + @last.count_left_out() + @pairs.count_left_out()
+}
+
+// Neighbors can't grow forever.
+pub proof fn growing_leaves_fewer_out(before: Neighbors, after: Neighbors) {
+  require after.include(before)
+  claim after.count_left_out() <= before.count_left_out()
+  claim before.include(after) or after.count_left_out() < before.count_left_out()
+
+  alphabet.growing_leaves_fewer_out(before.first, after.first)
+  alphabet.growing_leaves_fewer_out(before.last, after.last)
+  alphabet.more_pairs_leave_fewer_out(before.pairs, after.pairs)
 }

@@ -5,6 +5,11 @@ part of partly
 
 // The same description, with nothing but its outline.
 fn PartialText.outline(self) -> PartialText {
+  claim result.has_outline_of(self) and result.is_outline()
+  claim every text: List<Char> {
+    if @describes(text) { result.describes(text) }
+  }
+
   PartialText { prefix: @prefix, suffix: @suffix, length: @length, middle: @middle }
 }
 
@@ -38,6 +43,16 @@ fn PartialText.last_chars(self) -> Alphabet {
 
 // Adds to the outline of a part that starts where `whole` does.
 fn PartialText.as_start_of(take self, whole: PartialText) -> PartialText {
+  claim result.has_outline_of(old self)
+  claim every text: List<Char>, part: List<Char> {
+    if whole.describes(text) and text.starts_with(part) and (old self).describes(part) {
+      result.describes(part)
+    }
+  }
+
+  claim whole.is_known() or result.starts_like(whole)
+  claim if whole.is_outline() { result == old self }
+
   stored = whole.neighbors else return self
   if @is_known() { return self }
   first = alphabet.common(stored.first, @placed_first())
@@ -52,6 +67,16 @@ fn PartialText.as_start_of(take self, whole: PartialText) -> PartialText {
 
 // Adds to the outline of a part that ends where `whole` does.
 fn PartialText.as_end_of(take self, whole: PartialText) -> PartialText {
+  claim result.has_outline_of(old self)
+  claim every text: List<Char>, part: List<Char> {
+    if whole.describes(text) and text.ends_with(part) and (old self).describes(part) {
+      result.describes(part)
+    }
+  }
+
+  claim whole.is_known() or result.ends_like(whole)
+  claim if whole.is_outline() { result == old self }
+
   stored = whole.neighbors else return self
   if @is_known() { return self }
   last = alphabet.common(stored.last, @placed_last())
@@ -67,6 +92,14 @@ fn PartialText.as_end_of(take self, whole: PartialText) -> PartialText {
 // A cut that spares the shortest text, and leaves room for two characters in the middle, leaves a
 // place for every pair. That's the usual cut in a loop, and then the ends needn't be read again.
 fn PartialText.pairs_after_cut(self, pairs: Pairs, uncut: Bounds) -> Pairs {
+  claim every a: Char, b: Char {
+    if result.holds(a, b) { pairs.holds(a, b) }
+  }
+
+  claim every text: List<Char> {
+    if @describes(text) and pairs.hold_for(text) { result.hold_for(text) }
+  }
+
   is_roomy = @length.min == uncut.min and @length.reaches(@prefix.size + @suffix.size + 2)
   if is_roomy { pairs } else { @placed_pairs(pairs) }
 }
@@ -74,6 +107,14 @@ fn PartialText.pairs_after_cut(self, pairs: Pairs, uncut: Bounds) -> Pairs {
 // Those of `pairs` that the outline has a place for. If the others were kept, the next join could
 // make room for them, and so bring back a pair that a cut had ruled out.
 fn PartialText.placed_pairs(self, pairs: Pairs) -> Pairs {
+  claim every a: Char, b: Char {
+    if result.holds(a, b) { pairs.holds(a, b) }
+  }
+
+  claim every text: List<Char> {
+    if @describes(text) and pairs.hold_for(text) { result.hold_for(text) }
+  }
+
   in_ends = Pairs.of_chars(@prefix).union(Pairs.of_chars(@suffix))
   ends = @prefix.size + @suffix.size
   var past_ends =
@@ -90,6 +131,10 @@ fn PartialText.placed_pairs(self, pairs: Pairs) -> Pairs {
 
 // The first characters that the outline has a place for.
 fn PartialText.placed_first(self) -> Alphabet {
+  claim every text: List<Char> {
+    if @describes(text) and text.size > 0 { result.holds(text[0]) }
+  }
+
   if @prefix.is_empty() {
     @beside_an_end(@suffix.first_items(1))
   } else {
@@ -98,6 +143,10 @@ fn PartialText.placed_first(self) -> Alphabet {
 }
 
 fn PartialText.placed_last(self) -> Alphabet {
+  claim every text: List<Char> {
+    if @describes(text) and text.size > 0 { result.holds(text[text.size - 1]) }
+  }
+
   if @suffix.is_empty() {
     @beside_an_end(@prefix.last_items(1))
   } else {
@@ -107,6 +156,12 @@ fn PartialText.placed_last(self) -> Alphabet {
 
 // What may stand next to one end. That's the middle, or else the `nearest` character of the other.
 fn PartialText.beside_an_end(self, nearest: [Char]) -> Alphabet {
+  claim every c: Char {
+    result.holds(c)
+      == ((@has_room_for_middle() and @middle.holds(c))
+        or (@length.holds(@prefix.size + @suffix.size) and nearest.has(c)))
+  }
+
   ends = @prefix.size + @suffix.size
   touching = if @length.has(ends) { Alphabet.of_chars(nearest) } else { Alphabet.empty() }
   if @length.reaches(ends + 1) { @middle.union(touching) } else { touching }
@@ -127,4 +182,41 @@ pub spec fn PartialText.may_end(self, c: Char) -> Bool {
 pub spec fn PartialText.may_pair(self, a: Char, b: Char) -> Bool {
   if @neighbors is some(stored) { return stored.pairs.holds(a, b) }
   not @is_exactly(@prefix) or alphabet.has_pair(@prefix, a, b)
+}
+
+pub spec fn PartialText.may_pair_all(self, part: [Char]) -> Bool {
+  every at in 1..part.size { @may_pair(part[at - 1], part[at]) }
+}
+
+// An operation that made this from `source` brought in no pair of its own.
+pub spec fn PartialText.has_pairs_of(self, source: PartialText) -> Bool {
+  every a: Char, b: Char {
+    if @may_pair(a, b) { source.may_pair(a, b) }
+  }
+}
+
+// It has no pair and no first character that `whole` rules out. A part that's fully known needs no
+// such rule, since it's just what the real texts have there.
+pub spec fn PartialText.starts_like(self, whole: PartialText) -> Bool {
+  @is_exactly(@prefix)
+    or (@has_pairs_of(whole) and every c: Char {
+      if @may_start(c) { whole.may_start(c) }
+    })
+}
+
+pub spec fn PartialText.ends_like(self, whole: PartialText) -> Bool {
+  @is_exactly(@prefix)
+    or (@has_pairs_of(whole) and every c: Char {
+      if @may_end(c) { whole.may_end(c) }
+    })
+}
+
+// It says nothing beyond its ends, its length and its middle's alphabet.
+spec fn PartialText.is_outline(self) -> Bool { @neighbors is none and @contents.are_none() }
+
+spec fn PartialText.has_outline_of(self, other: PartialText) -> Bool {
+  @prefix == other.prefix
+    and @suffix == other.suffix
+    and @length == other.length
+    and @middle == other.middle
 }

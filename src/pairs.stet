@@ -215,6 +215,11 @@ pub spec fn Pairs.holds(self, a: Char, b: Char) -> Bool {
   lists(@rows, @alphabets, rank_of(a), b)
 }
 
+// It has each pair of the text.
+pub spec fn Pairs.hold_for(self, text: [Char]) -> Bool {
+  every at in 1..text.size { @holds(text[at - 1], text[at]) }
+}
+
 // Somewhere in the text, b comes straight after a.
 pub spec fn has_pair(text: [Char], a: Char, b: Char) -> Bool {
   any at in 1..text.size { text[at - 1] == a and text[at] == b }
@@ -251,5 +256,70 @@ spec fn Combination.keeps(self, in_first: Bool, in_second: Bool) -> Bool {
     :union => in_first or in_second
     :intersection => in_first and in_second
     :difference => in_first and not in_second
+  }
+}
+
+// How many pairs aren't in the set.
+pub spec fn Pairs.count_left_out(self) -> Int {
+  opaque
+
+  claim 0 <= result <= rank_count * rank_count
+
+  @left_out_below(rank_count)
+}
+
+spec fn Pairs.left_out_below(self, end: Int) -> Int {
+  claim 0 <= result <= max(end, 0) * rank_count
+
+  if end <= 0 { return 0 }
+  @left_out_below(end - 1) + @followers_of(end - 1).count_left_out()
+}
+
+spec fn Pairs.followers_of(self, rank: Int) -> Alphabet {
+  opaque
+
+  claim every c: Char { result.holds(c) == lists(@rows, @alphabets, rank, c) }
+
+  at = @rows.find_where(row => row.run.first <= rank <= row.run.last) else return @alphabets[0]
+  @alphabets[@rows[at].place]
+}
+
+// A set of pairs can't grow forever.
+pub proof fn more_pairs_leave_fewer_out(before: Pairs, after: Pairs) {
+  require every a: Char, b: Char {
+    if before.holds(a, b) { after.holds(a, b) }
+  }
+
+  claim after.count_left_out() <= before.count_left_out()
+  claim every a: Char, b: Char {
+    if after.holds(a, b) and not before.holds(a, b) {
+      after.count_left_out() < before.count_left_out()
+    }
+  }
+
+  fewer_left_out_below(before, after, rank_count)
+}
+
+proof fn fewer_left_out_below(before: Pairs, after: Pairs, end: Int) {
+  require 0 <= end <= rank_count
+  require every a: Char, b: Char {
+    if before.holds(a, b) { after.holds(a, b) }
+  }
+
+  claim after.left_out_below(end) <= before.left_out_below(end)
+  claim every a: Char, b: Char {
+    if rank_of(a) < end and after.holds(a, b) and not before.holds(a, b) {
+      after.left_out_below(end) < before.left_out_below(end)
+    }
+  }
+
+  if end > 0 {
+    prove every b: Char {
+      before.holds(char_at(end - 1), b) == before.followers_of(end - 1).holds(b)
+        and after.holds(char_at(end - 1), b) == after.followers_of(end - 1).holds(b)
+    }
+
+    growing_leaves_fewer_out(before.followers_of(end - 1), after.followers_of(end - 1))
+    fewer_left_out_below(before, after, end - 1)
   }
 }

@@ -51,6 +51,20 @@ spec fn PartialText.may_share_size(self, other: PartialText, size: Int) -> Bool 
     and (size <= ends or any c: Char { @middle.holds(c) and other.middle.holds(c) })
 }
 
+// It may have each character that `other` must. (No text fits one that must have what it can't.)
+pub spec fn PartialText.may_use_needs_of(self, other: PartialText) -> Bool {
+  every c: Char {
+    if other.must_use(c) and other.may_use(c) { @may_use(c) }
+  }
+}
+
+// Both may be empty, or they have a first character in common and a last.
+pub spec fn PartialText.may_share_edges(self, other: PartialText) -> Bool {
+  (@length.min == 0 and other.length.min == 0)
+    or ((any c: Char { @may_start(c) and other.may_start(c) })
+      and any c: Char { @may_end(c) and other.may_end(c) })
+}
+
 proof fn places_mirrored(described: PartialText, mirror: PartialText, part: [Char]) {
   require mirror.prefix == described.suffix.reversed(), mirror.suffix == described.prefix.reversed()
   require mirror.middle == described.middle
@@ -84,30 +98,30 @@ proof fn place_is_real(described: PartialText, part: [Char], at: Int, size: Int,
 
   spec example = Example { text: described.filled_in(part, at, size, filler) }
   claim example.text.size == size
-  claim described.describes(example.text) and occurs_at(example.text, part, at)
+  claim described.outlines(example.text) and occurs_at(example.text, part, at)
 }
 
-// If the ends are separate, "never" is said whenever it's true: a "maybe" can really happen.
-pub proof fn maybe_can_happen(described: PartialText, part: Str) {
+// If the ends are separate, some text with the description's outline goes with each "maybe".
+pub proof fn maybe_fits_the_outline(described: PartialText, part: Str) {
   require described.has_separate_ends()
 
   spec chars = part.char_list()
   claim if described.starts_with(part) == :maybe {
     any example: Example {
-      described.describes(example.text) and occurs_at(example.text, chars, 0)
+      described.outlines(example.text) and occurs_at(example.text, chars, 0)
     }
   }
 
   claim if described.ends_with(part) == :maybe {
     any example: Example {
-      described.describes(example.text)
+      described.outlines(example.text)
         and occurs_at(example.text, chars, example.text.size - chars.size)
     }
   }
 
   claim if described.contains(part) == :maybe {
     any example: Example {
-      described.describes(example.text) and occurs_in(example.text, chars)
+      described.outlines(example.text) and occurs_in(example.text, chars)
     }
   }
 
@@ -117,11 +131,79 @@ pub proof fn maybe_can_happen(described: PartialText, part: Str) {
         and described.middle.holds(filler) {
       any example: Example {
         example.text.size == size
-          and described.describes(example.text)
+          and described.outlines(example.text)
           and occurs_at(example.text, chars, at)
       }
     }
   } by {
     place_is_real(described, chars, at, size, filler)
   }
+}
+
+// An unknown piece between two literals says no more than its outline, so there the text that goes
+// with a "maybe" fits the whole description.
+pub proof fn one_piece_is_its_outline(before: Str, length: Bounds, chars: Alphabet, after: Str) {
+  require not chars.is_empty()
+
+  spec piece = unknown(length, chars)
+  spec started = literal(before).followed_by(piece)
+  spec described = started.followed_by(literal(after))
+  claim every example: Example {
+    if described.outlines(example.text) { described.describes(example.text) }
+  }
+
+  prove described.contents.are_none()
+  prove every example: Example {
+    if described.outlines(example.text) and described.neighbors is some(stored) {
+      stored.hold_for(example.text)
+    }
+  } by {
+    one_piece_allows(before.char_list(), piece, after.char_list(), described, example.text)
+  }
+}
+
+proof fn one_piece_allows(
+  before: [Char],
+  piece: PartialText,
+  after: [Char],
+  described: PartialText,
+  text: [Char],
+) {
+  spec ends = before.size + after.size
+  spec may_be_empty = piece.length.min == 0
+
+  require described.prefix == before, described.suffix == after, described.outlines(text)
+  require described.length.min > ends or may_be_empty
+  require every c: Char {
+    if described.middle.holds(c) { piece.middle.holds(c) }
+  }
+
+  require every c: Char {
+    described.may_start(c)
+      == (before.first() == c
+        or (before.is_empty() and (piece.middle.holds(c) or (may_be_empty and after.first() == c))))
+  }
+
+  require every c: Char {
+    described.may_end(c)
+      == (after.last() == c
+        or (after.is_empty() and (piece.middle.holds(c) or (may_be_empty and before.last() == c))))
+  }
+
+  require every a: Char, b: Char {
+    if alphabet.has_pair(before, a, b)
+        or alphabet.has_pair(after, a, b)
+        or (before.last() == a and piece.middle.holds(b))
+        or (piece.middle.holds(a) and after.first() == b)
+        or (may_be_empty and before.last() == a and after.first() == b)
+        or (described.length.reaches(ends + 2)
+          and piece.middle.holds(a)
+          and piece.middle.holds(b)) {
+      described.may_pair(a, b)
+    }
+  }
+
+  require described.length.min >= ends
+
+  claim if described.neighbors is some(stored) { stored.hold_for(text) }
 }

@@ -40,19 +40,33 @@ pub fn PartialText.uses_only(self, chars: Alphabet) -> Answer {
     result != :maybe
   }
 
+  claim if any c: Char { @must_use(c) and not chars.holds(c) } { result != :maybe }
+
   if @prefix.any(c => not chars.has(c)) or @suffix.any(c => not chars.has(c)) { return :never }
   if not @length.reaches(@prefix.size + @suffix.size + 1) or chars.covers(@middle) {
     return :always
   }
 
-  if not chars.covers(@contents.chars) { return :never }
-  if @contents.pieces.any(piece => piece.value.any(c => not chars.has(c))) { return :never }
-  if @length.min > 0 and not (chars.overlaps(@first_chars()) and chars.overlaps(@last_chars())) {
-    return :never
-  }
-
+  if @needs_more_than(chars) { return :never }
   has_middle = @length.min > @prefix.size + @suffix.size
   if has_middle and not chars.overlaps(@middle) { :never } else { :maybe }
+}
+
+// Whether its contents, its first character or its last are sure to be outside `chars`.
+fn PartialText.needs_more_than(self, chars: Alphabet) -> Bool {
+  claim every text: List<Char> {
+    if @describes(text) and result {
+      any c in text { not chars.holds(c) }
+    }
+  }
+
+  claim every c: Char {
+    result or chars.holds(c) or @prefix.has(c) or @suffix.has(c) or not @must_use(c)
+  }
+
+  if not chars.covers(@contents.chars) { return true }
+  if @contents.pieces.any(piece => piece.value.any(c => not chars.has(c))) { return true }
+  @length.min > 0 and not (chars.overlaps(@first_chars()) and chars.overlaps(@last_chars()))
 }
 
 pub fn PartialText.starts_with(self, part: Str) -> Answer {
@@ -63,6 +77,10 @@ pub fn PartialText.starts_with(self, part: Str) -> Answer {
   claim if @is_known() { result != :maybe }
   claim (result == :always) == @prefix.starts_with(part.char_list())
   claim if result == :maybe { @has_place_at_start(part.char_list(), @length) }
+
+  claim if result == :maybe {
+    @may_start(part.char_list()[0]) and @may_pair_all(part.char_list())
+  }
 
   chars = part.char_list()
   answer = @starts_with_chars(chars)
@@ -84,6 +102,10 @@ pub fn PartialText.ends_with(self, part: Str) -> Answer {
   claim (result == :always) == @suffix.ends_with(part.char_list())
   claim if result == :maybe { @has_place_at_end(part.char_list(), @length) }
 
+  claim if result == :maybe {
+    part.char_list().last() is some(c) and @may_end(c) and @may_pair_all(part.char_list())
+  }
+
   chars = part.char_list()
   proof places_mirrored(self, @reversed(), chars)
 
@@ -101,9 +123,10 @@ pub fn PartialText.contains(self, part: Str) -> Answer {
   }
 
   claim if @is_known() { result != :maybe }
-  claim (result == :always)
-    == (occurs_in(@prefix, part.char_list()) or occurs_in(@suffix, part.char_list()))
+  claim (result == :always) == @is_sure_of(part.char_list())
   claim if result == :maybe { @has_place_for(part.char_list()) }
+
+  claim if result == :maybe { @may_pair_all(part.char_list()) }
 
   chars = part.char_list()
   if @surely_has(chars) { return :always }
@@ -150,37 +173,55 @@ pub fn PartialText.equals(self, other: PartialText) -> Answer {
     @has_place_for_ends(other) and other.has_place_for_ends(self)
   }
 
+  // Nor if one surely has a character that the other can't, or they can't start or end alike.
+  claim if result == :maybe {
+    @may_use_needs_of(other) and other.may_use_needs_of(self) and @may_share_edges(other)
+  }
+
   if @is_known() and other.is_known() {
     return if @prefix == other.prefix { :always } else { :never }
   }
 
-  if @differs_at_an_edge(other) { return :never }
   if other.is_known() and not @admits_chars(other.prefix) { return :never }
   if @is_known() and not other.admits_chars(@prefix) { return :never }
-  length = @length_if_equal(other) else return :never
-  if @uses_only(other.possible_chars()) == :never { return :never }
-  if other.uses_only(@possible_chars()) == :never { return :never }
+  if @may_share_outline(other) and @may_share_chars(other) { :maybe } else { :never }
+}
+
+// Neither surely has a character that the other can't, and they can start and end alike.
+fn PartialText.may_share_chars(self, other: PartialText) -> Bool {
+  claim every text: List<Char> {
+    if @describes(text) and other.describes(text) { result }
+  }
+
+  claim if result {
+    @may_use_needs_of(other) and other.may_use_needs_of(self) and @may_share_edges(other)
+  }
+
+  if @uses_only(other.possible_chars()) == :never { return false }
+  if other.uses_only(@possible_chars()) == :never { return false }
+  if @length.min == 0 and other.length.min == 0 { return true }
+  @first_chars().overlaps(other.first_chars()) and @last_chars().overlaps(other.last_chars())
+}
+
+fn PartialText.may_share_outline(self, other: PartialText) -> Bool {
+  claim every text: List<Char> {
+    if @describes(text) and other.describes(text) { result }
+  }
+
+  claim not result or @prefix.starts_with(other.prefix) or other.prefix.starts_with(@prefix)
+  claim not result or @suffix.ends_with(other.suffix) or other.suffix.ends_with(@suffix)
+  claim if result {
+    @has_place_for_ends(other) and other.has_place_for_ends(self)
+  }
+
+  length = @length_if_equal(other) else return false
 
   // A place at the start of the mirror image is a place at the end of this text.
   proof places_mirrored(self, @reversed(), other.suffix)
 
   // And the same for the other text.
   proof places_mirrored(other, other.reversed(), @suffix)
-  if @may_start_alike(other, length) and @reversed().may_start_alike(other.reversed(), length) {
-    :maybe
-  } else {
-    :never
-  }
-}
-
-// One can't be empty, and they have no first character in common, or no last.
-fn PartialText.differs_at_an_edge(self, other: PartialText) -> Bool {
-  claim every text: List<Char> {
-    if @describes(text) and other.describes(text) { not result }
-  }
-
-  if @length.min == 0 and other.length.min == 0 { return false }
-  not @first_chars().overlaps(other.first_chars()) or not @last_chars().overlaps(other.last_chars())
+  @may_start_alike(other, length) and @reversed().may_start_alike(other.reversed(), length)
 }
 
 // The lengths that a text could have if it fits both descriptions.
@@ -215,6 +256,8 @@ fn PartialText.may_start_alike(self, other: PartialText, length: Bounds) -> Bool
   claim if result {
     @has_place_at_start(other.prefix, length) and other.has_place_at_start(@prefix, length)
   }
+
+  claim not result or @prefix.starts_with(other.prefix) or other.prefix.starts_with(@prefix)
 
   @may_have_at(other.prefix, 0, length) and other.may_have_at(@prefix, 0, length)
 }
@@ -297,6 +340,8 @@ fn PartialText.may_have_at(self, part: [Char], at: Size, length: Bounds) -> Bool
 
   claim if result { length.reaches(at + part.size) }
   claim if result and length.max == @prefix.size { occurs_at(@prefix, part, at) }
+
+  claim if result { part.starts_with(between(@prefix, at, at + part.size)) }
 
   // What falls in the prefix is the same at any length, so it's only compared once.
   known = between(@prefix, at, at + part.size)

@@ -41,6 +41,23 @@ pub fn PartialText.repeat(self, count: Bounds, limit: Size = 1 << 48) -> Partial
     result.length == @length.times(count) and result.uses_chars_of(self)
   }
 
+  // Its only new pairs are those where one copy can meet the next.
+  claim if succeeds and not result.is_known() {
+    (every c: Char {
+      result.may_start(c) == @may_start(c) and result.may_end(c) == @may_end(c)
+    })
+      and every a: Char, b: Char {
+        result.may_pair(a, b)
+          == (@may_pair(a, b) or (count.reaches(2) and @may_end(a) and @may_start(b)))
+      }
+  }
+
+  claim if succeeds and not @is_known() and count.min > 0 {
+    every part: List<Char> {
+      if @is_sure_of(part) { result.is_sure_of(part) }
+    }
+  }
+
   if @is_known() and i128(@prefix.size) * count.min > limit { fail TooLong { limit } }
   if count == Bounds.exactly(1) or @length.max == 0 { return self }
 
@@ -60,9 +77,36 @@ pub fn PartialText.repeat(self, count: Bounds, limit: Size = 1 << 48) -> Partial
 
   outline = shaped(prefix, suffix, length, middle)
   if outline.is_known() { return outline }
-  seam: List<Char> = if @is_known() or count.min < 2 { [] } else { @suffix + @prefix }
-  contents = if count.min > 0 { @contents.followed_by(seam, Contents {}) } else { Contents {} }
+  contents = @repeated_contents(count.min)
   PartialText { ..outline, neighbors: @all_neighbors().repeated(count), contents }
+}
+
+// What `least` copies or more are sure to contain.
+fn PartialText.repeated_contents(self, least: Size) -> Contents {
+  claim every text: List<Char>, n: Size {
+    if @describes(text) and n >= least { result.hold_for(text.repeat(n)) }
+  }
+
+  claim every part: List<Char> {
+    if least > 0 and @contents.include(part) { result.include(part) }
+  }
+
+  contents = match least {
+    0 => Contents {}
+    1 => copy @contents
+    else => @joined_contents(self)
+  }
+
+  prove every text: List<Char>, n: Size {
+    if @describes(text) and n >= least { contents.hold_for(text.repeat(n)) }
+  } by {
+    copies_at_both_ends(text, n, min(least, 2))
+    prove text.repeat(1) == text and text.repeat(2) == text + text
+    prove occurs_at(text.repeat(n), text.repeat(min(least, 2)), 0)
+    contents_survive_adding(contents, text.repeat(min(least, 2)), text.repeat(n))
+  }
+
+  contents
 }
 
 proof fn copies_at_both_ends(text: [Char], n: Int, copies: Int) {

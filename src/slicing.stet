@@ -21,6 +21,9 @@ pub fn PartialText.slice(self, from: Size, to: Size) -> PartialText {
     if result.may_use(c) { @may_use_within(c, from, to) }
   }
 
+  claim result.is_known() or result.has_pairs_of(self)
+  claim if from == 0 and not @length.reaches(to + 1) { result == self }
+
   // The start has to go first. `first` may mix the ending into the middle, and then there's no
   // telling which of its characters come before `from`.
   @drop_first(from).first(max(to - from, 0))
@@ -35,6 +38,10 @@ pub fn PartialText.first(self, n: Size) -> PartialText {
   claim if @is_known() { result.is_exactly(first_of(@prefix, n)) }
   claim result.prefix == first_of(@prefix, n)
   claim result.length == cut_to(@length, n) and result.uses_chars_of(self)
+
+  claim result.starts_like(self)
+  claim if not @length.reaches(n + 1) { result == self }
+  claim if @is_outline() { result.is_outline() }
 
   if not @length.reaches(n + 1) { return self }
 
@@ -60,6 +67,10 @@ pub fn PartialText.drop_first(self, n: Size) -> PartialText {
   claim result.suffix == last_of(@suffix, result.length.min)
   claim result.length == @length.minus(n) and result.uses_chars_of(self)
 
+  claim result.ends_like(self)
+  claim if n == 0 { result == self }
+  claim if @is_outline() { result.is_outline() }
+
   if n == 0 { return self }
   length = @length.minus(n)
   prefix = @prefix[min(n, @prefix.size)..]
@@ -79,6 +90,9 @@ pub fn PartialText.last(self, n: Size) -> PartialText {
   claim result.suffix == last_of(@suffix, n)
   claim result.length == cut_to(@length, n) and result.uses_chars_of(self)
 
+  claim result.ends_like(self)
+  claim if not @length.reaches(n + 1) { result == self }
+
   if not @length.reaches(n + 1) { return self }
   @reversed().first(n).reversed().as_end_of(self)
 }
@@ -94,6 +108,9 @@ pub fn PartialText.drop_last(self, n: Size) -> PartialText {
   claim result.prefix == first_of(@prefix, result.length.min)
   claim result.length == @length.minus(n) and result.uses_chars_of(self)
 
+  claim result.starts_like(self)
+  claim if n == 0 { result == self }
+
   if n == 0 { return self }
   @reversed().drop_first(n).reversed().as_start_of(self)
 }
@@ -106,6 +123,8 @@ fn PartialText.reversed(self) -> PartialText {
 
   claim if @is_known() { result.is_exactly(@prefix.reversed()) }
   claim every c: Char { result.may_use(c) == @may_use(c) }
+
+  claim result.is_outline()
 
   PartialText {
     prefix: @suffix.reversed(),

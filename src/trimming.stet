@@ -16,6 +16,11 @@ pub fn PartialText.trim(self, chars: Alphabet = whitespace) -> PartialText {
       and result.suffix.ends_with(trimmed(@suffix, chars))
   }
 
+  claim result.is_known() or result.has_pairs_of(self)
+  claim result.is_known() or every c: Char {
+    if chars.holds(c) { not result.may_start(c) and not result.may_end(c) }
+  }
+
   if not @may_start_padded(chars) { return @trim_end(chars) }
   if not @may_end_padded(chars) { return @trim_start(chars) }
   @strip(chars).as_trimmed(self, chars, :both)
@@ -35,6 +40,13 @@ pub fn PartialText.trim_start(self, chars: Alphabet = whitespace) -> PartialText
 
   claim if @has_room_for_middle() { result.suffix.ends_with(trimmed_start(@suffix, chars)) }
 
+  claim result.ends_like(self)
+  claim result.is_known() or every c: Char {
+    if chars.holds(c) { not result.may_start(c) }
+  }
+
+  claim if not @may_start_padded(chars) { result == self }
+
   if not @may_start_padded(chars) { return self }
   @strip_start(chars).as_trimmed(self, chars, :start)
 }
@@ -51,15 +63,32 @@ pub fn PartialText.trim_end(self, chars: Alphabet = whitespace) -> PartialText {
     result.prefix.starts_with(trimmed_end(@prefix, chars))
   }
 
+  claim result.starts_like(self)
+  claim result.is_known() or every c: Char {
+    if chars.holds(c) { not result.may_end(c) }
+  }
+
+  claim if not @may_end_padded(chars) { result == self }
+
   if not @may_end_padded(chars) { return self }
   @strip_end(chars).as_trimmed(self, chars, :end)
 }
 
 fn PartialText.may_start_padded(self, chars: Alphabet) -> Bool {
+  claim result == any c: Char { chars.holds(c) and (@may_start(c) or @prefix.first() == c) }
+  claim every text: List<Char> {
+    if @describes(text) and not result { trimmed_start(text, chars) == text }
+  }
+
   @prefix.first_items(1).any(c => chars.has(c)) or @first_chars().overlaps(chars)
 }
 
 fn PartialText.may_end_padded(self, chars: Alphabet) -> Bool {
+  claim result == any c: Char { chars.holds(c) and (@may_end(c) or @suffix.last() == c) }
+  claim every text: List<Char> {
+    if @describes(text) and not result { trimmed_end(text, chars) == text }
+  }
+
   @suffix.last_items(1).any(c => chars.has(c)) or @last_chars().overlaps(chars)
 }
 
@@ -68,9 +97,32 @@ type Ends = start | end | both
 
 // Adds to the outline of what trimming left of `whole`.
 fn PartialText.as_trimmed(self, whole: PartialText, chars: Alphabet, ends: Ends) -> PartialText {
-  least = if whole.uses_only(chars) == :never { 1 } else { 0 }
-  outline = @with_length_in(Bounds.at_least(least))
-  if outline.is_known() { return outline }
+  proved require @is_outline()
+  claim every text: List<Char> {
+    if whole.describes(text) and @describes(trimmed_at(text, chars, ends)) {
+      result.describes(trimmed_at(text, chars, ends))
+    }
+  }
+
+  claim result.prefix == @prefix and result.suffix == @suffix
+  claim result.is_no_longer_than(self) and result.uses_chars_of(self)
+  claim if @is_known() { result.is_exactly(@prefix) }
+  claim if @is_untangled() { result.is_untangled() }
+  claim result.is_known() or result.has_pairs_of(whole)
+  claim result.is_known() or every c: Char {
+    (not result.may_start(c) or if ends == :end { whole.may_start(c) } else { not chars.holds(c) })
+      and (not result.may_end(c)
+        or if ends == :start { whole.may_end(c) } else { not chars.holds(c) })
+  }
+
+  if @is_known() { return self }
+  least = if @length.min == 0 and whole.uses_only(chars) == :never { 1 } else { @length.min }
+  outline = PartialText { ..self, length: Bounds { min: least, max: @length.max } }
+  prove every text: List<Char>, c: Char {
+    if text.has(c) and not chars.holds(c) { trimmed_at(text, chars, ends).size > 0 }
+  } by {
+    char_survives_trim(text, c, chars, ends)
+  }
 
   had = whole.all_neighbors()
   neighbors = Neighbors {
@@ -101,6 +153,8 @@ fn PartialText.strip(self, chars: Alphabet) -> PartialText {
       and result.suffix.ends_with(trimmed(@suffix, chars))
   }
 
+  claim result.is_outline()
+
   // Known padding comes off the end first, or trimming the start could mix it into the middle.
   padding = count_leading(@suffix.reversed(), chars)
   prove every text: List<Char> {
@@ -112,6 +166,13 @@ fn PartialText.strip(self, chars: Alphabet) -> PartialText {
   }
 
   unpadded = @reversed().with_room_for_padding(chars).drop_first(padding).reversed()
+  prove every text: List<Char> {
+    if @describes(text) { unpadded.describes(without_last(text, padding)) }
+  }
+
+  prove if @is_known() { unpadded.is_exactly(trimmed_end(@prefix, chars)) }
+  prove unpadded.is_no_longer_than(self) and unpadded.uses_chars_of(self)
+  proof trims_commute(@prefix, chars)
   started = unpadded.strip_start(chars)
   prove if @is_untangled() {
     unpadded.is_untangled()
@@ -139,9 +200,12 @@ fn PartialText.strip_start(self, chars: Alphabet) -> PartialText {
 
   claim if @has_room_for_middle() { result.suffix.ends_with(trimmed_start(@suffix, chars)) }
 
+  claim result.is_outline()
+
   padding = count_leading(@prefix, chars)
   rest = @outline().with_room_for_padding(chars).drop_first(padding)
 
+  prove rest.prefix.starts_with(trimmed_start(@prefix, chars))
   if not rest.may_start_with_any(chars) { return rest }
   rest.trim_unknown_start(chars)
 }
@@ -159,17 +223,21 @@ fn PartialText.strip_end(self, chars: Alphabet) -> PartialText {
     result.prefix.starts_with(trimmed_end(@prefix, chars))
   }
 
+  claim result.is_outline()
+
   @reversed().strip_start(chars).reversed()
 }
 
 // The same texts, with a lower limit that keeps the prefix's padding clear of what a trim leaves of
 // the suffix. Those can't overlap, but widening may have lowered the limit as if they could.
 fn PartialText.with_room_for_padding(self, chars: Alphabet) -> PartialText {
+  proved require @is_outline()
   claim every text: List<Char> {
     if @describes(text) { result.describes(text) }
   }
 
-  claim if @is_untangled() { result == self }
+  claim result.is_outline()
+  claim if @is_untangled() { result.has_outline_of(self) }
 
   kept = @suffix.size - count_leading(@suffix, chars)
   @with_length_in(Bounds.at_least(count_leading(@prefix, chars) + kept))
@@ -194,6 +262,8 @@ fn PartialText.trim_unknown_start(self, chars: Alphabet) -> PartialText {
 
   claim result.is_no_longer_than(self) and result.uses_chars_of(self)
   claim result.suffix == trimmed_start(@suffix, chars)
+
+  claim result.is_outline()
 
   suffix = @suffix[count_leading(@suffix, chars)..]
   middle = @chars_inside(0, suffix.size)
@@ -228,6 +298,14 @@ pub spec fn trimmed_start(text: [Char], chars: Alphabet) -> [Char] { text[leadin
 
 pub spec fn trimmed_end(text: [Char], chars: Alphabet) -> [Char] {
   text[..text.size - leading(text.reversed(), chars)]
+}
+
+spec fn trimmed_at(text: [Char], chars: Alphabet, ends: Ends) -> [Char] {
+  match ends {
+    :start => trimmed_start(text, chars)
+    :end => trimmed_end(text, chars)
+    :both => trimmed(text, chars)
+  }
 }
 
 // How many of the text's first characters are among `chars`.
