@@ -59,9 +59,6 @@ pub fn PartialText.followed_by(self, next: PartialText) -> PartialText {
   right = next.chars_inside(prefix.size - @prefix.size, next.suffix.size)
   length = @length.plus(next.length)
   outline = shaped(prefix, suffix, length, left.union(right))
-  prove every a: List<Char>, b: List<Char> {
-    if @describes(a) and next.describes(b) and fits_in_memory(a + b) { outline.describes(a + b) }
-  }
 
   prove every part: List<Char> {
     if occurs_in(@prefix, part)

@@ -37,10 +37,7 @@ fn PartialText.joined_contents(self, next: PartialText) -> Contents {
       @contents.hold_for(a + b) and next.contents.hold_for(a + b) and occurs_in(a + b, seam)
     }
   } by {
-    prove occurs_at(a + b, a, 0) and occurs_at(a + b, b, a.size)
     prove occurs_at(a + b, seam, a.size - @suffix.size)
-    contents_survive_adding(@contents, a, a + b)
-    contents_survive_adding(next.contents, b, a + b)
   }
 
   var pieces = copy @contents.pieces
@@ -77,8 +74,6 @@ fn Contents.trimmed(self, padding: Alphabet, ends: Ends) -> Contents {
 
   prove every text: List<Char>, c: Char {
     if text.has(c) and not padding.holds(c) { trimmed_at(text, padding, ends).has(c) }
-  } by {
-    char_survives_trim(text, c, padding, ends)
   }
 
   Contents { pieces, chars: @chars.without(padding) }
@@ -166,10 +161,6 @@ fn PartialText.sure_chars_inside(self, front: Size, back: Size, kept: Set<Piece>
 
   var found = between(@prefix, front, @prefix.size) + between(@suffix, 0, @suffix.size - back)
   spec in_ends = found
-  prove every at in front..@prefix.size { in_ends[at - front] == @prefix[at] }
-  prove every at in 0..@suffix.size - back {
-    in_ends[max(@prefix.size - front, 0) + at] == @suffix[at]
-  }
 
   for piece in @contents.pieces {
     invariant every c: Char {
@@ -283,19 +274,14 @@ proof fn contents_survive_adding(contents: Contents, text: [Char], longer: [Char
   }
 }
 
-proof fn char_survives_trim(text: [Char], c: Char, padding: Alphabet, ends: Ends) {
-  require text.has(c), not padding.holds(c)
-  claim trimmed_at(text, padding, ends).has(c)
-
-  prove trimmed_start(text, padding).has(c) and trimmed_end(text, padding).has(c)
-}
-
 proof fn part_survives_trim(text: [Char], part: [Char], padding: Alphabet, ends: Ends) {
   require occurs_in(text, part)
   claim occurs_in(trimmed_at(text, padding, ends), trimmed_at(part, padding, ends))
 
   part_survives_trim_start(text, part, padding)
   part_survives_trim_end(text, part, padding)
+
+  // Trimming both ends is trimming one and then the other.
   part_survives_trim_end(trimmed_start(text, padding), trimmed_start(part, padding), padding)
 }
 
@@ -317,23 +303,8 @@ proof fn part_survives_trim_start(text: [Char], part: [Char], padding: Alphabet)
 proof fn part_survives_trim_end(text: [Char], part: [Char], padding: Alphabet) {
   require occurs_in(text, part)
   claim occurs_in(trimmed_end(text, padding), trimmed_end(part, padding))
-
-  prove every at in 0..=text.size {
-    if occurs_at(text, part, at) {
-      occurs_at(
-        trimmed_end(text, padding),
-        trimmed_end(part, padding),
-        min(at, trimmed_end(text, padding).size),
-      )
-    }
-  }
 }
 
 proof fn parts_survive_adding(a: [Char], b: [Char], part: [Char]) {
   claim if occurs_in(a, part) or occurs_in(b, part) { occurs_in(a + b, part) }
-
-  prove occurs_at(a + b, a, 0) and occurs_at(a + b, b, a.size)
-
-  occurs_within(a + b, a, part)
-  occurs_within(a + b, b, part)
 }

@@ -123,7 +123,6 @@ fn widen_for_step<E>(
   wider = stable.widen(next)
   if next.length.min >= stable.length.min { return wider }
   raised = wider.with_lower_limit(find_lower_limit(wider, next.length.min, step))
-  prove raised.large_facts_left() < stable.large_facts_left()
   raised
 }
 

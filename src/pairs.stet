@@ -108,6 +108,7 @@ fn Pairs.combined(self, other: Pairs, how: Combination) -> Pairs {
   // Many rows have the same two alphabets, which are only combined once.
   var builder = Builder.new(), places = Map<(Size, Size), Size>(), next = 0
   while next < rank_count {
+    // The rows are added in order.
     invariant builder.ends_before(next)
     invariant every key, place in places {
       key.0 < @alphabets.size

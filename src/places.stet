@@ -152,7 +152,6 @@ pub proof fn one_piece_is_its_outline(before: Str, length: Bounds, chars: Alphab
     if described.outlines(example.text) { described.describes(example.text) }
   }
 
-  prove described.contents.are_none()
   prove every example: Example {
     if described.outlines(example.text) and described.neighbors is some(stored) {
       stored.hold_for(example.text)

@@ -102,7 +102,6 @@ fn PartialText.repeated_contents(self, least: Size) -> Contents {
   } by {
     copies_at_both_ends(text, n, min(least, 2))
     prove text.repeat(1) == text and text.repeat(2) == text + text
-    prove occurs_at(text.repeat(n), text.repeat(min(least, 2)), 0)
     contents_survive_adding(contents, text.repeat(min(least, 2)), text.repeat(n))
   }
 

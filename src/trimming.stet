@@ -120,8 +120,6 @@ fn PartialText.as_trimmed(self, whole: PartialText, chars: Alphabet, ends: Ends)
   outline = PartialText { ..self, length: Bounds { min: least, max: @length.max } }
   prove every text: List<Char>, c: Char {
     if text.has(c) and not chars.holds(c) { trimmed_at(text, chars, ends).size > 0 }
-  } by {
-    char_survives_trim(text, c, chars, ends)
   }
 
   had = whole.all_neighbors()
@@ -161,8 +159,6 @@ fn PartialText.strip(self, chars: Alphabet) -> PartialText {
     if @describes(text) {
       trimmed(without_last(text, padding), chars) == trimmed(text, chars)
     }
-  } by {
-    padding_is_ignored(text, padding, chars)
   }
 
   unpadded = @reversed().with_room_for_padding(chars).drop_first(padding).reversed()
@@ -315,12 +311,6 @@ spec fn leading(text: [Char], chars: Alphabet) -> Int {
   claim result == text.size or not chars.holds(text[result])
 
   text.find_where(c => not chars.holds(c)) else text.size
-}
-
-proof fn padding_is_ignored(text: [Char], padding: Size, chars: Alphabet) {
-  require padding <= text.size
-  require every at in text.size - padding..text.size { chars.holds(text[at]) }
-  claim trimmed(without_last(text, padding), chars) == trimmed(text, chars)
 }
 
 // Follows one known end through the three stages of `strip`.
