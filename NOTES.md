@@ -1,5 +1,8 @@
 # Notes
 
+## Open question
+- May `widen`, called by hand, still give up a lower limit as soon as it's passed? Trimming now keeps more of a text's length, so a limit that used to be too low to pass can be passed, and then drops further than it used to. With digits of length 1 to 3, `join([digits, join([letters, literal(" "), letters]).trim()]).widen(digits)` had a lower limit of 1, and now has 0. That breaks "no definite answer becomes maybe". Following the limit down exactly would mend it, but a hand-written loop could then take a round for each character of an unknown piece, so `widen` is as it was. `settle` searches for the limit instead.
+
 ## What must always hold
 1. Any real text that the same operations produce fits the description that I got.
 2. "Always" is true of every text that fits, and "never" is true of none.
@@ -12,15 +15,10 @@
 9. If I build a text by joining and choosing, I get "never" for each first character, last character and pair that no real text has. Cutting or trimming it never brings a pair back.
 
 ## Other rules
-- Repeating adds a pair for each last character with each first one, if there can be two copies.
-- Cutting and trimming add no pair, and the end that they don't work on gains no character. A cut that can't remove anything changes nothing, and nor does trimming an end that can't have padding.
-- A trimmed end never has padding there. A text that surely starts or ends with something other than padding is never trimmed to nothing.
-- A loop whose rounds only add text or leave it alone loses nothing that's ruled out, and no single character that's surely there.
-- Literal text that was joined in is always contained, with neighboring literals as one. That lasts through joining, repeating at least once, and trimming if the part has no padding. Alternatives keep each character that both always contain.
-- Two descriptions are never equal if one always contains a character that the other can't have, or if one can't be empty and they share no first character, or no last.
+- `uses_only` also says "never" if a text can't be empty, and the alphabet has none of its first characters, or none of its last.
 - Two descriptions stand for independent texts, so an unknown text only maybe equals itself.
 - A slice whose start is past its end is empty. Positions can't be negative: `last` and `drop_last` count from the end.
 - A length's upper limit that would pass 2^56 becomes "no limit", and its lower limit stops at 2^56. No real text is that long.
 - If a loop is still wearing away a known end after 64 rounds, `settle` forgets half of that end in each further round. Its result may then keep less of the end than it could.
-- If a step fails on an upper limit that `settle` only guessed, that limit is passed over, and the loop doesn't fail.
+- If a step fails on an upper or lower limit that `settle` only guessed, that limit is passed over, and the loop doesn't fail.
 - If a step says less about a text once that text has an upper limit, as an inner loop very rarely does of an end or the lower limit, `settle` keeps the upper limit, and gives up what it must to stay stable.

@@ -1,5 +1,5 @@
 # partly
-A Stet package for text that's known only by its beginning, ending, length and possible characters. You can join, slice and compare it before the real text exists, and so learn whether a generated name will fit a limit, or could ever contain a slash.
+A Stet package for text that's known only by its beginning, ending, length and possible characters. You can join, slice and compare it before the real text exists, and so learn whether a generated name will fit a limit, or could ever contain a slash. A description also knows the separators between its unknown pieces.
 
 Add it with `stet add PATH/TO/partly local/partly`.
 
@@ -22,6 +22,36 @@ test "a user's file name is short, and stays in its folder" {
 }
 ```
 demo/main.stet is a whole program that checks four templates.
+
+## Separators
+A description knows which characters its text may start with, may end with, and may have side by side (a pair). It also knows the literals that were joined in. This checks a host name that's cut to 63 characters.
+
+```stet
+test "a host name has no stray hyphen" {
+  letters = Alphabet.range('a', 'z')
+  app = unknown(Bounds.between(1, 70), letters)
+  user = unknown(Bounds.between(1, 8), letters)
+  cut = join([app, literal("-"), user]).first(63)
+  expect cut.starts_with("-") == :never and cut.contains("--") == :never
+
+  // The cut may fall before the hyphen, or just after it.
+  expect cut.contains("-") == :maybe and cut.ends_with("-") == :maybe
+
+  host = cut.trim_end(Alphabet.of("-"))
+  expect host.ends_with("-") == :never and host.has_length(Bounds.between(1, 63)) == :always
+
+  numbered = join([host, literal("-"), unknown(Bounds.between(1, 3), Alphabet.range('0', '9'))])
+  expect numbered.contains("-") == :always
+  expect numbered.contains("--") == :never and numbered.starts_with("-") == :never
+}
+```
+
+These are still forgotten:
+- **Where an inner piece stands,** how often, and in what order. Letters + "-" + letters + "." + letters admits "a.b-c", and any cut that can remove something forgets the inner literals.
+- **Anything longer than a pair** that's ruled out. Letters + "." + letters maybe contains "a.b.c".
+- **Which alternative was taken.** A choice keeps the single characters that both sides always contain, and a longer inner literal only if both have the very same one.
+- **What a cut or a trim uncovers.** That end may then have any character that there's a place for, apart from trimmed padding. Padding at the edge of an inner literal is no longer sure after a trim.
+- **In a loop that cuts or trims,** what rests on a limit of the length.
 
 ## The calls
 Each of these returns a `PartialText`. Lengths and positions count Unicode code points.
@@ -46,13 +76,13 @@ Each question is answered `:always`, `:never` or `:maybe`.
 | `starts_with(text)`, `ends_with(text)`, `contains(text)` | Does it have this literal text there? |
 | `equals(other)` | Are the two real texts the same? `==` compares the descriptions instead |
 
-`:maybe` doesn't promise that both outcomes can happen. A description forgets the order of whatever lies between its beginning and its ending, so the example's `path` only maybe contains ".", and unknown + "/" + unknown only maybe contains a slash. For the same reason, `trim` can't tell unknown padding from an unknown piece beside it.
+`:maybe` doesn't promise that both outcomes can happen. A description forgets the positions of whatever lies between its beginning and its ending, as Separators says. For the same reason, `trim` can't tell unknown padding from an unknown piece beside it.
 
 A piece with a one-character alphabet stays unknown, so three characters out of "0" only maybe equal "000". To have it known, as when you pad with zeros, repeat a literal instead: `literal("0").repeat(Bounds.exactly(3))`.
 
 To read a description, use `length`, `beginning()`, `ending()`, `possible_chars()` and `known()`, which is the text itself if it's fully known. `admits(text)` says whether a real text fits it.
 
-A description prints on one line. In a known text or end, `"` and `\` get a backslash. Characters that aren't safe for a terminal (control characters, line separators and marks that change the direction of text) print as `\u{000a}`, there and in an alphabet. The calls above return the real characters.
+A description prints on one line, as its *outline*: its ends, its length and the alphabet of its middle. So two that print alike may still differ in their separators. In a known text or end, `"` and `\` get a backslash. Characters that aren't safe for a terminal (control characters, line separators and marks that change the direction of text) print as `\u{000a}`, there and in an alphabet. The calls above return the real characters.
 
 - `Bounds` come from `exactly(n)`, `between(min, max)`, `at_least(min)` and `at_most(max)`.
 - An `Alphabet` comes from `of("abc")`, `range('a', 'z')`, `everything()` or `empty()`, and has `union`, `without` and `complement`.
@@ -78,10 +108,14 @@ The limit is then no greater than the largest of the start's and those fixed one
 
 To find the limit, `settle` may try your step on upper limits as large as 2^56. So if the step works out lengths itself, use `Bounds.plus` and `times`, which can't overflow.
 
+If a round passes the lower limit, `settle` tries your step on smaller ones, and keeps the largest that it finds to hold. `widen` doesn't: it lowers that limit to the length of the longer known end.
+
 ## Cost
 An unknown piece costs the same at any length. Known text is stored and copied, and most calls take about a tenth of a second or less on a million known characters. So use `join` for many parts, since each `followed_by` copies all that's known so far. `repeat` spells a known text out, so give it a `limit` if the count isn't trusted, and it fails with `TooLong` past that. Widening by hand takes a round for each character that a loop wears off a known end, which `settle` avoids.
 
-When `settle` has to search for a limit, it calls the step about 10 more times for a limit of 12, and about 40 for a billion. Either takes well under a millisecond on short text. Those counts can multiply in nested loops: with a limit of a billion at each level, three levels can take 35 ms, and four 1.5 seconds.
+Pairs cost by how many different ones there are. A join of 10,000 parts takes about 20 ms, or a second if each unknown piece's alphabet has 700 separate ranges. Known text with a million different pairs takes up to half a second a call once it's joined to an unknown piece, and a loop that wears it away takes 16 seconds. Joining two texts that may each have thousands of scattered characters at the seam can take time and memory as the product of those counts.
+
+When `settle` has to search for a limit, it calls the step about 10 more times for a limit of 12, and about 40 for a billion. Either takes well under a millisecond on short text. Those counts can multiply in nested loops: with a limit of a billion at each level, three levels can take 70 ms, and four 3 seconds. A round that passes the lower limit usually costs up to two more calls.
 
 Very repetitive text is slower, so limit the size of templates that aren't trusted. There a search or a comparison can take as long as the product of the two known lengths. `contains` can take the cube of the part's length if both ends repeat it too, which is about 10 seconds for runs of 8,000 spaces.
 
@@ -97,9 +131,11 @@ These hold for every description, and every real text that can fit in memory. Th
 
 **Answers are definite.**
 - `has_length` says `:maybe` only if the description's `length` has numbers both inside and outside the bounds.
-- `uses_only` says `:always` if the alphabet has all of `possible_chars()`. It says `:never` if it lacks a character of a known end, or all of those of a middle that can't be empty.
-- `starts_with`, `ends_with` and `contains` say `:always` just when the known beginning or ending has the part. If they say `:maybe`, some text that fits does have it. That's proved where the shortest text has room for both ends side by side and the middle has an alphabet, as for any unknown piece between two literals. Where the ends may overlap, `:maybe` only means that each of the part's characters fits its position.
-- Against a fully known text, `equals` says `:never` just when that text doesn't fit. Between partly known texts, it says `:never` if their lengths, beginnings or endings disagree, or if one has no place for an end of the other. It looks at the two ends separately, so it can say `:maybe` of two descriptions that share no text.
+- `uses_only` says `:always` if the alphabet has all of `possible_chars()`. It says `:never` if it lacks a character that's surely there, or all of those of a middle that can't be empty.
+- `starts_with`, `ends_with` and `contains` say `:always` at least when the known beginning or ending has the part. `contains` also does when the part is surely there in between.
+- They don't say `:maybe` of a part with a pair that's ruled out. Nor does `starts_with` if its first character is ruled out, or `ends_with` if its last is.
+- If they say `:maybe` of one unknown piece between two literals, some text that fits does have the part. For other descriptions, some text with the same outline has it, if the shortest text has room for both ends side by side and the middle has an alphabet. Where the ends may overlap, `:maybe` only means that each of the part's characters fits its position.
+- Against a fully known text, `equals` says `:never` just when that text doesn't fit. Between partly known texts, it says `:never` if their lengths, beginnings or endings disagree, or if one has no place for an end of the other. It also does if one always contains a character that the other can't have, or if one can't be empty and they share no first character, or no last. It looks at the two ends separately, so it can say `:maybe` of two descriptions that share no text.
 
 **Operations keep what's known.**
 - `either` keeps exactly what the two known beginnings have in common, and the same for the endings.
@@ -109,6 +145,12 @@ These hold for every description, and every real text that can fit in memory. Th
 - If the two ends can't overlap, trimming keeps each of them, less its padding. `trim_start` and `trim_end` also do so if the longest text has something between its ends.
 - Joining, choosing, repeating and slicing work out both limits of the length exactly from those of their inputs, up to 2^56. Trimming never raises the upper limit.
 - None of these makes a character possible that wasn't possible in its inputs.
+
+**Separators are known.**
+- An unknown piece allows just the first characters, last characters and pairs that its texts have. A join allows just those that its parts do, with the pairs at the seam, allowing for parts that may be empty. A choice allows just those of its two sides. That's proved of `followed_by`, which `join` is made of.
+- Repeating keeps the first and last characters, and only adds the pairs where one copy can meet the next. Cutting and trimming add no pair. `first`, `last`, the drops and the one-sided trims add no character at the end that they don't work on. A trimmed end can't have padding. Each of these leaves out a result that's fully known, and so is exact.
+- A cut that can't remove anything changes nothing, and nor does `trim_start` or `trim_end` at an end that can't have padding.
+- `followed_by` keeps all that's surely there, and the literals at its seam as one. Repeating a partly known text at least once keeps what's surely there too. A choice keeps each single character that both sides always contain.
 
 **Loops settle.**
 - `settle` ends, and its result holds after any number of rounds, for any step that itself ends and describes what the real round does (`settle_any_loop` in proved.stet passes it an arbitrary one). That your step matches your real loop is up to you. To prove it, call the lemma `every_round_fits` as that function does.
@@ -123,6 +165,9 @@ The tests run generated programs on both descriptions and real strings, and comp
 - That the operations which the proofs speak of are the same as `Str`'s, and that the default whitespace is that of `Str.trim`.
 - That `first`, `last`, `drop_first` and `drop_last` leave out the characters that they can't reach, and that a cut keeps part of the far end when the length is fixed. That trimming takes unknown padding off one side of a known text, and loses nothing where there can't be any. That `trim` keeps both ends of a widened text.
 - That other mixes of the two kinds of branch keep to their limit, and so do nested loops. How much `settle` keeps of a changing text's ends, lower limit and characters, and that it takes few rounds.
+- That a text built by joining and choosing, or by a loop that only adds text, rules out each first character, last character and pair that no real text has. The proofs cover each step but not the whole. That such a loop keeps each character that's surely there.
+- That a join doesn't bring back a pair that a cut ruled out. That `slice` from 0 adds no first character, and `trim` leaves a text alone if neither end can have padding. That trimming keeps each sure part that has no padding, and never empties a text that surely has something else.
+- How much of a falling lower limit `settle` finds.
 - That `covers` is true of each side of an `either` or a `widen`. It's proved never to be true wrongly, and to be exact about a known text.
 - That a huge unknown piece stays cheap, and so does each question about long, ordinary text. The times under Cost were measured by hand.
 - What a printed description says, including how each character is spelled, and that two different known texts never print alike.

@@ -1,4 +1,5 @@
-// Text that's known only by its beginning, ending, length and possible characters.
+// Text that's known only by its beginning, ending, length and possible characters, by which of
+// those may stand side by side, and by the literals that it's sure to contain.
 //
 // A PartialText describes every real text that could stand in its place. Each operation returns a
 // description of all that the ordinary operation could make of those texts. Lengths and positions

@@ -7,7 +7,7 @@ const patient_rounds = 64
 
 // Describes a text that begins as `start`, after any number of rounds of a loop, including none.
 // `step` does to a description what one round does to the text. It's called many times, and
-// may be tried on upper limits as large as a Size can be, so add lengths with `Bounds.plus`.
+// may be tried on guessed limits, as large as a Size can be, so add lengths with `Bounds.plus`.
 pub fn settle<E>(
   start: PartialText,
   step: pure fn(PartialText) -> PartialText fails E,
