@@ -1,8 +1,5 @@
 # Notes
 
-## Open question
-- May `widen`, called by hand, still give up a lower limit as soon as it's passed? Trimming now keeps more of a text's length, so a limit that used to be too low to pass can be passed, and then drops further than it used to. With digits of length 1 to 3, `join([digits, join([letters, literal(" "), letters]).trim()]).widen(digits)` had a lower limit of 1, and now has 0. That breaks "no definite answer becomes maybe". Following the limit down exactly would mend it, but a hand-written loop could then take a round for each character of an unknown piece, so `widen` is as it was. `settle` searches for the limit instead.
-
 ## What must always hold
 1. Any real text that the same operations produce fits the description that I got.
 2. "Always" is true of every text that fits, and "never" is true of none.
@@ -13,6 +10,9 @@
 7. A printed description is one line with no control characters, and two different known texts never print alike.
 8. If my text starts with a limit, and every branch of my loop either cuts it to a limit or doesn't lengthen it, the result keeps the largest of those limits.
 9. If I build a text by joining and choosing, I get "never" for each first character, last character and pair that no real text has. Cutting or trimming it never brings a pair back.
+10. A cleaned text never contains a removed character, nor one that it couldn't have before.
+11. Removing characters that a text can't have changes nothing.
+12. Widening two texts that can't be empty gives one that can't be empty.
 
 ## Other rules
 - `uses_only` also says "never" if a text can't be empty, and the alphabet has none of its first characters, or none of its last.
@@ -22,3 +22,8 @@
 - If a loop is still wearing away a known end after 64 rounds, `settle` forgets half of that end in each further round. Its result may then keep less of the end than it could.
 - If a step fails on an upper or lower limit that `settle` only guessed, that limit is passed over, and the loop doesn't fail.
 - If a step says less about a text once that text has an upper limit, as an inner loop very rarely does of an end or the lower limit, `settle` keeps the upper limit, and gives up what it must to stay stable.
+- `widen` gives up a lower limit as soon as it's passed, and the owner accepts the answers that this costs. The limit drops to the length of the longer known end, but to no less than 1 if neither text can be empty.
+- `remove` keeps the known ends and what's surely there, less the removed characters. Two characters only become neighbors if removed ones could stand between them, and likewise for a new first or last character.
+- `remove` never raises the upper limit. If the ends can't overlap, it drops by at least what they lose, and the lower limit is at least what they keep. If nothing between them can be removed, both drop by just what they lose.
+- A text that can only have removed characters becomes empty, and one that surely has another can't.
+- For `remove`, a text can have just the characters of `possible_chars()`, and its ends can't overlap if its lower limit has room for both.
