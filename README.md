@@ -108,7 +108,7 @@ The limit is then no greater than the largest of the start's and those fixed one
 
 To find the limit, `settle` may try your step on upper limits as large as 2^56. So if the step works out lengths itself, use `Bounds.plus` and `times`, which can't overflow.
 
-If a round passes the lower limit, `settle` tries your step on smaller ones, and keeps the largest that it finds to hold. `widen` doesn't: it lowers that limit to the length of the longer known end.
+If a round passes the lower limit, `settle` tries your step on smaller ones, and keeps the largest that it finds to hold. `widen` doesn't: it lowers that limit to the length of the longer known end, or to 1 if there's no known end and neither text can be empty.
 
 ## Cost
 An unknown piece costs the same at any length. Known text is stored and copied, and most calls take about a tenth of a second or less on a million known characters. So use `join` for many parts, since each `followed_by` copies all that's known so far. `repeat` spells a known text out, so give it a `limit` if the count isn't trusted, and it fails with `TooLong` past that. Widening by hand takes a round for each character that a loop wears off a known end, which `settle` avoids.

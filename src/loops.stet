@@ -122,7 +122,10 @@ fn widen_for_step<E>(
 
   wider = stable.widen(next)
   if next.length.min >= stable.length.min { return wider }
-  raised = wider.with_lower_limit(find_lower_limit(wider, next.length.min, step))
+
+  // Even the 1 that `widen` leaves is a guess here, which the step may refuse.
+  lowered = wider.with_lower_limit(max(wider.prefix.size, wider.suffix.size))
+  raised = wider.with_lower_limit(find_lower_limit(lowered, next.length.min, step))
   raised
 }
 
@@ -162,7 +165,7 @@ fn keeps_lower_limit<E>(
 }
 
 fn PartialText.with_lower_limit(take self, least: Size) -> PartialText {
-  proved require @length.min <= least and @length.reaches(least + 1)
+  proved require @prefix.size <= least and @suffix.size <= least and @length.reaches(least + 1)
 
   PartialText { ..self, length: Bounds { min: least, max: @length.max } }
 }
@@ -302,6 +305,9 @@ pub fn PartialText.widen(self, next: PartialText) -> PartialText {
     if result.may_use(c) { @may_use(c) or @middle.holds(c) or next.may_use(c) }
   }
 
+  // Whatever else is given up, an empty text isn't made up.
+  claim if @length.min > 0 and next.length.min > 0 { result.length.min > 0 }
+
   claim result.length.covers(@length) and result.length.min <= next.length.min
   claim @covers(next) or result.facts_left() < @facts_left()
   claim result.large_facts_left() - result.length.min <= @large_facts_left() - @length.min
@@ -310,7 +316,7 @@ pub fn PartialText.widen(self, next: PartialText) -> PartialText {
   both = @either(next)
   length = Bounds {
     min: if both.length.min < @length.min {
-      max(both.prefix.size, both.suffix.size)
+      max(max(both.prefix.size, both.suffix.size), min(both.length.min, 1))
     } else {
       @length.min
     },

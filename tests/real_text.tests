@@ -251,6 +251,8 @@ test "a choice covers both of its sides" (start: Operand, other: Operand, a: Ste
   right = final_sample(each(start, other), b).described
   for both in [left.either(right), left.widen(right)] {
     expect both.covers(left) and both.covers(right)
+    expect both.admits("") == (left.admits("") or right.admits(""))
+    expect (both.length.min == 0) == both.admits("")
     expect both.beginning() == left.beginning().common_prefix(right.beginning())
     expect both.ending() == left.ending().common_suffix(right.ending())
   }
