@@ -139,7 +139,14 @@ type Position = Int where 0 <= it <= 40
 
 data Piece { before: Word, least: Few, extra: Few, after: Word }
 
-type Shrink = drop_first(Few) | drop_last(Few) | trim(Word) | trim_start(Word) | trim_end(Word)
+type Shrink =
+  | drop_first(Few)
+  | drop_last(Few)
+  | trim(Word)
+  | trim_start(Word)
+  | trim_end(Word)
+  | remove(Word)
+
 type Cut = first(Position) | last(Position) | slice(Few, Position)
 
 // Adds a piece, cuts the text, may shrink it, and then puts it between two more pieces.
@@ -164,6 +171,7 @@ fn shrunk(text: PartialText, shrink: Shrink?) -> PartialText {
     :trim(chars) => text.trim(Alphabet.of(spell(chars)))
     :trim_start(chars) => text.trim_start(Alphabet.of(spell(chars)))
     :trim_end(chars) => text.trim_end(Alphabet.of(spell(chars)))
+    :remove(chars) => text.remove(Alphabet.of(spell(chars)))
   }
 }
 

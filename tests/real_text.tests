@@ -42,6 +42,7 @@ type Step =
   | trim_both(Padding)
   | trim_start(Padding)
   | trim_end(Padding)
+  | remove(Padding)
 
 type Steps = List<Step> where it.size <= 6
 
@@ -92,6 +93,12 @@ fn strip_end(text: Str, padding: Padding) -> Text {
   }
 
   text
+}
+
+fn without(text: Str, padding: Padding) -> Text {
+  var left = "{text}"
+  for c in padding.text.chars { left = left.replace("{c}", "") }
+  left
 }
 
 fn piece_sample(piece: Piece) -> Sample {
@@ -160,6 +167,10 @@ fn after_step(now: Sample, step: Step) -> Sample {
     :trim_end(padding) => {
       texts = now.texts.map(t => strip_end(t, padding))
       sample(now.described.trim_end(Alphabet.of(padding.text)), texts)
+    }
+    :remove(padding) => {
+      texts = now.texts.map(t => without(t, padding))
+      sample(now.described.remove(Alphabet.of(padding.text)), texts)
     }
   }
 }
@@ -527,4 +538,34 @@ test "what's surely there stays there" (
     expect left.uses_only(Alphabet.of(c).complement()) == :never
     if right.contains(c) == :never { expect left.equals(right) == :never }
   }
+}
+
+test "a cleaned text keeps all but what's removed" (
+  start: Operand,
+  steps: Steps,
+  padding: Padding,
+) {
+  whole = final_sample(start, steps).described
+  chars = Alphabet.of(padding.text)
+  cleaned = whole.remove(chars)
+  expect cleaned.possible_chars() == whole.possible_chars().without(chars)
+  expect cleaned.remove(chars) == cleaned
+  if whole.uses_only(chars.complement()) == :always { expect cleaned == whole }
+  if whole.uses_only(chars) == :always { expect cleaned == partly.literal("") }
+  if whole.uses_only(chars) == :never { expect cleaned.length.min > 0 }
+
+  expect cleaned.starts_with(without(whole.beginning(), padding)) == :always
+  expect cleaned.ends_with(without(whole.ending(), padding)) == :always
+  for size in 1..=3 {
+    for part in sure_parts(whole, size) {
+      expect cleaned.contains(without(part, padding)) == :always
+    }
+  }
+
+  ends = whole.beginning() + whole.ending()
+  kept = without(ends, padding).char_count()
+  is_apart = ends.char_count() <= whole.length.min
+  lost = if is_apart { ends.char_count() - kept } else { 0 }
+  if is_apart { expect cleaned.length.min >= kept }
+  if whole.length.max is some(most) { expect not cleaned.length.reaches(most - lost + 1) }
 }

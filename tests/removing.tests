@@ -1,0 +1,67 @@
+// Names that are cleaned by removing characters.
+import partly { Alphabet, Bounds, PartialText, join, literal, settle, unknown }
+
+const hyphen: Alphabet = Alphabet.of("-")
+
+fn lowercase() -> Alphabet { Alphabet.range('a', 'z') }
+
+// One or more of a to z, and of `others`.
+fn letters(most: Size = 8, others: Str = "") -> PartialText {
+  unknown(Bounds.between(1, most), lowercase().union(Alphabet.of(others)))
+}
+
+test "a known text is cleaned as usual, and one with nothing to keep becomes empty" {
+  marks = Alphabet.of("-_")
+  expect literal("my-app_v1").remove(marks) == literal("myappv1")
+  expect unknown(Bounds.between(1, 8), marks).remove(marks).equals(literal("")) == :always
+  expect literal("--").widen(literal("---")).remove(marks) == literal("")
+  expect join([literal("a-"), unknown(Bounds.at_least(1), marks), literal("b")]).remove(marks)
+    == literal("ab")
+
+  title = letters(others: " ").remove(Alphabet.of(" "))
+  expect title.contains(" ") == :never and title.equals(literal("")) == :maybe
+}
+
+test "the known ends stay, less what's removed" {
+  name = join([literal("st-"), letters(20, "-"), literal("-prod")]).remove(hyphen)
+  expect name.uses_only(lowercase()) == :always
+  expect name.starts_with("st") == :always and name.ends_with("prod") == :always
+  expect name.has_length(Bounds.between(6, 26)) == :always
+  expect name.has_length(Bounds.at_most(24)) == :maybe and name.equals(literal("stprod")) == :maybe
+}
+
+test "if only the ends can lose characters, both limits drop by just that" {
+  name = literal("my-").followed_by(letters()).remove(hyphen)
+  expect name.has_length(Bounds.between(3, 10)) == :always
+  expect name == literal("my").followed_by(letters())
+}
+
+test "removing what a text can't have changes nothing" {
+  name = join([letters(), literal("-"), letters()])
+  expect name.remove(each(Alphabet.range('0', '9'), Alphabet.empty())) == name
+}
+
+test "ends that may overlap lose a character once" {
+  both = literal("a-a").either(literal("a-a-a")).remove(hyphen)
+  expect "{both}" == `"aa" []* "aa" (length 2 to 4)` and both.admits("aa") and both.admits("aaa")
+}
+
+test "a text that surely has a character that stays can't become empty" {
+  loose = letters(others: "-")
+  sure = each(
+    letters().followed_by(loose),
+    loose.followed_by(letters()),
+    join([loose, literal("-.-"), loose]),
+    join([loose, literal("."), loose]).either(literal("-.")),
+  )
+
+  expect sure.remove(hyphen).equals(literal("")) == :never
+}
+
+test "a loop that cleans its text keeps its limit" {
+  name = settle(letters(), text => {
+    text.either(join([text, literal("-"), letters()]).remove(hyphen).first(12))
+  })
+
+  expect name.contains("-") == :never and name.has_length(Bounds.between(1, 12)) == :always
+}
