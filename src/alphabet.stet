@@ -1,6 +1,6 @@
 // Sets of characters. One is kept as runs of neighbors, so a large one costs no more than a small.
 
-part pairs
+part pairs, gaps
 
 // A character's rank is its place among all characters. That's its code point, less the gap that
 // Unicode leaves for surrogates, so every rank belongs to a character and no run can be hollow.

@@ -84,3 +84,32 @@ test "pairs are the same however they were put together" (left: Recipe, right: R
   expect Pairs.of_chars(['a', 'a', 'b', 'b', 'a'])
     == Pairs.across(Alphabet.of("ab"), Alphabet.of("ab"))
 }
+
+// Adds each pair that can meet once the letters of `gap` are gone, by taking those out in turn.
+fn Recipe.plain_bridged(self, gap: Word) -> Set<(Letter, Letter)> {
+  var found = @plain()
+  for between in gap {
+    for a in Letter.all {
+      for b in Letter.all {
+        if found.has((a, between)) and found.has((between, b)) { found.add((a, b)) }
+      }
+    }
+  }
+
+  found
+}
+
+test "pairs lead across a gap as plain sets do" (recipe: Recipe, word: Word, gap: Word) {
+  (pairs, plain) = (recipe.pairs(), recipe.plain_bridged(gap))
+  (chars, gap_chars) = (Alphabet.of_chars(chars_of(word)), Alphabet.of_chars(chars_of(gap)))
+  bridged = pairs.bridged(chars, gap_chars)
+  expect bridged.intersection(bridged) == bridged
+  for a in Letter.all {
+    expect pairs.before(chars).has(a.char) == word.any(b => recipe.plain().has((a, b)))
+    expect pairs.reached_from(chars, gap_chars).has(a.char)
+      == (word.has(a) or word.any(first => gap.has(first) and plain.has((first, a))))
+    for b in Letter.all {
+      expect bridged.has(a.char, b.char) == (word.has(a) and plain.has((a, b)))
+    }
+  }
+}
