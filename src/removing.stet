@@ -8,10 +8,11 @@ pub fn PartialText.remove(self, chars: Alphabet) -> PartialText {
   if @is_known() { return spelled(clean(@prefix, chars)) }
   outline = @cleaned_outline(chars)
   if outline.is_known() { return outline }
+  left = @cleaned_neighbors(chars)
   neighbors = Neighbors {
-    first: outline.placed_first(),
-    last: outline.placed_last(),
-    pairs: outline.placed_pairs(Neighbors.any().pairs),
+    first: alphabet.common(left.first, outline.placed_first()),
+    last: alphabet.common(left.last, outline.placed_last()),
+    pairs: outline.placed_pairs(left.pairs),
   }
 
   PartialText { ..outline, neighbors, contents: @contents.cleaned(chars) }
@@ -36,6 +37,30 @@ fn PartialText.cleaned_outline(self, chars: Alphabet) -> PartialText {
   is_just_ends = middle.is_empty() and (@length.max is not none or kept <= @length.min)
   most: Size? = if is_just_ends { Size(@length.cap(kept)) } else { shortened.max }
   shaped(prefix, suffix, Bounds { min: max(surely_left, of_one_part), max: most }, middle)
+}
+
+// The neighbors of what's left, which may still name removed characters.
+fn PartialText.cleaned_neighbors(self, chars: Alphabet) -> Neighbors {
+  (prefix, suffix) = (clean(@prefix, chars), clean(@suffix, chars))
+  (had, kept) = (@all_neighbors(), chars.complement())
+  in_ends = Pairs.of_chars(prefix).union(Pairs.of_chars(suffix))
+  in_middle = had.pairs.bridged(kept, alphabet.common(chars, @middle))
+
+  // What an end loses beside the middle only brings new neighbors to the nearest that it keeps.
+  front = without_padding(@prefix, chars, :end).size
+  back = without_padding(@suffix, chars, :start).size
+  gap = alphabet.common(chars, @chars_inside(front, back))
+  bridged = had.pairs.bridged(kept, gap)
+  after_prefix = Pairs.across(Alphabet.of_chars(prefix.last_items(1)), kept)
+  before_suffix = Pairs.across(kept, Alphabet.of_chars(suffix.first_items(1)))
+  at_seams = bridged.intersection(after_prefix.union(before_suffix))
+
+  before_last_gap = bridged.before(alphabet.common(had.last, gap))
+  Neighbors {
+    first: had.pairs.reached_from(had.first, chars),
+    last: had.last.union(before_last_gap).union(Alphabet.of_chars(suffix.last_items(1))),
+    pairs: in_ends.union(in_middle).union(at_seams),
+  }
 }
 
 // What's sure to be left once these characters are gone.

@@ -91,3 +91,30 @@ test "a text that doubles keeps each literal once" {
   for _ in 0..50 { text = text.followed_by(text) }
   expect text.contains("/") == :always and text.contains("//") == :never
 }
+
+test "a template of ten thousand parts can be cleaned" {
+  parts = List.filled_by(2500, i => [word(), literal("-"), word(), literal("/{i + 1}/")])
+  path = join(parts.flat_map(four => four)).remove(Alphabet.of("-"))
+  expect path.contains("/2499/") == :always and path.contains("//") == :never
+}
+
+test "a million known characters between two unknown pieces can be cleaned" {
+  text = join([word(), literal("ab-".repeat(300_000)), word()]).remove(Alphabet.of("-"))
+  expect text.contains("abab") == :always and text.contains("-") == :never
+}
+
+test "a huge piece can be cleaned" {
+  letters = Alphabet.range('a', 'z')
+  name = unknown(Bounds.between(1, 1_000_000_000), letters.union(Alphabet.of("-")))
+  expect name.remove(Alphabet.of("-")).uses_only(letters) == :always
+}
+
+test "a long stretch of different characters can be removed" {
+  var stretch = ""
+  for n in 0..50_000 {
+    stretch.push_char(Char.of(u32(0x1_0000 + 2 * (n * 7919 % 50_000))) else panic("it's in range"))
+  }
+
+  text = join([word(), literal("/{stretch}."), word()]).remove(Alphabet.of(stretch))
+  expect text.contains("/.") == :always and text.contains("/a") == :never
+}

@@ -569,3 +569,56 @@ test "a cleaned text keeps all but what's removed" (
   if is_apart { expect cleaned.length.min >= kept }
   if whole.length.max is some(most) { expect not cleaned.length.reaches(most - lost + 1) }
 }
+
+// What's left of these once the padding is gone, found by taking its letters out one at a time.
+fn Seen.closed_up(self, padding: Padding) -> Seen {
+  letters: List<Text> = Letter.all.map(letter => letter.text)
+  var seen = copy self
+  for gone in padding.text.chars {
+    lefts = letters.filter(c => seen.pairs.has("{c}{gone}"))
+    rights = letters.filter(c => seen.pairs.has("{gone}{c}"))
+    if seen.first.has("{gone}") { seen.first.extend(rights) }
+    if seen.last.has("{gone}") { seen.last.extend(lefts) }
+    seen.pairs.extend(pairs(lefts, rights))
+  }
+
+  Seen {
+    first: seen.first.filter(part => without(part, padding) == part),
+    last: seen.last.filter(part => without(part, padding) == part),
+    pairs: seen.pairs.filter(part => without(part, padding) == part),
+  }
+}
+
+test "cleaning only brings together what removed characters could stand between" (
+  start: Operand,
+  steps: Steps,
+  padding: Padding,
+) {
+  whole = final_sample(start, steps).described
+  allowed = not_ruled_out(whole).closed_up(padding)
+  left = not_ruled_out(whole.remove(Alphabet.of(padding.text)))
+  expect allowed.first.has_all(left.first) and allowed.last.has_all(left.last)
+  expect allowed.pairs.has_all(left.pairs)
+}
+
+test "cleaning the ends of a template only adds pairs where they meet its middle" (
+  before: Word,
+  inner: Piece,
+  links: Links,
+  after: Word,
+  padding: Padding,
+) {
+  chars = Alphabet.of(padding.text)
+  middle = after_links(piece_sample(inner), links).described.remove(chars)
+  (front, back) = (spell(before), spell(after))
+  cleaned = partly.join([partly.literal(front), middle, partly.literal(back)]).remove(chars)
+  (front_left, back_left) = (without(front, padding), without(back, padding))
+  rebuilt = partly.join([partly.literal(front_left), middle, partly.literal(back_left)])
+  is_apart = (middle.beginning() + middle.ending()).char_count() <= middle.length.min
+  if is_apart { expect "{cleaned}" == "{rebuilt}" }
+
+  added = not_ruled_out(cleaned).pairs.difference(not_ruled_out(rebuilt).pairs)
+  expect added.all(pair => {
+    cleaned.beginning().ends_with(cut(pair, 0, 1)) or cleaned.ending().starts_with(cut(pair, 1, 2))
+  })
+}

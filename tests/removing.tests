@@ -10,6 +10,8 @@ fn letters(most: Size = 8, others: Str = "") -> PartialText {
   unknown(Bounds.between(1, most), lowercase().union(Alphabet.of(others)))
 }
 
+fn digits() -> PartialText { unknown(Bounds.between(1, 3), Alphabet.range('0', '9')) }
+
 test "a known text is cleaned as usual, and one with nothing to keep becomes empty" {
   marks = Alphabet.of("-_")
   expect literal("my-app_v1").remove(marks) == literal("myappv1")
@@ -56,6 +58,41 @@ test "a text that surely has a character that stays can't become empty" {
   )
 
   expect sure.remove(hyphen).equals(literal("")) == :never
+}
+
+test "a cleaned file name can't climb out of its folder" {
+  parts = [literal("up/"), letters(), literal("-"), letters(), literal("."), letters()]
+  path = join(parts).remove(hyphen)
+  expect path.contains(".") == :always and path.ends_with(".") == :never
+  expect path.contains(each("-", "..", "/.")) == :never
+  expect path.admits("up/ab.c") and not path.admits("up/a..b")
+}
+
+test "a cleaned folder is still there, and no folder is empty" {
+  path = join([letters(), literal("/my-files/"), letters()]).remove(hyphen)
+  expect path.contains("/myfiles/") == :always and path.contains("//") == :never
+  expect path.starts_with("/") == :never and path.equals(literal("")) == :never
+}
+
+test "a folder whose whole name may be removed may be empty" {
+  folder = letters(others: "-")
+  path = join([folder, literal("/"), folder, literal("/"), folder]).remove(hyphen)
+  expect path.contains("//") == :maybe and path.admits("//")
+  expect path.starts_with("/") == :maybe and path.ends_with("/") == :maybe
+}
+
+test "each stretch of removed characters only brings its own two sides together" {
+  parts = [letters(), literal("-+"), digits(), literal("_."), digits()]
+  name = join(parts).remove(Alphabet.of("-+_"))
+  expect name.contains(each("a1", "1.")) == :maybe and name.contains(each("a.", "1a")) == :never
+}
+
+test "what's removed within a known end brings nothing else together" {
+  path = join([literal("-/"), letters(), literal("/"), letters(), literal("/-")]).remove(hyphen)
+  expect path.contains("//") == :never
+
+  name = join([literal("st-"), letters(), digits(), literal("-prod")]).remove(hyphen)
+  expect name.contains("1a") == :never and name.admits("sta1prod")
 }
 
 test "a loop that cleans its text keeps its limit" {
