@@ -1,5 +1,5 @@
 // This file is only here for its proofs, and the package's users can't import it.
-import ./partly { PartialText, TooLong }
+import ./partly { Alphabet, PartialText, TooLong }
 
 // `settle` is proved for the steps that it's given. Nothing calls this function, so its `step`
 // stands for any at all, even one that fails or looks into its description. All that's asked of it
@@ -91,6 +91,18 @@ pub fn settle_appending_or_not(start: PartialText, piece: PartialText, limit: Si
   claim if start.length.max is some(most) { result.is_at_most(max(most, limit)) }
 
   partly.settle(start, text => text.either(text.followed_by(piece).first(limit)))
+}
+
+// And with a branch that cleans the text, which doesn't lengthen it.
+pub fn settle_appending_or_cleaning(
+  start: PartialText,
+  piece: PartialText,
+  limit: Size,
+  chars: Alphabet,
+) -> PartialText {
+  claim if start.length.max is some(most) { result.is_at_most(max(most, limit)) }
+
+  partly.settle(start, text => text.remove(chars).either(text.followed_by(piece).first(limit)))
 }
 
 spec fn after_rounds(first: [Char], pieces: [List<Char>], limit: Size) -> [Char] {

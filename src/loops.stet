@@ -102,6 +102,10 @@ fn settle_by_widening<E>(
   // more round brings those back.
   tighter = start.either(next)
   proof round_keeps_to_limits(stable, next, step)
+  prove if start.length.max is some(most) and always_keeps_to(most, step) {
+    next.is_at_most(most) and tighter.length.max == most
+  }
+
   if tighter.covers(step(tighter)) { tighter } else { stable }
 }
 

@@ -4,6 +4,35 @@ part of partly
 
 // The text without any of `chars`.
 pub fn PartialText.remove(self, chars: Alphabet) -> PartialText {
+  claim every text: List<Char> {
+    if @describes(text) { result.describes(cleaned(text, chars)) }
+  }
+
+  claim if @is_known() { result.is_exactly(cleaned(@prefix, chars)) }
+
+  // No removed character is left, and no other is made up.
+  claim every c: Char {
+    if result.may_use(c) { @may_use(c) and not chars.holds(c) }
+  }
+
+  claim if not @may_use_any(chars) { result == self }
+  claim if @may_use_any(chars) and @uses_only(chars) == :always { result.is_exactly([]) }
+  claim if @uses_only(chars) == :never { not result.describes([]) }
+
+  // The ends stay, and so does what's surely between them.
+  claim result.prefix.starts_with(cleaned(@prefix, chars))
+  claim if @is_untangled() or not result.is_known() {
+    result.suffix.ends_with(cleaned(@suffix, chars))
+  }
+
+  claim result == self or result.is_known() or every part: List<Char> {
+    if @is_sure_of(part) { result.is_sure_of(cleaned(part, chars)) }
+  }
+
+  claim result.is_no_longer_than(self) and keeps_to(0, self, result)
+  claim @is_known() or @shortens_to(result.length, chars)
+
+  proof ends_are_clean_unless_used(self, chars)
   if not @possible_chars().overlaps(chars) { return self }
   if @is_known() { return spelled(clean(@prefix, chars)) }
   outline = @cleaned_outline(chars)
@@ -15,11 +44,36 @@ pub fn PartialText.remove(self, chars: Alphabet) -> PartialText {
     pairs: outline.placed_pairs(left.pairs),
   }
 
+  prove every part: List<Char> {
+    (not occurs_in(@prefix, part) or occurs_in(outline.prefix, cleaned(part, chars)))
+      and (not occurs_in(@suffix, part) or occurs_in(outline.suffix, cleaned(part, chars)))
+  } by {
+    part_survives_cleaning(@prefix, part, chars)
+    part_survives_cleaning(@suffix, part, chars)
+  }
+
   PartialText { ..outline, neighbors, contents: @contents.cleaned(chars) }
 }
 
 // The outline of `remove`.
 fn PartialText.cleaned_outline(self, chars: Alphabet) -> PartialText {
+  proved require not @is_known()
+  claim every text: List<Char> {
+    if @describes(text) { result.describes(cleaned(text, chars)) }
+  }
+
+  claim every c: Char {
+    if result.may_use(c) { @may_use(c) and not chars.holds(c) }
+  }
+
+  claim if @uses_only(chars) == :always { result.is_exactly([]) }
+  claim if @uses_only(chars) == :never { result.length.min > 0 }
+  claim result.prefix.starts_with(cleaned(@prefix, chars))
+  claim if @is_untangled() { result.suffix.ends_with(cleaned(@suffix, chars)) }
+  claim result.is_known()
+    or (result.prefix == cleaned(@prefix, chars) and result.suffix == cleaned(@suffix, chars))
+  claim keeps_to(0, self, result) and @shortens_to(result.length, chars) and result.is_outline()
+
   (prefix, suffix) = (clean(@prefix, chars), clean(@suffix, chars))
   kept = prefix.size + suffix.size
   lost = @prefix.size + @suffix.size - kept
@@ -36,42 +90,324 @@ fn PartialText.cleaned_outline(self, chars: Alphabet) -> PartialText {
   // its own (see `keeps_to`).
   is_just_ends = middle.is_empty() and (@length.max is not none or kept <= @length.min)
   most: Size? = if is_just_ends { Size(@length.cap(kept)) } else { shortened.max }
-  shaped(prefix, suffix, Bounds { min: max(surely_left, of_one_part), max: most }, middle)
+  length = Bounds { min: max(surely_left, of_one_part), max: most }
+  prove every text: List<Char> {
+    if @describes(text) {
+      has_shape(cleaned(text, chars), prefix, suffix, length, middle)
+    }
+  } by {
+    shape_survives_cleaning(self, text, chars)
+    spec left = cleaned(text, chars)
+    prove left.size <= kept or middle.holds(left[prefix.size])
+    prove length.holds(left.size)
+  }
+
+  shaped(prefix, suffix, length, middle)
 }
 
 // The neighbors of what's left, which may still name removed characters.
 fn PartialText.cleaned_neighbors(self, chars: Alphabet) -> Neighbors {
+  claim every text: List<Char> {
+    if @describes(text) { result.hold_for(cleaned(text, chars)) }
+  }
+
   (prefix, suffix) = (clean(@prefix, chars), clean(@suffix, chars))
   (had, kept) = (@all_neighbors(), chars.complement())
   in_ends = Pairs.of_chars(prefix).union(Pairs.of_chars(suffix))
-  in_middle = had.pairs.bridged(kept, alphabet.common(chars, @middle))
+  middle_gap = alphabet.common(chars, @middle)
+  in_middle = had.pairs.bridged(kept, middle_gap)
 
   // What an end loses beside the middle only brings new neighbors to the nearest that it keeps.
   front = without_padding(@prefix, chars, :end).size
   back = without_padding(@suffix, chars, :start).size
   gap = alphabet.common(chars, @chars_inside(front, back))
-  bridged = had.pairs.bridged(kept, gap)
+  bridged = if gap == middle_gap { in_middle } else { had.pairs.bridged(kept, gap) }
   after_prefix = Pairs.across(Alphabet.of_chars(prefix.last_items(1)), kept)
   before_suffix = Pairs.across(kept, Alphabet.of_chars(suffix.first_items(1)))
-  at_seams = bridged.intersection(after_prefix.union(before_suffix))
+  pairs = in_ends.union(in_middle).union(bridged.intersection(after_prefix.union(before_suffix)))
+  prove every text: List<Char> {
+    if @describes(text) { pairs.hold_for(cleaned(text, chars)) }
+  } by {
+    prove every i in 0..text.size {
+      every j in i + 1..text.size {
+        if will_meet(text, chars, i, j) { pairs.holds(text[i], text[j]) }
+      }
+    } by {
+      where_they_meet(self, text, chars, i, j)
+      if @prefix.size <= i and j < text.size - @suffix.size {
+        alphabet.bridged_across(had.pairs, in_middle, kept, middle_gap, text, i, j)
+      } else if @prefix.size <= j and i < text.size - @suffix.size {
+        alphabet.bridged_across(had.pairs, bridged, kept, gap, text, i, j)
+      }
+    }
+
+    pairs_come_from_meetings(text, chars, pairs)
+  }
+
+  first = had.pairs.reached_from(had.first, chars)
+  prove every text: List<Char> {
+    if @describes(text) and cleaned(text, chars).first() is some(c) { first.holds(c) }
+  } by {
+    edges_of_cleaned(text, chars)
+    alphabet.reached_across(had.pairs, first, chars, text, leading(text, chars))
+  }
 
   before_last_gap = bridged.before(alphabet.common(had.last, gap))
-  Neighbors {
-    first: had.pairs.reached_from(had.first, chars),
-    last: had.last.union(before_last_gap).union(Alphabet.of_chars(suffix.last_items(1))),
-    pairs: in_ends.union(in_middle).union(at_seams),
+  last = had.last.union(before_last_gap).union(Alphabet.of_chars(suffix.last_items(1)))
+  prove every text: List<Char> {
+    if @describes(text) and cleaned(text, chars).last() is some(c) { last.holds(c) }
+  } by {
+    edges_of_cleaned(text, chars)
+    shape_survives_cleaning(self, text, chars)
+    edges_of_cleaned(@suffix, chars)
+    spec at = trimmed_end(text, chars).size - 1
+    if suffix.is_empty() and at < text.size - 1 {
+      prove back == 0
+      prove front == 0
+        or (text[front - 1] == @prefix[front - 1] and not chars.holds(text[front - 1]))
+      prove at >= front - 1
+      prove every later in at + 1..text.size { gap.holds(text[later]) }
+      alphabet.bridged_across(had.pairs, bridged, kept, gap, text, at, text.size - 1)
+    }
   }
+
+  Neighbors { first, last, pairs }
 }
 
 // What's sure to be left once these characters are gone.
 fn Contents.cleaned(self, chars: Alphabet) -> Contents {
+  claim every text: List<Char> {
+    if @hold_for(text) { result.hold_for(cleaned(text, chars)) }
+  }
+
+  claim every part: List<Char> {
+    if @include(part) and cleaned(part, chars).size > 0 { result.include(cleaned(part, chars)) }
+  }
+
   var pieces = Set<Piece>()
   for piece in @pieces {
+    invariant every left in pieces {
+      any whole in @pieces { left.value == cleaned(whole.value, chars) }
+    }
+
+    invariant every whole in @pieces {
+      _rest.has(whole)
+        or cleaned(whole.value, chars).is_empty()
+        or any left in pieces { left.value == cleaned(whole.value, chars) }
+    }
+
     kept = clean(piece.value, chars)
     if not kept.is_empty() { pieces.put(Frozen.of(kept)) }
+  }
+
+  prove every text: List<Char> {
+    every piece in @pieces {
+      (not occurs_in(text, piece.value)
+          or occurs_in(cleaned(text, chars), cleaned(piece.value, chars)))
+        and (not occurs_in(piece.value, text)
+          or occurs_in(cleaned(piece.value, chars), cleaned(text, chars)))
+    }
+  } by {
+    part_survives_cleaning(text, piece.value, chars)
+    part_survives_cleaning(piece.value, text, chars)
   }
 
   Contents { pieces, chars: @chars.without(chars) }
 }
 
-fn clean(text: [Char], chars: Alphabet) -> List<Char> { text.filter(c => not chars.has(c)) }
+fn clean(text: [Char], chars: Alphabet) -> List<Char> {
+  claim result == cleaned(text, chars)
+
+  text.filter(c => not chars.has(c))
+}
+
+// The same operation on real text.
+pub spec fn cleaned(text: [Char], chars: Alphabet) -> [Char] {
+  claim result.size <= text.size
+  claim every c: Char { result.has(c) == (text.has(c) and not chars.holds(c)) }
+
+  text.filter(c => not chars.holds(c))
+}
+
+pub spec fn PartialText.may_use_any(self, chars: Alphabet) -> Bool {
+  any c: Char { @may_use(c) and chars.holds(c) }
+}
+
+// If the ends can't overlap, the upper limit drops by at least what they lose, and the lower limit
+// is at least what they keep. If nothing between them is removed, both drop by just what they lose,
+// though a text that can't become empty keeps a lower limit of 1.
+pub spec fn PartialText.shortens_to(self, length: Bounds, chars: Alphabet) -> Bool {
+  ends = @prefix.size + @suffix.size
+  kept = cleaned(@prefix, chars).size + cleaned(@suffix, chars).size
+  lost = ends - kept
+  is_middle_kept = (any c: Char { @middle.holds(c) })
+    and every c: Char { not (@middle.holds(c) and chars.holds(c)) }
+  ends > @length.min
+    or (length.min >= kept
+      and (not is_middle_kept or @length.min - lost <= length.min <= max(@length.min - lost, 1))
+      and if @length.max is some(before) {
+        length.max is some(after)
+          and after <= before - lost
+          and (not is_middle_kept or after == before - lost)
+      } else {
+        not is_middle_kept or length.max is none
+      })
+}
+
+// The characters at these two positions stay, and all those between them are removed.
+spec fn will_meet(text: [Char], chars: Alphabet, i: Int, j: Int) -> Bool {
+  0 <= i < j < text.size
+    and not chars.holds(text[i])
+    and not chars.holds(text[j])
+    and every at in i + 1..j { chars.holds(text[at]) }
+}
+
+proof fn cleaning_splits(text: [Char], at: Int, chars: Alphabet) {
+  require 0 <= at <= text.size
+  claim cleaned(text, chars) == cleaned(text[..at], chars) + cleaned(text[at..], chars)
+
+  filter_join(text[..at], text[at..], c => not chars.holds(c))
+}
+
+proof fn nothing_to_clean(text: [Char], chars: Alphabet) {
+  claim if every c in text { not chars.holds(c) } { cleaned(text, chars) == text }
+  claim if every c in text { chars.holds(c) } { cleaned(text, chars).is_empty() }
+}
+
+proof fn ends_are_clean_unless_used(described: PartialText, chars: Alphabet) {
+  claim described.may_use_any(chars)
+    or (cleaned(described.prefix, chars) == described.prefix
+      and cleaned(described.suffix, chars) == described.suffix
+      and every text: List<Char> {
+        if described.describes(text) { cleaned(text, chars) == text }
+      })
+}
+
+proof fn part_survives_cleaning(text: [Char], part: [Char], chars: Alphabet) {
+  claim if occurs_in(text, part) { occurs_in(cleaned(text, chars), cleaned(part, chars)) }
+
+  prove every at in 0..=text.size {
+    if occurs_at(text, part, at) {
+      occurs_at(cleaned(text, chars), cleaned(part, chars), cleaned(text[..at], chars).size)
+    }
+  } by {
+    cleaning_splits(text, at, chars)
+    cleaning_splits(text[at..], part.size, chars)
+  }
+}
+
+// A cleaned text has the cleaned ends, with what's left of its middle between them.
+proof fn shape_survives_cleaning(described: PartialText, text: [Char], chars: Alphabet) {
+  require described.outlines(text)
+
+  spec left = cleaned(text, chars)
+  spec prefix = cleaned(described.prefix, chars)
+  spec suffix = cleaned(described.suffix, chars)
+  spec between = text.size - described.prefix.size - described.suffix.size
+  spec left_between = left.size - prefix.size - suffix.size
+  claim left.starts_with(prefix) and left.ends_with(suffix)
+  claim min(between, 0) <= left_between <= max(between, 0)
+  claim every at in prefix.size..left.size - suffix.size {
+    described.middle.holds(left[at]) and not chars.holds(left[at])
+  }
+
+  claim left_between >= between or any c: Char { described.middle.holds(c) and chars.holds(c) }
+
+  spec suffix_start = text.size - described.suffix.size
+  prove text[..described.prefix.size] == described.prefix
+    and text[suffix_start..] == described.suffix
+  cleaning_splits(text, described.prefix.size, chars)
+  cleaning_splits(text, suffix_start, chars)
+  if between >= 0 {
+    spec middle = text[described.prefix.size..suffix_start]
+    cleaning_splits(text[described.prefix.size..], between, chars)
+    nothing_to_clean(middle, chars)
+    prove left == prefix + cleaned(middle, chars) + suffix
+    prove every c in cleaned(middle, chars) { described.middle.holds(c) and not chars.holds(c) }
+  } else {
+    cleaning_splits(described.prefix, suffix_start, chars)
+    prove described.prefix[..suffix_start] == text[..suffix_start]
+  }
+}
+
+// A cleaned text starts and ends as a trimmed one does.
+proof fn edges_of_cleaned(text: [Char], chars: Alphabet) {
+  claim cleaned(text, chars).first() == trimmed_start(text, chars).first()
+  claim cleaned(text, chars).last() == trimmed_end(text, chars).last()
+
+  spec start = leading(text, chars)
+  spec end = trimmed_end(text, chars).size
+  cleaning_splits(text, start, chars)
+  nothing_to_clean(text[..start], chars)
+  cleaning_splits(text, end, chars)
+  nothing_to_clean(text[end..], chars)
+  if start < text.size { cleaning_splits(text[start..], 1, chars) }
+  if end > 0 { cleaning_splits(text[..end], end - 1, chars) }
+}
+
+proof fn meeting_is_a_pair(text: [Char], chars: Alphabet, i: Int, j: Int) {
+  require will_meet(text, chars, i, j)
+  claim alphabet.has_pair(cleaned(text, chars), text[i], text[j])
+
+  cleaning_splits(text, j, chars)
+  edges_of_cleaned(text[..j], chars)
+  edges_of_cleaned(text[j..], chars)
+  prove trimmed_end(text[..j], chars).size == i + 1
+  spec at = cleaned(text[..j], chars).size
+  prove at > 0 and cleaned(text, chars)[at - 1] == text[i] and cleaned(text, chars)[at] == text[j]
+}
+
+proof fn pairs_come_from_meetings(text: [Char], chars: Alphabet, pairs: Pairs) {
+  require every i in 0..text.size {
+    every j in i + 1..text.size {
+      if will_meet(text, chars, i, j) { pairs.holds(text[i], text[j]) }
+    }
+  }
+
+  claim pairs.hold_for(cleaned(text, chars))
+
+  if text.size > 0 {
+    spec j = text.size - 1
+    prove every i in 0..j {
+      every k in i + 1..j {
+        will_meet(text[..j], chars, i, k) == will_meet(text, chars, i, k)
+      }
+    }
+
+    pairs_come_from_meetings(text[..j], chars, pairs)
+    cleaning_splits(text, j, chars)
+    edges_of_cleaned(text[..j], chars)
+    nothing_to_clean(text[j..], chars)
+    spec i = trimmed_end(text[..j], chars).size - 1
+    prove i < 0 or chars.holds(text[j]) or will_meet(text, chars, i, j)
+  }
+}
+
+// Two characters meet within an end, or else past all that the ends keep apart from those two.
+proof fn where_they_meet(described: PartialText, text: [Char], chars: Alphabet, i: Int, j: Int) {
+  require described.outlines(text), will_meet(text, chars, i, j)
+
+  spec prefix = described.prefix
+  spec suffix = described.suffix
+  spec suffix_start = text.size - suffix.size
+  claim if j < prefix.size {
+    alphabet.has_pair(cleaned(prefix, chars), text[i], text[j])
+  } else {
+    i + 1 >= trimmed_end(prefix, chars).size
+      and (i >= prefix.size or cleaned(prefix, chars).last() == text[i])
+  }
+
+  claim if i >= suffix_start {
+    alphabet.has_pair(cleaned(suffix, chars), text[i], text[j])
+  } else {
+    j <= text.size - trimmed_start(suffix, chars).size
+      and (j < suffix_start or cleaned(suffix, chars).first() == text[j])
+  }
+
+  edges_of_cleaned(prefix, chars)
+  edges_of_cleaned(suffix, chars)
+  if j < prefix.size { meeting_is_a_pair(prefix, chars, i, j) }
+  if i >= suffix_start {
+    meeting_is_a_pair(suffix, chars, i - suffix_start, j - suffix_start)
+  }
+}
