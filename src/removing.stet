@@ -48,6 +48,7 @@ pub fn PartialText.remove(self, chars: Alphabet) -> PartialText {
     (not occurs_in(@prefix, part) or occurs_in(outline.prefix, cleaned(part, chars)))
       and (not occurs_in(@suffix, part) or occurs_in(outline.suffix, cleaned(part, chars)))
   } by {
+    // The same goes for each end.
     part_survives_cleaning(@prefix, part, chars)
     part_survives_cleaning(@suffix, part, chars)
   }
@@ -186,10 +187,6 @@ fn Contents.cleaned(self, chars: Alphabet) -> Contents {
 
   var pieces = Set<Piece>()
   for piece in @pieces {
-    invariant every left in pieces {
-      any whole in @pieces { left.value == cleaned(whole.value, chars) }
-    }
-
     invariant every whole in @pieces {
       _rest.has(whole)
         or cleaned(whole.value, chars).is_empty()
@@ -208,6 +205,7 @@ fn Contents.cleaned(self, chars: Alphabet) -> Contents {
           or occurs_in(cleaned(piece.value, chars), cleaned(text, chars)))
     }
   } by {
+    // A piece stays in a text, and a part stays in a piece.
     part_survives_cleaning(text, piece.value, chars)
     part_survives_cleaning(piece.value, text, chars)
   }
@@ -265,8 +263,6 @@ spec fn will_meet(text: [Char], chars: Alphabet, i: Int, j: Int) -> Bool {
 proof fn cleaning_splits(text: [Char], at: Int, chars: Alphabet) {
   require 0 <= at <= text.size
   claim cleaned(text, chars) == cleaned(text[..at], chars) + cleaned(text[at..], chars)
-
-  filter_join(text[..at], text[at..], c => not chars.holds(c))
 }
 
 proof fn nothing_to_clean(text: [Char], chars: Alphabet) {
@@ -285,15 +281,6 @@ proof fn ends_are_clean_unless_used(described: PartialText, chars: Alphabet) {
 
 proof fn part_survives_cleaning(text: [Char], part: [Char], chars: Alphabet) {
   claim if occurs_in(text, part) { occurs_in(cleaned(text, chars), cleaned(part, chars)) }
-
-  prove every at in 0..=text.size {
-    if occurs_at(text, part, at) {
-      occurs_at(cleaned(text, chars), cleaned(part, chars), cleaned(text[..at], chars).size)
-    }
-  } by {
-    cleaning_splits(text, at, chars)
-    cleaning_splits(text[at..], part.size, chars)
-  }
 }
 
 // A cleaned text has the cleaned ends, with what's left of its middle between them.
@@ -317,16 +304,13 @@ proof fn shape_survives_cleaning(described: PartialText, text: [Char], chars: Al
   prove text[..described.prefix.size] == described.prefix
     and text[suffix_start..] == described.suffix
   cleaning_splits(text, described.prefix.size, chars)
-  cleaning_splits(text, suffix_start, chars)
   if between >= 0 {
     spec middle = text[described.prefix.size..suffix_start]
-    cleaning_splits(text[described.prefix.size..], between, chars)
     nothing_to_clean(middle, chars)
+
+    // The ends don't overlap, so each of the three parts is cleaned by itself.
     prove left == prefix + cleaned(middle, chars) + suffix
     prove every c in cleaned(middle, chars) { described.middle.holds(c) and not chars.holds(c) }
-  } else {
-    cleaning_splits(described.prefix, suffix_start, chars)
-    prove described.prefix[..suffix_start] == text[..suffix_start]
   }
 }
 
@@ -349,12 +333,8 @@ proof fn meeting_is_a_pair(text: [Char], chars: Alphabet, i: Int, j: Int) {
   require will_meet(text, chars, i, j)
   claim alphabet.has_pair(cleaned(text, chars), text[i], text[j])
 
-  cleaning_splits(text, j, chars)
   edges_of_cleaned(text[..j], chars)
   edges_of_cleaned(text[j..], chars)
-  prove trimmed_end(text[..j], chars).size == i + 1
-  spec at = cleaned(text[..j], chars).size
-  prove at > 0 and cleaned(text, chars)[at - 1] == text[i] and cleaned(text, chars)[at] == text[j]
 }
 
 proof fn pairs_come_from_meetings(text: [Char], chars: Alphabet, pairs: Pairs) {
@@ -368,16 +348,9 @@ proof fn pairs_come_from_meetings(text: [Char], chars: Alphabet, pairs: Pairs) {
 
   if text.size > 0 {
     spec j = text.size - 1
-    prove every i in 0..j {
-      every k in i + 1..j {
-        will_meet(text[..j], chars, i, k) == will_meet(text, chars, i, k)
-      }
-    }
 
     pairs_come_from_meetings(text[..j], chars, pairs)
-    cleaning_splits(text, j, chars)
     edges_of_cleaned(text[..j], chars)
-    nothing_to_clean(text[j..], chars)
     spec i = trimmed_end(text[..j], chars).size - 1
     prove i < 0 or chars.holds(text[j]) or will_meet(text, chars, i, j)
   }
@@ -404,8 +377,6 @@ proof fn where_they_meet(described: PartialText, text: [Char], chars: Alphabet, 
       and (j < suffix_start or cleaned(suffix, chars).first() == text[j])
   }
 
-  edges_of_cleaned(prefix, chars)
-  edges_of_cleaned(suffix, chars)
   if j < prefix.size { meeting_is_a_pair(prefix, chars, i, j) }
   if i >= suffix_start {
     meeting_is_a_pair(suffix, chars, i - suffix_start, j - suffix_start)
