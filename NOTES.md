@@ -22,8 +22,5 @@
 - If a loop is still wearing away a known end after 64 rounds, `settle` forgets half of that end in each further round. Its result may then keep less of the end than it could.
 - If a step fails on an upper or lower limit that `settle` only guessed, that limit is passed over, and the loop doesn't fail.
 - If a step says less about a text once that text has an upper limit, as an inner loop very rarely does of an end or the lower limit, `settle` keeps the upper limit, and gives up what it must to stay stable.
-- `widen` gives up a lower limit as soon as it's passed, and the owner accepts the answers that this costs. The limit drops to the length of the longer known end, but to no less than 1 if neither text can be empty.
-- `remove` keeps the known ends and what's surely there, less the removed characters. Two characters only become neighbors if removed ones could stand between them, and likewise for a new first or last character.
-- `remove` never raises the upper limit. If the ends can't overlap, it drops by at least what they lose, and the lower limit is at least what they keep. If nothing between them can be removed, both drop by just what they lose.
-- A text that can only have removed characters becomes empty, and one that surely has another can't.
 - For `remove`, a text can have just the characters of `possible_chars()`, and its ends can't overlap if its lower limit has room for both.
+- If a text has no upper limit and its ends may overlap, removing all that's between them only gives it one if that's no more than its lower limit was. A larger one could pass a loop's limit.

@@ -53,6 +53,27 @@ These are still forgotten:
 - **What a cut or a trim uncovers.** That end may then have any character that there's a place for, apart from trimmed padding. Padding at the edge of an inner literal is no longer sure after a trim.
 - **In a loop that cuts or trims,** what rests on a limit of the length.
 
+## Cleaning a name
+`remove` deletes every character of an alphabet, wherever it stands. The known ends and what's surely between them stay, less those characters.
+
+```stet
+test "a cleaned name keeps its ends and its separators" {
+  letters = Alphabet.range('a', 'z')
+  hyphen = Alphabet.of("-")
+  account = unknown(Bounds.between(1, 20), letters.union(hyphen))
+  bucket = join([literal("st-"), account, literal("-prod")]).remove(hyphen)
+  expect "{bucket}" == `"st" [a-z]* "prod" (length 6 to 26)`
+
+  word = unknown(Bounds.between(1, 8), letters)
+  path = join([word, literal("/my-files/"), word]).remove(hyphen)
+  expect path.contains("/myfiles/") == :always and path.contains("//") == :never
+
+  // An account name may be all hyphens, and then nothing is left of it.
+  expect join([literal("/"), account, literal("/")]).remove(hyphen).contains("//") == :maybe
+}
+```
+Two characters only become neighbors if a chain of pairs leads from one to the other through removed characters, and likewise for a new first or last character. What's lost between the ends isn't counted. So if anything there may be removed, the lower limit falls to what the ends keep, or to 1 if they keep nothing and some character surely stays.
+
 ## The calls
 Each of these returns a `PartialText`. Lengths and positions count Unicode code points.
 
@@ -65,6 +86,7 @@ Each of these returns a `PartialText`. Lengths and positions count Unicode code 
 | `a.repeat(count)` | The text, repeated a number of times within some `Bounds` |
 | `a.slice(from, to)`, `first(n)`, `last(n)`, `drop_first(n)`, `drop_last(n)` | A part of it. A position past the end means the end |
 | `a.trim()`, `trim_start()`, `trim_end()` | The text without ASCII whitespace at its ends, or without an alphabet that you pass |
+| `a.remove(chars)` | The text without any character of that alphabet |
 | `settle(start, step)` | The text after any number of rounds of a loop. If a loop changes several texts, `widen` each until it `covers` its next value |
 
 Each question is answered `:always`, `:never` or `:maybe`.
@@ -101,7 +123,7 @@ test "a name fits in 255 bytes" {
 
 ## A loop's length limit
 `settle` is sure to keep an upper limit if the start has one, and every branch of the step does one of these:
-- It never raises the upper limit, as when it leaves the text alone, trims it or drops characters.
+- It never raises the upper limit, as when it leaves the text alone, trims it, or drops or removes characters.
 - Its result has a fixed upper limit, as after `first`, `last` or `slice`, even with pieces of limited length added afterwards.
 
 The limit is then no greater than the largest of the start's and those fixed ones. So `settle(literal("id"), text => text.either(text.followed_by(id).first(12)))` has a length of 2 to 12. That goes for a loop inside another too. Other steps may lose a limit, and a loop that can grow forever has none.
@@ -115,6 +137,8 @@ An unknown piece costs the same at any length. Known text is stored and copied, 
 
 Pairs cost by how many different ones there are. A join of 10,000 parts takes about 20 ms, or a second if each unknown piece's alphabet has 700 separate ranges. Known text with a million different pairs takes up to half a second a call once it's joined to an unknown piece, and a loop that wears it away takes 16 seconds. Joining two texts that may each have thousands of scattered characters at the seam can take time and memory as the product of those counts.
 
+`remove` follows the pairs among the removed characters once for each different character that stays. That's only slow if a literal between unknown pieces has thousands of both: taking half of the characters out of random CJK text there takes 0.2 seconds for 10,000 characters, 2 seconds for 100,000 and 2 minutes for a million.
+
 When `settle` has to search for a limit, it calls the step about 10 more times for a limit of 12, and about 40 for a billion. Either takes well under a millisecond on short text. Those counts can multiply in nested loops: with a limit of a billion at each level, three levels can take 70 ms, and four 3 seconds. A round that passes the lower limit usually costs up to two more calls.
 
 Very repetitive text is slower, so limit the size of templates that aren't trusted. There a search or a comparison can take as long as the product of the two known lengths. `contains` can take the cube of the part's length if both ends repeat it too, which is about 10 seconds for runs of 8,000 spaces.
@@ -123,10 +147,10 @@ Very repetitive text is slower, so limit the size of templates that aren't trust
 These hold for every description, and every real text that can fit in memory. They assume the claims of Stet's standard library, and are about calls that don't run out of memory.
 
 **Descriptions and answers are reliable.**
-- Whatever joining, choosing, repeating, slicing or trimming makes of texts that fit their descriptions fits the resulting description. `literal` and `unknown` describe just the texts that they should, and `admits` says exactly which texts fit.
+- Whatever joining, choosing, repeating, slicing, trimming or removing makes of texts that fit their descriptions fits the resulting description. `literal` and `unknown` describe just the texts that they should, and `admits` says exactly which texts fit.
 - `:always` is true of every text that fits, and `:never` is true of none.
 - `known()` returns a text just when the description is fully known, and then no other text fits. `beginning()` and `ending()` return the whole of each known end, and every text that fits has them. A literal reads back byte for byte.
-- Joining, repeating a fixed number of times, slicing or trimming fully known texts gives the exact result, and no question about them is answered `:maybe`. `==` tells whether two of them are the same.
+- Joining, repeating a fixed number of times, slicing, trimming or removing from fully known texts gives the exact result, and no question about them is answered `:maybe`. `==` tells whether two of them are the same.
 - No size overflows, and no index is out of range.
 
 **Answers are definite.**
@@ -152,10 +176,15 @@ These hold for every description, and every real text that can fit in memory. Th
 - A cut that can't remove anything changes nothing, and nor does `trim_start` or `trim_end` at an end that can't have padding.
 - `followed_by` keeps all that's surely there, and the literals at its seam as one. Repeating a partly known text at least once keeps what's surely there too. A choice keeps each single character that both sides always contain.
 
+**Removing takes out just what it should.**
+- No removed character is possible afterwards, nor one that wasn't possible before. Removing none of `possible_chars()` changes nothing, and removing all of them leaves the empty text. If `uses_only` says `:never` of the removed characters, the empty text doesn't fit the result.
+- The beginning stays, less the removed characters. So do the ending and each part that's surely there, leaving out a result that's fully known, and so is exact.
+- The upper limit never rises, and a text that had none gets none above its old lower limit. If the lower limit has room for both ends, the upper one drops by at least what they lose, and the lower one is at least what they keep. If nothing between them can be removed either, both drop by just what they lose, except that the lower one may stop at 1.
+
 **Loops settle.**
 - `settle` ends, and its result holds after any number of rounds, for any step that itself ends and describes what the real round does (`settle_any_loop` in proved.stet passes it an arbitrary one). That your step matches your real loop is up to you. To prove it, call the lemma `every_round_fits` as that function does.
-- `settle`'s result is within any limit that the start is within and that the step keeps to. That's a step which never fails, whose result's upper limit is at most the larger of that limit and its input's, and which gives an unlimited text either no limit, or at most the larger of that limit and the text's lower one (`always_keeps_to`). A loop that either appends a piece and cuts with `first`, or does nothing, is proved to keep its limit.
-- `widen` admits all that its two descriptions do, keeps their common ends and each limit that isn't passed, and can't go on changing a description forever. Widening two texts by hand ends too, with each covering its next value.
+- `settle`'s result is within any limit that the start is within and that the step keeps to. That's a step which never fails, whose result's upper limit is at most the larger of that limit and its input's, and which gives an unlimited text either no limit, or at most the larger of that limit and the text's lower one (`always_keeps_to`). A loop that either appends a piece and cuts with `first`, or else does nothing or removes characters, is proved to keep its limit.
+- `widen` admits all that its two descriptions do, keeps their common ends and each limit that isn't passed, and can't go on changing a description forever. If both lower limits are 1 or more, so is the result's. Widening two texts by hand ends too, with each covering its next value.
 
 **Printing is safe.**
 - A printed description is one line, with no control character or any other that `Char.is_unsafe_to_print` names.
@@ -167,6 +196,7 @@ The tests run generated programs on both descriptions and real strings, and comp
 - That other mixes of the two kinds of branch keep to their limit, and so do nested loops. How much `settle` keeps of a changing text's ends, lower limit and characters, and that it takes few rounds.
 - That a text built by joining and choosing, or by a loop that only adds text, rules out each first character, last character and pair that no real text has. The proofs cover each step but not the whole. That such a loop keeps each character that's surely there.
 - That a join doesn't bring back a pair that a cut ruled out. That `slice` from 0 adds no first character, and `trim` leaves a text alone if neither end can have padding. That trimming keeps each sure part that has no padding, and never empties a text that surely has something else.
+- Which first characters, last characters and pairs `remove` rules out, and that it never empties a text whose first or last character surely stays. That a description which doesn't admit the empty text has a lower limit of 1 or more, which `widen` goes by.
 - How much of a falling lower limit `settle` finds.
 - That `covers` is true of each side of an `either` or a `widen`. It's proved never to be true wrongly, and to be exact about a known text.
 - That a huge unknown piece stays cheap, and so does each question about long, ordinary text. The times under Cost were measured by hand.
