@@ -146,6 +146,11 @@ Very repetitive text is slower, so limit the size of templates that aren't trust
 ## What's proved
 These hold for every description, and every real text that can fit in memory. They assume the claims of Stet's standard library, and are about calls that don't run out of memory.
 
+The rules go by what a description knows, which may be less than is true of the real texts:
+- A part is *surely there* if it's within a known end or an inner literal that hasn't been forgotten, or is one character that every alternative has. Knowing that some letter is there, but not which, doesn't count.
+- The known ends are *apart* if the lower limit of the length has room for both. Widening can lower that limit, so ends that can't really overlap may not be apart.
+- Some of the rules on separators and on removing leave out a result that's fully known, since that result is exact.
+
 **Descriptions and answers are reliable.**
 - Whatever joining, choosing, repeating, slicing, trimming or removing makes of texts that fit their descriptions fits the resulting description. `literal` and `unknown` describe just the texts that they should, and `admits` says exactly which texts fit.
 - `:always` is true of every text that fits, and `:never` is true of none.
@@ -158,7 +163,7 @@ These hold for every description, and every real text that can fit in memory. Th
 - `uses_only` says `:always` if the alphabet has all of `possible_chars()`. It says `:never` if it lacks a character that's surely there, or all of those of a middle that can't be empty.
 - `starts_with`, `ends_with` and `contains` say `:always` at least when the known beginning or ending has the part. `contains` also does when the part is surely there in between.
 - They don't say `:maybe` of a part with a pair that's ruled out. Nor does `starts_with` if its first character is ruled out, or `ends_with` if its last is.
-- If they say `:maybe` of one unknown piece between two literals, some text that fits does have the part. For other descriptions, some text with the same outline has it, if the shortest text has room for both ends side by side and the middle has an alphabet. Where the ends may overlap, `:maybe` only means that each of the part's characters fits its position.
+- If they say `:maybe` of one unknown piece between two literals, some text that fits does have the part. For other descriptions, some text with the same outline has it, if the ends are apart and the middle has an alphabet. Otherwise, `:maybe` only means that each of the part's characters fits its position.
 - Against a fully known text, `equals` says `:never` just when that text doesn't fit. Between partly known texts, it says `:never` if their lengths, beginnings or endings disagree, or if one has no place for an end of the other. It also does if one always contains a character that the other can't have, or if one can't be empty and they share no first character, or no last. It looks at the two ends separately, so it can say `:maybe` of two descriptions that share no text.
 
 **Operations keep what's known.**
@@ -166,24 +171,28 @@ These hold for every description, and every real text that can fit in memory. Th
 - Joining keeps the first part's beginning and the last part's ending. Repeating keeps both ends, unless the count may be 0.
 - `first` and `slice` keep what they take of the beginning, and `last` of the ending. `drop_first` and `drop_last` keep what's left of the end that they cut, and as much of the other as the shortest result has.
 - A character is only possible in a `slice` if some length within the limits puts it at one of those positions.
-- If the two ends can't overlap, trimming keeps each of them, less its padding. `trim_start` and `trim_end` also do so if the longest text has something between its ends.
+- If the ends are apart, trimming keeps each of them, less its padding. `trim_start` and `trim_end` also do so if the longest text has something between its ends.
 - Joining, choosing, repeating and slicing work out both limits of the length exactly from those of their inputs, up to 2^56. Trimming never raises the upper limit.
 - None of these makes a character possible that wasn't possible in its inputs.
 
 **Separators are known.**
 - An unknown piece allows just the first characters, last characters and pairs that its texts have. A join allows just those that its parts do, with the pairs at the seam, allowing for parts that may be empty. A choice allows just those of its two sides. That's proved of `followed_by`, which `join` is made of.
-- Repeating keeps the first and last characters, and only adds the pairs where one copy can meet the next. Cutting and trimming add no pair. `first`, `last`, the drops and the one-sided trims add no character at the end that they don't work on. A trimmed end can't have padding. Each of these leaves out a result that's fully known, and so is exact.
+- Repeating keeps the first and last characters, and only adds the pairs where one copy can meet the next.
+- Cutting and trimming add no pair. `first`, `last`, the drops and the one-sided trims add no character at the end that they don't work on. A trimmed end can't have padding.
 - A cut that can't remove anything changes nothing, and nor does `trim_start` or `trim_end` at an end that can't have padding.
 - `followed_by` keeps all that's surely there, and the literals at its seam as one. Repeating a partly known text at least once keeps what's surely there too. A choice keeps each single character that both sides always contain.
 
 **Removing takes out just what it should.**
-- No removed character is possible afterwards, nor one that wasn't possible before. Removing none of `possible_chars()` changes nothing, and removing all of them leaves the empty text. If `uses_only` says `:never` of the removed characters, the empty text doesn't fit the result.
-- The beginning stays, less the removed characters. So do the ending and each part that's surely there, leaving out a result that's fully known, and so is exact.
-- The upper limit never rises, and a text that had none gets none above its old lower limit. If the lower limit has room for both ends, the upper one drops by at least what they lose, and the lower one is at least what they keep. If nothing between them can be removed either, both drop by just what they lose, except that the lower one may stop at 1.
+- No removed character is possible afterwards, nor one that wasn't possible before. Removing none of `possible_chars()` changes nothing, and removing all of them leaves the empty text.
+- The beginning, the ending and each part that's surely there stay, less the removed characters.
+- A text that surely contains a character that stays can't become empty. That's proved if `uses_only(chars)` says `:never`, as it does when such a character is surely there. Otherwise the result may admit the empty text, as "-" + letters + "-" + letters + "-" does with "-" removed.
+- The upper limit never rises. If a text without one gets one, it's no more than the old lower limit.
+- If the ends are apart, the upper limit drops by at least what they lose, and the lower limit is at least what they keep. If nothing between them can be removed either, both limits drop by just what they lose, except that the lower one may stop at 1.
 
 **Loops settle.**
 - `settle` ends, and its result holds after any number of rounds, for any step that itself ends and describes what the real round does (`settle_any_loop` in proved.stet passes it an arbitrary one). That your step matches your real loop is up to you. To prove it, call the lemma `every_round_fits` as that function does.
-- `settle`'s result is within any limit that the start is within and that the step keeps to. That's a step which never fails, whose result's upper limit is at most the larger of that limit and its input's, and which gives an unlimited text either no limit, or at most the larger of that limit and the text's lower one (`always_keeps_to`). A loop that either appends a piece and cuts with `first`, or else does nothing or removes characters, is proved to keep its limit.
+- If the start is within a limit, and the step never fails and keeps to that limit, the result is within it too. To keep to a limit, a step mustn't raise a description's upper limit past it (`always_keeps_to`). If its input has no upper limit, it may only set one that's within that limit or the input's lower one. It isn't enough that the real text never grows: adding unknown digits and then removing them raises the upper limit.
+- Two loops are proved to keep their limit in this way. In both, one branch appends a piece and cuts with `first`. The other branch does nothing in one loop, and removes characters in the other.
 - `widen` admits all that its two descriptions do, keeps their common ends and each limit that isn't passed, and can't go on changing a description forever. If both lower limits are 1 or more, so is the result's. Widening two texts by hand ends too, with each covering its next value.
 
 **Printing is safe.**
