@@ -5,9 +5,8 @@ fn number(min: Size, max: Size) -> PartialText {
   unknown(Bounds.between(min, max), Alphabet.range('0', '9'))
 }
 
-fn maybe_numbered(name: PartialText) -> PartialText {
-  name.either(join([name, literal("-"), number(1, 3)]).first(12))
-}
+fn numbered(name: PartialText) -> PartialText { join([name, literal("-"), number(1, 3)]) }
+fn maybe_numbered(name: PartialText) -> PartialText { name.either(numbered(name).first(12)) }
 
 test "a branch that leaves the text alone doesn't lose the limit" {
   name = settle(literal("id"), maybe_numbered)
@@ -128,6 +127,68 @@ test "a step that refuses a guessed lower limit doesn't fail the loop" {
   })
 
   expect shortened == number(0, 9)
+}
+
+// Steps that check the length, as a template checker's do.
+
+data Refused { length: Bounds }
+
+fn checked(text: PartialText, allowed: Bounds) -> PartialText fails Refused {
+  if text.has_length(allowed) != :always { fail Refused { length: text.length } }
+  text
+}
+
+// This check lets a text with no upper limit through.
+fn checked_if_limited(text: PartialText, most: Size) -> PartialText fails Refused {
+  if text.length.max is none { text } else { checked(text, Bounds.at_most(most)) }
+}
+
+test "a loop passes a check on its upper limit if no round is too long" {
+  allowed = Bounds.at_most(each(12, 63))
+  for name in [
+    settle(literal("id"), text => numbered(checked(text, allowed)).first(12)),
+    settle(literal("id"), text => maybe_numbered(checked(text, allowed))),
+  ] {
+    expect name.starts_with("id") == :always and name.length == Bounds.between(2, 12)
+  }
+}
+
+test "a loop fails a check on its upper limit if a round is too long" {
+  expect settle(
+    literal("id"),
+    text => numbered(checked(text, Bounds.at_most(11))).first(12),
+  ) fails Refused { length: Bounds { min: 2, max: 12 } }
+
+  most: Size = each(63, 1_000_000_000)
+  expect settle(
+    literal("id"),
+    text => numbered(checked(text, Bounds.at_most(most))),
+  ) fails Refused { .. }
+  expect settle(
+    literal("id"),
+    text => numbered(checked_if_limited(text, most)).first(2 * most),
+  ) fails Refused { .. }
+}
+
+test "a step that only refuses large limits keeps its small one" {
+  for name in [
+    settle(literal("id"), text => maybe_numbered(checked_if_limited(text, 100))),
+    settle(literal("id"), text => text.either(checked_if_limited(numbered(text), 100).first(12))),
+    settle(literal("id"), text => maybe_numbered(checked_if_limited(text, 100)).first(200)),
+  ] {
+    expect name.length == Bounds.between(2, 12)
+  }
+}
+
+fn settle_shortening(least: Size) -> PartialText {
+  settle(unknown(Bounds.exactly(10), Alphabet.range('a', 'z')), text => {
+    checked(text, Bounds.at_least(least)).drop_last(5).followed_by(number(2, 2))
+  })
+}
+
+test "a loop passes a check on its lower limit just if no round is too short" {
+  expect settle_shortening(2).length == Bounds.between(2, 10)
+  expect settle_shortening(3) fails Refused { .. }
 }
 
 // Generated loops, whose branches are all of the two kinds that are sure to keep a limit.
