@@ -18,7 +18,7 @@ pub fn settle<E>(
     }
   }
 
-  claim if succeeds { result.covers(step(result)) }
+  claim if succeeds { step(result) never fails and result.covers(step(result)) }
   claim terminates
 
   // If a round adds no text, nothing is lost of the ends or the length.

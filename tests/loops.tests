@@ -301,3 +301,44 @@ test "a loop keeps all that plain widening and one more round do" (
   narrowed = start.described().either(after_round(wide, branches))
   expect narrowed.covers(settle(start.described(), text => after_round(text, branches)))
 }
+
+// The same loops, with a check on the length.
+
+type Slack = Int where 0 <= it <= 60
+
+test "a loop passes any check that it settles within, and keeps as tight a limit" (
+  start: Piece,
+  branches: Branches,
+  below: Few,
+  above: Slack,
+) {
+  plain = settle(start.described(), text => after_round(text, branches)).length
+  (least, most) = (max(plain.min - below, 0), plain.cap(1000) + above)
+  allowed = each(Bounds.between(least, most), Bounds.at_least(least), Bounds.at_most(most))
+  for settled in [
+    settle(start.described(), text => after_round(checked(text, allowed), branches)),
+    settle(start.described(), text => checked(after_round(text, branches), allowed)),
+    settle(start.described(), text => after_round(checked_if_limited(text, most), branches)),
+  ] {
+    expect settled.length.cap(1000) <= plain.cap(1000)
+    expect settled.covers(start.described()) and settled.covers(after_round(settled, branches))
+  }
+}
+
+test "a loop only passes a check that each of its rounds does" (
+  start: Piece,
+  branches: Branches,
+  least: Few,
+  most: Slack,
+) {
+  allowed = Bounds.between(least, least + most)
+  settled = settle(
+    start.described(),
+    text => after_round(checked(text, allowed), branches),
+  ) catch _ {
+    return
+  }
+
+  expect settled.has_length(allowed) == :always
+  expect settled.covers(start.described()) and settled.covers(after_round(settled, branches))
+}
