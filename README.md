@@ -132,6 +132,30 @@ To find the limit, `settle` may try your step on upper limits as large as 2^56. 
 
 If a round passes the lower limit, `settle` tries your step on smaller ones, and keeps the largest that it finds to hold. `widen` doesn't: it lowers that limit to the length of the longer known end, or to 1 if there's no known end and neither text can be empty.
 
+## A step that checks its text
+A step may fail, as when it refuses a text that could be too long. If it fails on a limit that `settle` only guessed, even "no limit", `settle` looks for a tighter one. Take a loop of the two kinds above, and add a check that its text's length is within fixed bounds. It passes if the loop without the check settles within those bounds, and its upper limit is as tight.
+
+```stet
+data NameTooLong {}
+
+test "a loop's name always passes its check" {
+  digits = unknown(Bounds.between(1, 3), Alphabet.range('0', '9'))
+  name = settle(literal("id"), text => {
+    if text.has_length(Bounds.at_most(63)) != :always { fail NameTooLong {} }
+    join([text, literal("-"), digits]).first(12)
+  })
+
+  expect name.length == Bounds.between(2, 12)
+}
+```
+
+Otherwise the loop fails with the step's error. That can still happen to a safe loop:
+- **If its description has lengths that no real text does.** Adding digits and then removing them raises the upper limit in every round, so that loop fails any check on it.
+- **If the step is of another kind,** or its bounds aren't fixed. The search can then miss a limit that holds. So it can if the step says less about a text once it knows more, as an inner loop or a trim after a removal very rarely does.
+- **If the step checks something that's been forgotten,** such as where a piece stands, or an end that's been wearing away for over 64 rounds.
+
+To be sure that an unsafe loop fails, have the step insist on `:always` or `:never`. One that lets "no limit" through, and only refuses large numbers, may settle with no limit.
+
 ## Cost
 An unknown piece costs the same at any length. Known text is stored and copied, and most calls take about a tenth of a second or less on a million known characters. So use `join` for many parts, since each `followed_by` copies all that's known so far. `repeat` spells a known text out, so give it a `limit` if the count isn't trusted, and it fails with `TooLong` past that. Widening by hand takes a round for each character that a loop wears off a known end, which `settle` avoids.
 
@@ -139,7 +163,7 @@ Pairs cost by how many different ones there are. A join of 10,000 parts takes ab
 
 `remove` follows the pairs among the removed characters once for each different character that stays. That's only slow if a literal between unknown pieces has thousands of both: taking half of the characters out of random CJK text there takes 0.2 seconds for 10,000 characters, 2 seconds for 100,000 and 2 minutes for a million.
 
-When `settle` has to search for a limit, it calls the step about 10 more times for a limit of 12, and about 40 for a billion. Either takes well under a millisecond on short text. Those counts can multiply in nested loops: with a limit of a billion at each level, three levels can take 70 ms, and four 3 seconds. A round that passes the lower limit usually costs up to two more calls.
+When `settle` has to search for a limit, it calls the step about 10 more times for a limit of 12, and about 40 for a billion. Either takes well under a millisecond on short text. Those counts can multiply in nested loops: with a limit of a billion at each level, three levels can take 70 ms, and four 3 seconds. A round that passes the lower limit usually costs up to two more calls. If the step fails on a guess, the search may run the loop's rounds again for each limit that it tries. A loop that outgrows a check of a billion fails in under a millisecond.
 
 Very repetitive text is slower, so limit the size of templates that aren't trusted. There a search or a comparison can take as long as the product of the two known lengths. `contains` can take the cube of the part's length if both ends repeat it too, which is about 10 seconds for runs of 8,000 spaces.
 
@@ -191,6 +215,7 @@ The rules go by what a description knows, which may be less than is true of the 
 
 **Loops settle.**
 - `settle` ends, and its result holds after any number of rounds, for any step that itself ends and describes what the real round does (`settle_any_loop` in proved.stet passes it an arbitrary one). That your step matches your real loop is up to you. To prove it, call the lemma `every_round_fits` as that function does.
+- `settle` only succeeds with a description that the step accepts, and that covers what the step makes of it.
 - If the start is within a limit, and the step never fails and keeps to that limit, the result is within it too. To keep to a limit, a step mustn't raise a description's upper limit past it (`always_keeps_to`). If its input has no upper limit, it may only set one that's within that limit or the input's lower one. It isn't enough that the real text never grows: adding unknown digits and then removing them raises the upper limit.
 - Two loops are proved to keep their limit in this way. In both, one branch appends a piece and cuts with `first`. The other branch does nothing in one loop, and removes characters in the other.
 - `widen` admits all that its two descriptions do, keeps their common ends and each limit that isn't passed, and can't go on changing a description forever. If both lower limits are 1 or more, so is the result's. Widening two texts by hand ends too, with each covering its next value.
@@ -203,6 +228,7 @@ The tests run generated programs on both descriptions and real strings, and comp
 - That the operations which the proofs speak of are the same as `Str`'s, and that the default whitespace is that of `Str.trim`.
 - That `first`, `last`, `drop_first` and `drop_last` leave out the characters that they can't reach, and that a cut keeps part of the far end when the length is fixed. That trimming takes unknown padding off one side of a known text, and loses nothing where there can't be any. That `trim` keeps both ends of a widened text.
 - That other mixes of the two kinds of branch keep to their limit, and so do nested loops. How much `settle` keeps of a changing text's ends, lower limit and characters, and that it takes few rounds.
+- That a loop passes a check on its length if it settles within those bounds without it, and keeps as tight an upper limit.
 - That a text built by joining and choosing, or by a loop that only adds text, rules out each first character, last character and pair that no real text has. The proofs cover each step but not the whole. That such a loop keeps each character that's surely there.
 - That a join doesn't bring back a pair that a cut ruled out. That `slice` from 0 adds no first character, and `trim` leaves a text alone if neither end can have padding. That trimming keeps each sure part that has no padding, and never empties a text that surely has something else.
 - Which first characters, last characters and pairs `remove` rules out, and that it never empties a text whose first or last character surely stays. That a description which doesn't admit the empty text has a lower limit of 1 or more, which `widen` goes by.

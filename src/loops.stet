@@ -8,6 +8,7 @@ const patient_rounds = 64
 // Describes a text that begins as `start`, after any number of rounds of a loop, including none.
 // `step` does to a description what one round does to the text. It's called many times, and
 // may be tried on guessed limits, as large as a Size can be, so add lengths with `Bounds.plus`.
+// If it fails on a guess, the loop only fails if no tighter limits are found that it accepts.
 pub fn settle<E>(
   start: PartialText,
   step: pure fn(PartialText) -> PartialText fails E,
@@ -35,11 +36,72 @@ pub fn settle<E>(
     }
   }
 
-  widened = settle_by_widening(start, step)
+  widened = settle_by_widening(start, step) catch _ { return settle_past_refusals(start, step) }
   if widened.length.max is not none { return widened }
   least = start.length.max else return widened
-  if find_upper_limit(widened, least, step) is some(limited) { return limited }
+  limited = find_upper_limit(widened, least, step) catch _ {
+    return limit_past_refusals(widened, least, step) catch _ { widened }
+  }
+
+  limited else widened
+}
+
+// Like `settle`, for a step that has refused a description, whose limits may have been guesses.
+//
+// A search tightens each limit until a round passes it. A refused limit is taken to hold, so the
+// search goes on past it, and only ends on one if rounds pass all that are tighter.
+fn settle_past_refusals<E>(
+  start: PartialText,
+  step: pure fn(PartialText) -> PartialText fails E,
+) -> PartialText fails E {
+  claim if succeeds {
+    every text: List<Char> {
+      if start.describes(text) { result.describes(text) }
+    }
+  }
+
+  claim if succeeds { step(result) never fails and result.covers(step(result)) }
+  claim if succeeds and start.covers(step(start)) {
+    result.prefix == start.prefix
+      and result.suffix == start.suffix
+      and result.length == start.length
+  }
+
+  // The start is no guess.
+  _ = step(start)
+  widened = settle_by_widening(start, text => unless_refused(text, step))
+  if start.length.max is some(least) and widened.length.reaches(least + 1) {
+    return limit_past_refusals(widened, least, step)
+  }
+
+  _ = step(widened)
   widened
+}
+
+// Gives `widened` the tightest upper limit that's found, and fails if the step refuses the result.
+fn limit_past_refusals<E>(
+  widened: PartialText,
+  least: Size,
+  step: pure fn(PartialText) -> PartialText fails E,
+) -> PartialText fails E {
+  proved require widened.length.min <= least and widened.length.reaches(least + 1)
+  proved require widened.covers(unless_refused(widened, step))
+  claim if succeeds {
+    step(result) never fails and result.covers(step(result)) and result.has_texts_of(widened, least)
+  }
+
+  unlimited = PartialText { ..widened, length: Bounds.at_least(widened.length.min) }
+  settled = find_upper_limit(unlimited, least, text => unless_refused(text, step)) else widened
+  _ = step(settled)
+  settled
+}
+
+// A round that leaves the text alone if the step fails on it.
+fn unless_refused<E>(
+  text: PartialText,
+  step: pure fn(PartialText) -> PartialText fails E,
+) -> PartialText {
+  step(text) catch _ { text }
 }
 
 // Like `settle`, but a text that grows only keeps an upper limit if every branch enforces one.
@@ -53,7 +115,7 @@ fn settle_by_widening<E>(
     }
   }
 
-  claim if succeeds { result.covers(step(result)) }
+  claim if succeeds { step(result) never fails and result.covers(step(result)) }
   claim if succeeds { result.length.min <= start.length.min }
   claim if succeeds and start.covers(step(start)) {
     result.prefix == start.prefix
@@ -65,9 +127,9 @@ fn settle_by_widening<E>(
     succeeds and result.length.max == most
   }
 
-  claim if succeeds and result.length.max is some(most) {
-    every limit: Size {
-      if start.is_at_most(limit) and always_keeps_to(limit, step) { most <= limit }
+  claim every limit: Size {
+    if always_keeps_to(limit, step) {
+      succeeds and if start.is_at_most(limit) and result.length.max is some(most) { most <= limit }
     }
   }
 
@@ -178,19 +240,20 @@ fn PartialText.with_lower_limit(take self, least: Size) -> PartialText {
 //
 // A branch that leaves the text alone hands back whatever limit it's given, and so hides the cuts
 // that the others make. But every limit from the largest cut up holds, so a search can find it.
+// It fails if the step refuses its first try, which is a very large limit.
 fn find_upper_limit<E>(
   widened: PartialText,
   least: Size,
   step: pure fn(PartialText) -> PartialText fails E,
-) -> PartialText? {
+) -> PartialText? fails E {
   proved require widened.length.max is none and widened.length.min <= least
-  claim if result is some(found) {
-    found.covers(step(found)) and found.has_texts_of(widened, least)
+  claim if succeeds and result is some(found) {
+    step(found) never fails and found.covers(step(found)) and found.has_texts_of(widened, least)
   }
 
   claim every limit: Size {
     if least <= limit and always_keeps_to(limit, step) {
-      result is some(found) and found.is_at_most(limit)
+      succeeds and result is some(found) and found.is_at_most(limit)
     }
   }
 
@@ -200,13 +263,14 @@ fn find_upper_limit<E>(
   var best = settle_within(widened, high, step)
   if best is none {
     (low, high) = (high, bounds.largest)
-    best = try settle_within(widened, high, step)
+    best = try (settle_within(widened, high, step) catch _ { none })
   }
 
   while low < high {
     invariant least <= low <= high <= bounds.largest
     invariant best is some(found)
       and found.is_at_most(high)
+      and step(found) never fails
       and found.covers(step(found))
       and found.has_texts_of(widened, least)
     invariant every limit: Size {
@@ -217,7 +281,7 @@ fn find_upper_limit<E>(
 
     // Most limits are near the start's, so the tries spread out from there before they bisect.
     tried = low + min(16 * (low - least), (high - low) / 2)
-    if settle_within(widened, tried, step) is some(lower) {
+    if (settle_within(widened, tried, step) catch _ { none }) is some(lower) {
       (best, high) = (lower, tried)
     } else {
       low = tried + 1
@@ -227,27 +291,29 @@ fn find_upper_limit<E>(
   best
 }
 
-// Settles again from the texts of `widened` that are within `limit`, unless a round passes it. The
-// limit is only a guess, so if the step fails on it, that isn't a failure of the loop.
+// Settles again from the texts of `widened` that are within `limit`, unless a round passes it.
 fn settle_within<E>(
   widened: PartialText,
   limit: Size,
   step: pure fn(PartialText) -> PartialText fails E,
-) -> PartialText? {
+) -> PartialText? fails E {
   proved require widened.length.holds(limit)
-  claim if result is some(found) {
-    found.is_at_most(limit) and found.covers(step(found)) and found.has_texts_of(widened, limit)
+  claim if succeeds and result is some(found) {
+    found.is_at_most(limit)
+      and step(found) never fails
+      and found.covers(step(found))
+      and found.has_texts_of(widened, limit)
   }
 
-  claim if always_keeps_to(limit, step) { result is not none }
+  claim if always_keeps_to(limit, step) { succeeds and result is not none }
 
   limited = widened.with_length_in(Bounds.at_most(limit))
-  next = step(limited) catch _ { return none }
+  next = step(limited)
   if limited.covers(next) { return limited }
   if next.length.reaches(limit + 1) { return none }
 
   // The limit holds, but the step made something else of the shorter texts, as an inner loop may.
-  settled = settle_by_widening(limited, step) catch _ { return none }
+  settled = settle_by_widening(limited, step)
   if settled.length.reaches(limit + 1) { none } else { settled }
 }
 
