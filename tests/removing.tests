@@ -102,3 +102,23 @@ test "a loop that cleans its text keeps its limit" {
 
   expect name.contains("-") == :never and name.has_length(Bounds.between(1, 12)) == :always
 }
+
+fn hex(size: Size) -> PartialText {
+  unknown(Bounds.exactly(size), Alphabet.of("0123456789abcdef"))
+}
+
+test "a text that can't be made of removed characters alone can't become empty" {
+  dash = literal("-")
+  guid = join([hex(8), dash, hex(4), dash, hex(4), dash, hex(4), dash, hex(12)])
+  bracketed = join([literal("("), letters(), literal(")")])
+  for name in [
+    join([dash, letters(), dash, letters(), dash]).remove(hyphen),
+    join([literal(`{`), guid, literal(`}`)]).remove(Alphabet.of(`{}-`)),
+    letters().either(bracketed).remove(Alphabet.of("()")),
+  ] {
+    expect name.equals(literal("")) == :never
+    expect join([literal("/"), name, literal("/")]).contains("//") == :never
+  }
+
+  expect join([dash, letters(others: "-"), dash]).remove(hyphen).equals(literal("")) == :maybe
+}

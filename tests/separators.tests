@@ -154,3 +154,29 @@ test "a join doesn't bring back a pair that a cut ruled out" {
   initial = letters().first(1)
   expect join([digits(), initial, digits()]).contains("ab") == :never
 }
+
+fn between_three(separator: Str) -> PartialText {
+  join([literal(separator), around(separator), literal(separator)])
+}
+
+test "a path without its outer slashes is never empty" {
+  (path, slash) = (between_three("/"), Alphabet.of("/"))
+  expect path.trim_end(slash).equals(literal("")) == :never
+  expect path.trim_end(slash).starts_with("/") == :always
+  expect path.trim_end(slash).ends_with("/") == :never
+  expect path.trim_start(slash).equals(literal("")) == :never
+  expect path.trim_start(slash).ends_with("/") == :always
+  expect join([literal("/"), path.trim(slash), literal("/")]).contains("//") == :never
+  expect between_three(" ").trim().equals(literal("")) == :never
+
+  loose = join([literal("/"), letters(0, 8), literal("/")])
+  for trimmed in [loose.trim(slash), loose.trim_start(slash), loose.trim_end(slash)] {
+    expect trimmed.equals(literal("")) == :maybe
+  }
+}
+
+test "a text that's one mark long can't be both of the marks that it surely has" {
+  marked = join([literal("-"), around("_"), literal("-")])
+  widened = join([literal("-"), around("_", letters(2, 8)), literal("-")]).widen(marked)
+  expect widened.length.min == 1 and widened.trim(Alphabet.of("-_")).equals(literal("")) == :never
+}
