@@ -622,3 +622,42 @@ test "cleaning the ends of a template only adds pairs where they meet its middle
     cleaned.beginning().ends_with(cut(pair, 0, 1)) or cleaned.ending().starts_with(cut(pair, 1, 2))
   })
 }
+
+// Whether it may be empty, may be one letter of the padding, or may go from its first letter to its
+// last through the padding alone.
+fn may_be_all(described: PartialText, padding: Padding) -> Bool {
+  letters: List<Text> = padding.text.char_list().map(c => "{c}")
+  if described.admits("") or letters.any(c => described.admits(c)) { return true }
+  seen = not_ruled_out(described)
+  var reached = letters.filter(c => seen.first.has(c))
+  for _ in letters {
+    reached = letters.filter(c => reached.any(before => seen.pairs.has("{before}{c}")))
+    if reached.any(c => seen.last.has(c)) { return true }
+  }
+
+  false
+}
+
+test "only a text that may be all padding is cleaned or trimmed to nothing" (
+  start: Operand,
+  steps: Steps,
+  padding: Padding,
+) {
+  inner = final_sample(start, steps).described
+  (space, chars) = (partly.literal(" "), Alphabet.of(padding.text))
+  word = partly.unknown(Bounds.between(1, 2), Alphabet.of("bé"))
+  for whole in [copy inner, partly.join([space, word, inner, word, space])] {
+    (front, back) = (whole.trim_end(chars), whole.trim_start(chars))
+    for part in [whole.remove(chars), whole.trim(chars), copy front, copy back] {
+      if part.admits("") { expect may_be_all(whole, padding) }
+    }
+
+    if not front.admits("") and without(whole.beginning(), padding) == "" {
+      expect front.starts_with(whole.beginning()) == :always
+    }
+
+    if not back.admits("") and without(whole.ending(), padding) == "" {
+      expect back.ends_with(whole.ending()) == :always
+    }
+  }
+}
