@@ -1,7 +1,8 @@
 # Notes
 
-## Open question
+## Open questions
 - Should a loop fail if its step refuses some lengths, but accepts a wider description that has them? One step refuses upper limits above 100, lets "no limit" through, and adds a character. A real round would be refused, but the loop settles with no limit. I kept that, since a guessed limit mustn't fail a loop, and rule 13 is about checks that refuse the wider description too.
+- Should a choice keep a part that two different inner literals share? An end that now survives a trim becomes part of the literal that's joined to it. So a choice between letters + "/api" + a trimmed path and letters + "/api" + digits has the literals "/api/" and "/api", and only maybe contains "/api", where it always did while that end was lost. I kept the end, and left choices as README.md has them.
 
 ## What must always hold
 1. Any real text that the same operations produce fits the description that I got.
@@ -17,6 +18,7 @@
 11. Removing characters that a text can't have changes nothing.
 12. Widening two texts that can't be empty gives one that can't be empty.
 13. A loop of the kind in 8 passes a check against fixed bounds if it settles within them without the check, and its upper limit is as tight. A loop whose check would refuse a real round's text fails.
+14. Removing or trimming only leaves a text maybe empty if it may already be empty, may be just one of those characters, or has a chain of pairs through them alone from a first character to a last.
 
 ## Other rules
 - `uses_only` also says "never" if a text can't be empty, and the alphabet has none of its first characters, or none of its last.

@@ -72,7 +72,9 @@ test "a cleaned name keeps its ends and its separators" {
   expect join([literal("/"), account, literal("/")]).remove(hyphen).contains("//") == :maybe
 }
 ```
-Two characters only become neighbors if a chain of pairs leads from one to the other through removed characters, and likewise for a new first or last character. What's lost between the ends isn't counted. So if anything there may be removed, the lower limit falls to what the ends keep, or to 1 if they keep nothing and some character surely stays.
+Two characters only become neighbors if a chain of pairs leads from one to the other through removed characters, and likewise for a new first or last character. What's lost between the ends isn't counted. So if anything there may be removed, the lower limit falls to what the ends keep, or to 1 if they keep nothing and the result can't be empty.
+
+Removing or trimming can only leave nothing if the text may be empty, may be just one of those characters, or has a chain of pairs through them alone from a possible first character to a possible last. If the result can't be empty, a known end that's all padding survives a trim of just the other end. So "/" + letters + "/" + letters + "/" still starts with "/" once its last slash is trimmed.
 
 ## The calls
 Each of these returns a `PartialText`. Lengths and positions count Unicode code points.
@@ -209,7 +211,7 @@ The rules go by what a description knows, which may be less than is true of the 
 **Removing takes out just what it should.**
 - No removed character is possible afterwards, nor one that wasn't possible before. Removing none of `possible_chars()` changes nothing, and removing all of them leaves the empty text.
 - The beginning, the ending and each part that's surely there stay, less the removed characters.
-- A text that surely contains a character that stays can't become empty. That's proved if `uses_only(chars)` says `:never`, as it does when such a character is surely there. Otherwise the result may admit the empty text, as "-" + letters + "-" + letters + "-" does with "-" removed.
+- A text that surely contains a character that stays can't become empty. That's proved if `uses_only(chars)` says `:never`, as it does when such a character is surely there.
 - The upper limit never rises. If a text without one gets one, it's no more than the old lower limit.
 - If the ends are apart, the upper limit drops by at least what they lose, and the lower limit is at least what they keep. If nothing between them can be removed either, both limits drop by just what they lose, except that the lower one may stop at 1.
 
@@ -230,8 +232,9 @@ The tests run generated programs on both descriptions and real strings, and comp
 - That other mixes of the two kinds of branch keep to their limit, and so do nested loops. How much `settle` keeps of a changing text's ends, lower limit and characters, and that it takes few rounds.
 - That a loop passes a check on its length if it settles within those bounds without it, and keeps as tight an upper limit.
 - That a text built by joining and choosing, or by a loop that only adds text, rules out each first character, last character and pair that no real text has. The proofs cover each step but not the whole. That such a loop keeps each character that's surely there.
-- That a join doesn't bring back a pair that a cut ruled out. That `slice` from 0 adds no first character, and `trim` leaves a text alone if neither end can have padding. That trimming keeps each sure part that has no padding, and never empties a text that surely has something else.
-- Which first characters, last characters and pairs `remove` rules out, and that it never empties a text whose first or last character surely stays. That a description which doesn't admit the empty text has a lower limit of 1 or more, which `widen` goes by.
+- That a join doesn't bring back a pair that a cut ruled out. That `slice` from 0 adds no first character, and `trim` leaves a text alone if neither end can have padding. That trimming keeps each sure part that has no padding.
+- That removing and trimming only allow the empty text as Cleaning a name says, and that an end which is all padding survives a trim of the other.
+- Which first characters, last characters and pairs `remove` rules out. That a description which doesn't admit the empty text has a lower limit of 1 or more, which `widen` goes by.
 - How much of a falling lower limit `settle` finds.
 - That `covers` is true of each side of an `either` or a `widen`. It's proved never to be true wrongly, and to be exact about a known text.
 - That a huge unknown piece stays cheap, and so does each question about long, ordinary text. The times under Cost were measured by hand.

@@ -151,6 +151,14 @@ pub fn common(a: Alphabet, b: Alphabet) -> Alphabet {
   merged(found)
 }
 
+// The first of an alphabet's characters.
+pub fn lowest(chars: Alphabet) -> Char? {
+  claim if result is some(c) { chars.holds(c) } else { chars.is_empty() }
+
+  run = try chars.runs.first()
+  char_at(run.first)
+}
+
 // The parts of these runs that are within `limits`.
 fn clipped(runs: [Run], limits: Run) -> List<Run> {
   proved require are_apart(runs)

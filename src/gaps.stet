@@ -140,6 +140,16 @@ fn Pairs.with_followers(self, others: [Alphabet]) -> Pairs {
   builder.finish()
 }
 
+// The characters that can follow one of `lefts`.
+pub fn Pairs.after(self, lefts: Alphabet) -> Alphabet {
+  claim every a: Char, b: Char {
+    if lefts.holds(a) and @holds(a, b) { result.holds(b) }
+  }
+
+  var seen = Set<Size>()
+  @new_followers(lefts, edit seen)
+}
+
 // The characters that one of `rights` can follow.
 pub fn Pairs.before(self, rights: Alphabet) -> Alphabet {
   claim every a: Char, b: Char {

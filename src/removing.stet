@@ -85,7 +85,7 @@ fn PartialText.cleaned_outline(self, chars: Alphabet) -> PartialText {
   shortened = @length.minus(lost)
   is_middle_kept = not middle.is_empty() and not inside.overlaps(chars)
   surely_left = if is_middle_kept { shortened.min } else { min(shortened.min, kept) }
-  of_one_part = max(max(prefix.size, suffix.size), Int(@uses_only(chars) == :never))
+  of_one_part = max(max(prefix.size, suffix.size), Int(not @may_be_all(chars)))
 
   // A text with no upper limit doesn't get one above its lower limit, which a loop would take for
   // its own (see `keeps_to`).

@@ -97,17 +97,16 @@ type Ends = start | end | both
 
 // Adds to the outline of what trimming left of `whole`.
 fn PartialText.as_trimmed(self, whole: PartialText, chars: Alphabet, ends: Ends) -> PartialText {
-  proved require @is_outline()
+  proved require @is_outline() and @uses_chars_of(whole)
   claim every text: List<Char> {
     if whole.describes(text) and @describes(trimmed_at(text, chars, ends)) {
       result.describes(trimmed_at(text, chars, ends))
     }
   }
 
-  claim result.prefix == @prefix and result.suffix == @suffix
-  claim result.is_no_longer_than(self) and result.uses_chars_of(self)
+  claim result.keeps_ends_of(self, whole, chars, ends)
+  claim result.is_no_longer_than(self) and result.uses_chars_of(whole)
   claim if @is_known() { result.is_exactly(@prefix) }
-  claim if @is_untangled() { result.is_untangled() }
   claim result.is_known() or result.has_pairs_of(whole)
   claim result.is_known() or every c: Char {
     (not result.may_start(c) or if ends == :end { whole.may_start(c) } else { not chars.holds(c) })
@@ -116,11 +115,8 @@ fn PartialText.as_trimmed(self, whole: PartialText, chars: Alphabet, ends: Ends)
   }
 
   if @is_known() { return self }
-  least = if @length.min == 0 and whole.uses_only(chars) == :never { 1 } else { @length.min }
-  outline = PartialText { ..self, length: Bounds { min: least, max: @length.max } }
-  prove every text: List<Char>, c: Char {
-    if text.has(c) and not chars.holds(c) { trimmed_at(text, chars, ends).size > 0 }
-  }
+  outline = if whole.may_be_all(chars) { copy self } else { @with_some_left(whole, chars, ends) }
+  if outline.is_known() { return outline }
 
   had = whole.all_neighbors()
   neighbors = Neighbors {
@@ -136,6 +132,58 @@ fn PartialText.as_trimmed(self, whole: PartialText, chars: Alphabet, ends: Ends)
   }
 
   PartialText { ..outline, neighbors, contents: whole.contents.trimmed(chars, ends) }
+}
+
+// Adds to the outline of what trimming left of `whole` that it wasn't all padding.
+fn PartialText.with_some_left(
+  self,
+  whole: PartialText,
+  chars: Alphabet,
+  ends: Ends,
+) -> PartialText {
+  proved require @is_outline() and not @is_known() and @uses_chars_of(whole)
+  claim every text: List<Char> {
+    if whole.describes(text)
+        and @describes(trimmed_at(text, chars, ends))
+        and any c in text { not chars.holds(c) } {
+      result.describes(trimmed_at(text, chars, ends))
+    }
+  }
+
+  claim result.keeps_ends_of(self, whole, chars, ends)
+  claim result.is_no_longer_than(self) and result.uses_chars_of(whole) and result.is_outline()
+
+  prove every text: List<Char>, c: Char {
+    if text.has(c) and not chars.holds(c) { trimmed_at(text, chars, ends).size > 0 }
+  }
+
+  left = PartialText { ..self, length: Bounds { min: max(@length.min, 1), max: @length.max } }
+  match ends {
+    :start => left.with_padded_ending(whole, chars)
+    :end => left.reversed().with_padded_ending(whole.reversed(), chars).reversed()
+    :both => left
+  }
+}
+
+// Puts back an ending that's all padding. A trim of the start stops before it, if it stops at all.
+fn PartialText.with_padded_ending(self, whole: PartialText, chars: Alphabet) -> PartialText {
+  proved require @is_outline() and @uses_chars_of(whole)
+  claim every text: List<Char> {
+    if whole.describes(text)
+        and @describes(trimmed_start(text, chars))
+        and any c in text { not chars.holds(c) } {
+      result.describes(trimmed_start(text, chars))
+    }
+  }
+
+  claim result.keeps_ends_of(self, whole, chars, :start)
+  claim result.is_no_longer_than(self) and result.uses_chars_of(whole) and result.is_outline()
+
+  size = whole.suffix.size
+  if @suffix.size >= size or count_leading(whole.suffix, chars) < size { return self }
+  length = @length.intersection(Bounds.at_least(size + 1)) else return self
+  middle = alphabet.common(@middle, whole.chars_inside(0, size))
+  shaped(@prefix, whole.suffix, length, middle)
 }
 
 // The outline of `trim`.
@@ -195,6 +243,9 @@ fn PartialText.strip_start(self, chars: Alphabet) -> PartialText {
   }
 
   claim if @has_room_for_middle() { result.suffix.ends_with(trimmed_start(@suffix, chars)) }
+  claim if @is_untangled() and result.prefix.size > 0 {
+    result.is_known() or result.suffix == @suffix
+  }
 
   claim result.is_outline()
 
@@ -278,6 +329,27 @@ fn count_leading(text: [Char], chars: Alphabet) -> Size {
 // It's fully known, or else its two ends can't overlap.
 pub spec fn PartialText.is_untangled(self) -> Bool {
   @is_exactly(@prefix) or @prefix.size + @suffix.size <= @length.min
+}
+
+// It has the ends of `stripped`, unless it has put back one of `whole` that's all padding.
+spec fn PartialText.keeps_ends_of(
+  self,
+  stripped: PartialText,
+  whole: PartialText,
+  chars: Alphabet,
+  ends: Ends,
+) -> Bool {
+  (@prefix == stripped.prefix
+      and @suffix == stripped.suffix
+      and (@is_untangled() or not stripped.is_untangled()))
+    or (ends == :start
+      and @prefix.starts_with(stripped.prefix)
+      and trimmed_start(whole.suffix, chars).is_empty()
+      and stripped.suffix.size < whole.suffix.size
+      and (@is_untangled() or stripped.prefix.size > 0))
+    or (ends == :end
+      and @suffix.ends_with(stripped.suffix)
+      and trimmed_end(whole.prefix, chars).is_empty())
 }
 
 pub spec fn PartialText.is_no_longer_than(self, other: PartialText) -> Bool {
