@@ -180,3 +180,20 @@ test "a text that's one mark long can't be both of the marks that it surely has"
   widened = join([literal("-"), around("_", letters(2, 8)), literal("-")]).widen(marked)
   expect widened.length.min == 1 and widened.trim(Alphabet.of("-_")).equals(literal("")) == :never
 }
+
+fn list_of(item: PartialText, separator: Str) -> PartialText {
+  settle(literal(""), text => join([text, item, literal(separator)]))
+}
+
+test "a list without its last comma doesn't end with one, unless an item can be empty" {
+  list = list_of(letters(), ",").drop_last(1)
+  expect list.ends_with(",") == :never and list.equals(literal("")) == :maybe
+  expect list_of(letters(), ", ").drop_last(2).ends_with(each(",", " ")) == :never
+  expect list_of(letters(0, 8), ",").drop_last(1).ends_with(",") == :maybe
+}
+
+test "a path without its first slash doesn't start with one" {
+  path = literal("/").followed_by(around("/")).drop_first(1)
+  expect path.starts_with("/") == :never
+  expect literal("x/").followed_by(path).contains("//") == :never
+}
