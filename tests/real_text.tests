@@ -661,3 +661,15 @@ test "only a text that may be all padding is cleaned or trimmed to nothing" (
     }
   }
 }
+
+test "a short drop only uncovers what the pairs lead to" (start: Operand, steps: Steps) {
+  whole = final_sample(start, steps).described
+  letters: List<Text> = Letter.all.map(letter => letter.text)
+  var seen = not_ruled_out(whole)
+  for n in 1..=2 {
+    seen.first = Set.of(letters.filter(c => seen.first.any(gone => seen.pairs.has("{gone}{c}"))))
+    seen.last = Set.of(letters.filter(c => seen.last.any(gone => seen.pairs.has("{c}{gone}"))))
+    expect seen.first.has_all(not_ruled_out(whole.drop_first(n)).first)
+    expect seen.last.has_all(not_ruled_out(whole.drop_last(n)).last)
+  }
+}
