@@ -3,6 +3,7 @@
 ## Open questions
 - Should a loop fail if its step refuses some lengths, but accepts a wider description that has them? One step refuses upper limits above 100, lets "no limit" through, and adds a character. A real round would be refused, but the loop settles with no limit. I kept that, since a guessed limit mustn't fail a loop, and rule 13 is about checks that refuse the wider description too.
 - Should a choice keep a part that two different inner literals share? An end that now survives a trim becomes part of the literal that's joined to it. So a choice between letters + "/api" + a trimmed path and letters + "/api" + digits has the literals "/api/" and "/api", and only maybe contains "/api", where it always did while that end was lost. I kept the end, and left choices as README.md has them.
+- Should a trim tighten a text whose end can't have padding? README.md says that it changes nothing, and I kept that. But a short drop now rules out more first characters, so after a drop and a removal that leave only the empty text, a trim can very rarely keep a length of 0 to 1, where it gave "".
 
 ## What must always hold
 1. Any real text that the same operations produce fits the description that I got.

@@ -50,7 +50,7 @@ These are still forgotten:
 - **Where an inner piece stands,** how often, and in what order. Letters + "-" + letters + "." + letters admits "a.b-c", and any cut that can remove something forgets the inner literals.
 - **Anything longer than a pair** that's ruled out. Letters + "." + letters maybe contains "a.b.c".
 - **Which alternative was taken.** A choice keeps the single characters that both sides always contain, and a longer inner literal only if both have the very same one.
-- **What a cut or a trim uncovers.** That end may then have any character that there's a place for, apart from trimmed padding. Padding at the edge of an inner literal is no longer sure after a trim.
+- **What a cut or a trim uncovers.** That end may then have any character that there's a place for, apart from trimmed padding. Padding at the edge of an inner literal is no longer sure after a trim. But `drop_first` and `drop_last` of one or two characters only uncover what the pairs lead to in that many steps, so a list that never contains ",," doesn't end with "," once its last comma is dropped.
 - **In a loop that cuts or trims,** what rests on a limit of the length.
 
 ## Cleaning a name
@@ -198,7 +198,7 @@ The rules go by what a description knows, which may be less than is true of the 
 - `first` and `slice` keep what they take of the beginning, and `last` of the ending. `drop_first` and `drop_last` keep what's left of the end that they cut, and as much of the other as the shortest result has.
 - A character is only possible in a `slice` if some length within the limits puts it at one of those positions.
 - If the ends are apart, trimming keeps each of them, less its padding. `trim_start` and `trim_end` also do so if the longest text has something between its ends.
-- Joining, choosing, repeating and slicing work out both limits of the length exactly from those of their inputs, up to 2^56. Trimming never raises the upper limit.
+- Joining, choosing, repeating and slicing work out both limits of the length exactly from those of their inputs, up to 2^56. The exception is a drop of one or two characters, which gives just the shortest text if the pairs rule out the others. Trimming never raises the upper limit.
 - None of these makes a character possible that wasn't possible in its inputs.
 
 **Separators are known.**
@@ -233,6 +233,7 @@ The tests run generated programs on both descriptions and real strings, and comp
 - That a loop passes a check on its length if it settles within those bounds without it, and keeps as tight an upper limit.
 - That a text built by joining and choosing, or by a loop that only adds text, rules out each first character, last character and pair that no real text has. The proofs cover each step but not the whole. That such a loop keeps each character that's surely there.
 - That a join doesn't bring back a pair that a cut ruled out. That `slice` from 0 adds no first character, and `trim` leaves a text alone if neither end can have padding. That trimming keeps each sure part that has no padding.
+- That a drop of one or two characters only uncovers what the pairs lead to.
 - That removing and trimming only allow the empty text as Cleaning a name says, and that an end which is all padding survives a trim of the other.
 - Which first characters, last characters and pairs `remove` rules out. That a description which doesn't admit the empty text has a lower limit of 1 or more, which `widen` goes by.
 - How much of a falling lower limit `settle` finds.

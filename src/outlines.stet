@@ -89,6 +89,51 @@ fn PartialText.as_end_of(take self, whole: PartialText) -> PartialText {
   self
 }
 
+// Once one or two characters are dropped from `whole`, it starts with what its pairs lead to.
+fn PartialText.starting_past(take self, dropped: Size, whole: PartialText) -> PartialText {
+  claim result.has_outline_of(old self) or (1 <= dropped <= 2 and result.is_one_end_of(old self))
+  claim every text: List<Char> {
+    if whole.describes(text) and (old self).describes(without_first(text, dropped)) {
+      result.describes(without_first(text, dropped))
+    }
+  }
+
+  claim result.ends_like(old self)
+  claim if (old self).is_outline() { result == old self }
+
+  if dropped is not 1 | 2 or not @prefix.is_empty() { return self }
+  stored = @neighbors else return self
+  had = whole.all_neighbors()
+  second = had.pairs.after(had.first)
+  uncovered = if dropped == 1 { second } else { had.pairs.after(second) }
+
+  // If the middle can't come first, there's none. A trim wouldn't notice, with no padding to take.
+  if @length.min == @suffix.size and not uncovered.overlaps(@middle) { return spelled(@suffix) }
+  @neighbors = Neighbors { ..stored, first: alphabet.common(stored.first, uncovered) }
+  self
+}
+
+// The same, for characters that are dropped from the end.
+fn PartialText.ending_short_of(take self, dropped: Size, whole: PartialText) -> PartialText {
+  claim result.has_outline_of(old self) or (1 <= dropped <= 2 and result.is_one_end_of(old self))
+  claim every text: List<Char> {
+    if whole.describes(text) and (old self).describes(without_last(text, dropped)) {
+      result.describes(without_last(text, dropped))
+    }
+  }
+
+  claim result.starts_like(old self)
+
+  if dropped is not 1 | 2 or not @suffix.is_empty() { return self }
+  stored = @neighbors else return self
+  had = whole.all_neighbors()
+  second = had.pairs.before(had.last)
+  uncovered = if dropped == 1 { second } else { had.pairs.before(second) }
+  if @length.min == @prefix.size and not uncovered.overlaps(@middle) { return spelled(@prefix) }
+  @neighbors = Neighbors { ..stored, last: alphabet.common(stored.last, uncovered) }
+  self
+}
+
 // A cut that spares the shortest text, and leaves room for two characters in the middle, leaves a
 // place for every pair. That's the usual cut in a loop, and then the ends needn't be read again.
 fn PartialText.pairs_after_cut(self, pairs: Pairs, uncut: Bounds) -> Pairs {
@@ -213,6 +258,13 @@ pub spec fn PartialText.ends_like(self, whole: PartialText) -> Bool {
 
 // It says nothing beyond its ends, its length and its middle's alphabet.
 spec fn PartialText.is_outline(self) -> Bool { @neighbors is none and @contents.are_none() }
+
+// It's just the shortest text of `other`, which is the only end that `other` has.
+spec fn PartialText.is_one_end_of(self, other: PartialText) -> Bool {
+  @is_exactly(other.prefix + other.suffix)
+    and @length.min == other.length.min
+    and (other.prefix.is_empty() or other.suffix.is_empty())
+}
 
 spec fn PartialText.has_outline_of(self, other: PartialText) -> Bool {
   @prefix == other.prefix

@@ -14,7 +14,7 @@ pub fn PartialText.slice(self, from: Size, to: Size) -> PartialText {
   }
 
   claim result.prefix.starts_with(without_first(first_of(@prefix, to), from))
-  claim result.length == cut_to(@length, to).minus(from) and result.uses_chars_of(self)
+  claim result.has_length_after(from, cut_to(@length, to)) and result.uses_chars_of(self)
 
   // A character is only possible if it can stand at one of these positions.
   claim every c: Char {
@@ -65,11 +65,11 @@ pub fn PartialText.drop_first(self, n: Size) -> PartialText {
   claim if @is_known() { result.is_exactly(without_first(@prefix, n)) }
   claim result.prefix.starts_with(without_first(@prefix, n))
   claim result.suffix == last_of(@suffix, result.length.min)
-  claim result.length == @length.minus(n) and result.uses_chars_of(self)
+  claim result.has_length_after(n, @length) and result.uses_chars_of(self)
 
   claim result.ends_like(self)
   claim if n == 0 { result == self }
-  claim if @is_outline() { result.is_outline() }
+  claim if @is_outline() { result.is_outline() and result.length == @length.minus(n) }
 
   if n == 0 { return self }
   length = @length.minus(n)
@@ -77,7 +77,7 @@ pub fn PartialText.drop_first(self, n: Size) -> PartialText {
   suffix = @suffix.last_items(length.min)
   middle = @chars_inside(n + prefix.size, suffix.size)
 
-  shaped(prefix, suffix, length, middle).as_end_of(self)
+  shaped(prefix, suffix, length, middle).as_end_of(self).starting_past(n, self)
 }
 
 // The last n characters, or all of them if there are fewer.
@@ -106,13 +106,13 @@ pub fn PartialText.drop_last(self, n: Size) -> PartialText {
   claim if @is_known() { result.is_exactly(without_last(@prefix, n)) }
   claim result.suffix.ends_with(without_last(@suffix, n))
   claim result.prefix == first_of(@prefix, result.length.min)
-  claim result.length == @length.minus(n) and result.uses_chars_of(self)
+  claim result.has_length_after(n, @length) and result.uses_chars_of(self)
 
   claim result.starts_like(self)
   claim if n == 0 { result == self }
 
   if n == 0 { return self }
-  @reversed().drop_first(n).reversed().as_start_of(self)
+  @reversed().drop_first(n).reversed().as_start_of(self).ending_short_of(n, self)
 }
 
 // The outline's mirror image, which lets each operation on the beginning serve for the ending too.
@@ -148,6 +148,13 @@ pub spec fn PartialText.may_use_within(self, c: Char, from: Int, to: Int) -> Boo
   middle_at = max(from, @prefix.size)
   in_middle = @middle.holds(c) and middle_at < to and @length.reaches(middle_at + 1 + @suffix.size)
   from < to and (in_prefix or in_suffix or in_middle)
+}
+
+// Both limits are n less than they were, unless the pairs show that a drop of one or two characters
+// can only leave the shortest text.
+pub spec fn PartialText.has_length_after(self, n: Size, before: Bounds) -> Bool {
+  @length == before.minus(n)
+    or (1 <= n <= 2 and @is_exactly(@prefix) and @length.min == before.minus(n).min)
 }
 
 // The bounds of a length once the text is cut down to n characters.

@@ -197,3 +197,9 @@ test "a path without its first slash doesn't start with one" {
   expect path.starts_with("/") == :never
   expect literal("x/").followed_by(path).contains("//") == :never
 }
+
+test "a drop that the pairs show to leave nothing gives the empty text" {
+  (number, sign) = (Alphabet.range('0', '9'), literal("-").repeat(Bounds.at_most(1)))
+  expect digits().followed_by(sign).remove(number).drop_first(1) == literal("")
+  expect sign.followed_by(digits()).remove(number).drop_last(1) == literal("")
+}
