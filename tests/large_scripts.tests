@@ -1,0 +1,67 @@
+// Removing characters from Chinese or Japanese text, which has thousands of different ones.
+import partly { Alphabet, Bounds, PartialText, join, literal, settle, unknown }
+import random
+
+const space: Alphabet = Alphabet.of(" ")
+
+// There are this many from U+4E00 to U+9C1F.
+const ideograph_count = 20_000
+
+fn ideograph(n: Int) -> Char { Char.of(u32(0x4e00 + n)) else panic("it's in range") }
+
+fn ideographs(count: Size, step: Size = 1) -> List<Char> {
+  List.filled_by(count, n => ideograph(n * step))
+}
+
+fn letters() -> PartialText { unknown(Bounds.between(1, 8), Alphabet.range('a', 'z')) }
+fn between_letters(text: Str) -> PartialText { join([letters(), literal(text), letters()]) }
+
+// Every character is as common as the others, and one in five has a space before it.
+fn even_text(size: Size, chars: [Char] = ideographs(ideograph_count)) -> Text {
+  var rng = random.new(1), text = ""
+  for _ in 0..size {
+    if rng.below(5) == 0 { text.push(' ') }
+    text.push_char(chars[rng.below(chars.size)])
+  }
+
+  text
+}
+
+// The nth of some scattered characters is 1/n as common as the first, and one in eight has a space
+// before it.
+fn uneven_text(size: Size, variety: Size) -> Text {
+  var rng = random.new(1), text = "", sums = List<Int>()
+  chars = rng.sample(ideographs(ideograph_count), variety)
+  for n in 1..=variety { sums.push((sums.last() else 0) + 1_000_000 / n) }
+  for _ in 0..size {
+    if rng.below(8) == 0 { text.push(' ') }
+    drawn = rng.below(sums[variety - 1])
+    text.push_char(chars[sums.partition_point(sum => sum <= drawn)])
+  }
+
+  text
+}
+
+test "the spaces can be removed from a large text" {
+  cleaned = between_letters(even_text(100_000)).remove(space)
+  expect cleaned.contains(" ") == :never and cleaned.equals(literal("")) == :never
+}
+
+test "half of the characters can be removed from a large text" {
+  half = Alphabet.of_chars(ideographs(ideograph_count / 2, each(1, 2)))
+  cleaned = between_letters(even_text(100_000)).remove(half)
+  expect cleaned.contains("\u{4e00}") == :never and cleaned.contains(" ") == :always
+}
+
+test "a loop can remove the spaces from a large text" {
+  settled = settle(between_letters(uneven_text(100_000, 6000)), text => {
+    text.either(join([text, literal(" "), letters()]).remove(space).first(200_000))
+  })
+
+  expect settled.has_length(Bounds.at_most(200_000)) == :always
+}
+
+test "a text of hundreds of different characters keeps its pairs" {
+  spaced = ideographs(500).map(c => "{c}").join(" ")
+  expect between_letters("/{spaced}/").remove(space).contains("//") == :never
+}
