@@ -65,3 +65,34 @@ test "a text of hundreds of different characters keeps its pairs" {
   spaced = ideographs(500).map(c => "{c}").join(" ")
   expect between_letters("/{spaced}/").remove(space).contains("//") == :never
 }
+
+test "removing stays quick and knows both ends, whatever share of a large script goes" {
+  variety: Size = each(4000, ideograph_count)
+  tenths = each(0, 1, 5, 9)
+  gone = Alphabet.of_chars(ideographs(variety * tenths / 10)).union(Alphabet.of(" ()[]"))
+  text = "([<a{even_text(100_000, ideographs(variety))}z>])"
+  whole = literal(text).either(literal("(-)"))
+  cleaned = whole.remove(gone)
+  expect cleaned.admits(text.char_list().filter(c => not gone.has(c)).map(c => "{c}").join(""))
+  for c in ideographs(variety).last_items(20) {
+    expect cleaned.starts_with("{c}") == :never and cleaned.ends_with("{c}") == :never
+  }
+
+  // A character that no removed one can follow gets no new followers.
+  expect cleaned.contains("<>") == :never and cleaned.contains("zz") == :never
+
+  // Putting it with the text that it came from is no slower.
+  expect whole.either(cleaned).covers(whole) and not whole.covers(cleaned)
+}
+
+test "a text of up to 2,000 different characters keeps every pair that removing rules out" {
+  chars = ideographs(1990)
+  text = even_text(20_000, chars)
+  (whole, kept) = (between_letters(text), text.replace(" ", "").char_list())
+  cleaned = whole.remove(space)
+  for at in 0..300 {
+    (a, b) = (kept[at], kept[at + 7])
+    may_meet = text.contains("{a}{b}") or (text.contains("{a} ") and text.contains(" {b}"))
+    expect (cleaned.contains("{a}{b}") != :never) == may_meet
+  }
+}
