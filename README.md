@@ -72,7 +72,7 @@ test "a cleaned name keeps its ends and its separators" {
   expect join([literal("/"), account, literal("/")]).remove(hyphen).contains("//") == :maybe
 }
 ```
-Two characters only become neighbors if a chain of pairs leads from one to the other through removed characters, and likewise for a new first or last character. What's lost between the ends isn't counted. So if anything there may be removed, the lower limit falls to what the ends keep, or to 1 if they keep nothing and the result can't be empty.
+Two characters only become neighbors if a chain of pairs leads from one to the other through removed characters, and likewise for a new first or last character. (Text with thousands of different characters may lose pairs, as Cost says.) What's lost between the ends isn't counted. So if anything there may be removed, the lower limit falls to what the ends keep, or to 1 if they keep nothing and the result can't be empty.
 
 Removing or trimming can only leave nothing if the text may be empty, may be just one of those characters, or has a chain of pairs through them alone from a possible first character to a possible last. If the result can't be empty, a known end that's all padding survives a trim of just the other end. So "/" + letters + "/" + letters + "/" still starts with "/" once its last slash is trimmed.
 
@@ -163,7 +163,19 @@ An unknown piece costs the same at any length. Known text is stored and copied, 
 
 Pairs cost by how many different ones there are. A join of 10,000 parts takes about 20 ms, or a second if each unknown piece's alphabet has 700 separate ranges. Known text with a million different pairs takes up to half a second a call once it's joined to an unknown piece, and a loop that wears it away takes 16 seconds. Joining two texts that may each have thousands of scattered characters at the seam can take time and memory as the product of those counts.
 
-`remove` follows the pairs among the removed characters once for each different character that stays. That's only slow if a literal between unknown pieces has thousands of both: taking half of the characters out of random CJK text there takes 0.2 seconds for 10,000 characters, 2 seconds for 100,000 and 2 minutes for a million.
+`remove` follows the pairs among the removed characters once for each different character that stays. It may forget which pairs are ruled out, but only of a text that can have more than 2,000 different characters, such as a long one in Chinese or Japanese:
+- A pair that the result has no place for, such as one with a removed character, may be allowed again once more text is joined to it.
+- If the kept characters that a removed one can follow, times the pairs that start with a removed one, come to over a million, all those kept characters may get the same followers.
+
+Its first and last characters, its length and what's surely there are known as well as in any other text. These are the costs for random CJK text between two unknown pieces:
+
+| Different characters | Removing | From 100,000 | From a million | In a loop, from 100,000 |
+|-|-|-|-|-|
+| 6,000 to 20,000 | The spaces, or half of the characters | 0.1 s, 20 MB | 0.4 s, 100 MB | About 1 s, 20 MB |
+| Just under 2,000 | The spaces | 0.1 s, 70 MB | 0.3 s, 110 MB | Up to 3 s, 150 MB |
+| Just under 2,000 | Half of the characters | 0.7 s, 40 MB | 4 s, 90 MB | 15 s, 130 MB |
+
+One choice is still costly: between a large text, and the same text once thousands of scattered characters are removed and it's then cut or trimmed. That takes 220 MB for 6,000 different characters, and 3 seconds and 3 GB for 20,000.
 
 When `settle` has to search for a limit, it calls the step about 10 more times for a limit of 12, and about 40 for a billion. Either takes well under a millisecond on short text. Those counts can multiply in nested loops: with a limit of a billion at each level, three levels can take 70 ms, and four 3 seconds. A round that passes the lower limit usually costs up to two more calls. If the step fails on a guess, the search may run the loop's rounds again for each limit that it tries. A loop that outgrows a check of a billion fails in under a millisecond.
 

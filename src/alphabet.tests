@@ -107,6 +107,7 @@ test "pairs lead across a gap as plain sets do" (recipe: Recipe, word: Word, gap
   for a in Letter.all {
     expect pairs.before(chars).has(a.char) == word.any(b => recipe.plain().has((a, b)))
     expect pairs.after(chars).has(a.char) == word.any(b => recipe.plain().has((b, a)))
+    expect pairs.leading_to(chars, gap_chars).has(a.char) == word.any(b => plain.has((a, b)))
     expect pairs.reached_from(chars, gap_chars).has(a.char)
       == (word.has(a) or word.any(first => gap.has(first) and plain.has((first, a))))
     for b in Letter.all {

@@ -2,6 +2,11 @@
 
 part of alphabet
 
+// README.md gives these two limits under Cost. A row has at least one character, and a run of
+// followers at least one pair.
+const most_small_rows = 2000
+const most_bridging_steps = 1_000_000
+
 // The characters of `start`, and each that can follow a gap that begins with one of them.
 pub fn Pairs.reached_from(self, start: Alphabet, gap: Alphabet) -> Alphabet {
   claim every c: Char {
@@ -109,12 +114,31 @@ fn Pairs.places_of(self, lefts: Alphabet) -> List<Size> {
   places
 }
 
-// Each of `lefts`, and what can follow it either at once or after a gap.
+// Each of `lefts`, and what can follow it either at once or after a gap. If that's too costly to
+// find, all those that a gap can follow get the same followers.
 pub fn Pairs.bridged(self, lefts: Alphabet, gap: Alphabet) -> Pairs {
   claim result.bridges(self, lefts, gap)
 
   direct = @intersection(Pairs.across(lefts, Alphabet.everything()))
-  direct.with_followers(direct.alphabets.map(followers => @reached_from(followers, gap)))
+  if not @is_costly_to_bridge(direct, gap) {
+    return direct.with_followers(direct.alphabets.map(followers => @reached_from(followers, gap)))
+  }
+
+  before_gap = direct.before(gap)
+  others = direct.intersection(Pairs.across(before_gap.complement(), Alphabet.everything()))
+  others.union(Pairs.across(before_gap, @after(before_gap.union(gap))))
+}
+
+// Whether it has thousands of different characters, so that a removal may forget some of its pairs.
+pub fn Pairs.is_large(self) -> Bool { @rows.size > most_small_rows }
+
+// Each alphabet of `direct` that leads into the gap may have to follow all the pairs from there.
+fn Pairs.is_costly_to_bridge(self, direct: Pairs, gap: Alphabet) -> Bool {
+  if not @is_large() { return false }
+  entries = direct.alphabets.count(followers => not common(followers, gap).is_empty())
+  var steps: i128 = 0
+  for place in Set.of(@places_of(gap)) { steps += @alphabets[place].runs.size }
+  entries > 0 and steps > most_bridging_steps / entries
 }
 
 // The same rows, with each alphabet replaced by the one at its place in `others`.
@@ -160,6 +184,110 @@ pub fn Pairs.before(self, rights: Alphabet) -> Alphabet {
   merged(leading.rows.map(row => row.run))
 }
 
+// The characters that one of `rights` can follow, either at once or after a gap.
+pub fn Pairs.leading_to(self, rights: Alphabet, gap: Alphabet) -> Alphabet {
+  claim every a: Char, b: Char {
+    if @holds(a, b) and (rights.holds(b) or (gap.holds(b) and result.holds(b))) { result.holds(a) }
+  }
+
+  claim terminates
+
+  if rights.is_empty() { return Alphabet.empty() }
+
+  // The search goes backward, from each alphabet to those with a character of the gap that it
+  // follows.
+  var earlier = List.filled(@alphabets.size, List<Size>()), nearest = Set<Size>()
+  for place, followers in @alphabets {
+    invariant earlier.size == @alphabets.size
+    invariant every places in earlier {
+      every other in places { other < @alphabets.size }
+    }
+
+    invariant every other in nearest { other < @alphabets.size }
+    invariant every other in 0..place {
+      every c: Char {
+        if @alphabets[other].holds(c) and rights.holds(c) { nearest.has(other) }
+      }
+    }
+
+    invariant every other in 0..place {
+      every row in @rows {
+        every c: Char {
+          if @alphabets[other].holds(c)
+              and gap.holds(c)
+              and row.run.first <= rank_of(c) <= row.run.last {
+            earlier[row.place].has(other)
+          }
+        }
+      }
+    }
+
+    later = @places_of(common(followers, gap))
+    spec before = earlier
+    for at, next in later {
+      invariant earlier.size == @alphabets.size
+      invariant every i in 0..earlier.size {
+        every other: Size {
+          earlier[i].has(other) == (before[i].has(other) or (other == place and later[..at].has(i)))
+        }
+      }
+
+      earlier[next].push(place)
+    }
+
+    if not common(followers, rights).is_empty() { nearest.add(place) }
+  }
+
+  found = reachable(earlier, nearest)
+  merged(@rows.filter(row => found.has(row.place)).map(row => row.run))
+}
+
+// The nodes that can be reached from those of `start`, given the ones that each leads to.
+fn reachable(edges: [List<Size>], start: Set<Size>) -> Set<Size> {
+  proved require every node in start { node < edges.size }
+  proved require every targets in edges {
+    every node in targets { node < edges.size }
+  }
+
+  claim result.has_all(start)
+  claim every node in result {
+    node < edges.size and every next in edges[node] { result.has(next) }
+  }
+
+  claim terminates
+
+  var found = copy start, waiting = start.keys()
+  proof pigeonhole_in_range(found.keys(), other => other, 0, edges.size)
+  while waiting.pop() is some(node) {
+    invariant found.size <= edges.size and found.has_all(start)
+    invariant every other in waiting { found.has(other) }
+    invariant every other in found {
+      other < edges.size and (waiting.has(other) or every next in edges[other] { found.has(next) })
+    }
+
+    decreases edges.size - found.size + waiting.size
+
+    spec (was_found, was_waiting) = (found, waiting)
+    for at, next in edges[node] {
+      invariant found.size - was_found.size == waiting.size - was_waiting.size
+      invariant every other: Size {
+        found.has(other) == (was_found.has(other) or edges[node][..at].has(other))
+      }
+
+      invariant every other: Size {
+        waiting.has(other)
+          == (was_waiting.has(other) or (found.has(other) and not was_found.has(other)))
+      }
+
+      if found.put(next) { waiting.push(next) }
+    }
+
+    proof pigeonhole_in_range(found.keys(), other => other, 0, edges.size)
+  }
+
+  found
+}
+
 // A character that starts a gap in a real text leads to each character up to the one after it.
 pub proof fn reached_across(pairs: Pairs, reached: Alphabet, gap: Alphabet, text: [Char], to: Int) {
   require 0 <= to < text.size, pairs.hold_for(text), reached.holds(text[0])
@@ -191,6 +319,19 @@ pub proof fn bridged_across(
   if to > from + 1 {
     bridged_across(pairs, bridged, lefts, gap, text, from, to - 1)
   }
+}
+
+// Each character before a gap that ends a real text leads to the last one.
+pub proof fn led_across(pairs: Pairs, leading: Alphabet, gap: Alphabet, text: [Char], from: Int) {
+  require 0 <= from < text.size - 1, pairs.hold_for(text), leading.holds(text[text.size - 2])
+  require every at in from + 1..text.size { gap.holds(text[at]) }
+  require every a: Char, b: Char {
+    if pairs.holds(a, b) and gap.holds(b) and leading.holds(b) { leading.holds(a) }
+  }
+
+  claim leading.holds(text[from])
+
+  if from < text.size - 2 { led_across(pairs, leading, gap, text, from + 1) }
 }
 
 // It has each of `pairs` that starts with one of `lefts`, and each that those lead to across a gap.

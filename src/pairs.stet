@@ -95,10 +95,41 @@ pub fn Pairs.covers(self, other: Pairs) -> Bool {
     if other.holds(a, b) { @holds(a, b) }
   }
 
-  other == self or other.combined(self, :difference).is_empty()
+  if other == self { return true }
+
+  // It stops at the first pair that's missing. Listing them all could take the square of the rows.
+  var compared = Set<(Size, Size)>(), next = 0
+  while next < rank_count {
+    invariant every key in compared {
+      key.0 < @alphabets.size and key.1 < other.alphabets.size and every c: Char {
+        if other.alphabets[key.1].holds(c) { @alphabets[key.0].holds(c) }
+      }
+    }
+
+    invariant every n: Rank, c: Char {
+      if n < next and lists(other.rows, other.alphabets, n, c) { lists(@rows, @alphabets, n, c) }
+    }
+
+    decreases rank_count - next
+
+    (ours, theirs) = (@row_from(next), other.row_from(next))
+    needed = other.alphabets[theirs.place]
+    if compared.put((ours.place, theirs.place))
+        and not common(@alphabets[ours.place], needed).covers(needed) {
+      prove any c: Char {
+        other.holds(char_at(next), c) and not @holds(char_at(next), c)
+      }
+
+      return false
+    }
+
+    next = min(ours.run.last, theirs.run.last) + 1
+  }
+
+  true
 }
 
-type Combination = union | intersection | difference
+type Combination = union | intersection
 
 fn Pairs.combined(self, other: Pairs, how: Combination) -> Pairs {
   claim every a: Char, b: Char {
@@ -147,7 +178,6 @@ fn combine(a: Alphabet, b: Alphabet, how: Combination) -> Alphabet {
   match how {
     :union => a.union(b)
     :intersection => common(a, b)
-    :difference => a.without(b)
   }
 }
 
@@ -256,7 +286,6 @@ spec fn Combination.keeps(self, in_first: Bool, in_second: Bool) -> Bool {
   match self {
     :union => in_first or in_second
     :intersection => in_first and in_second
-    :difference => in_first and not in_second
   }
 }
 

@@ -38,10 +38,14 @@ pub fn PartialText.remove(self, chars: Alphabet) -> PartialText {
   outline = @cleaned_outline(chars)
   if outline.is_known() { return outline }
   left = @cleaned_neighbors(chars)
+
+  // A large text's followers keep the removed characters. A choice with the uncleaned text would
+  // otherwise add a different few to each row's copy of thousands.
+  is_large = @all_neighbors().pairs.is_large()
   neighbors = Neighbors {
     first: alphabet.common(left.first, outline.placed_first()),
     last: alphabet.common(left.last, outline.placed_last()),
-    pairs: outline.placed_pairs(left.pairs),
+    pairs: if is_large { copy left.pairs } else { outline.placed_pairs(left.pairs) },
   }
 
   prove every part: List<Char> {
@@ -153,7 +157,7 @@ fn PartialText.cleaned_neighbors(self, chars: Alphabet) -> Neighbors {
     alphabet.reached_across(had.pairs, first, chars, text, leading(text, chars))
   }
 
-  before_last_gap = bridged.before(alphabet.common(had.last, gap))
+  before_last_gap = had.pairs.leading_to(alphabet.common(had.last, gap), gap)
   last = had.last.union(before_last_gap).union(Alphabet.of_chars(suffix.last_items(1)))
   prove every text: List<Char> {
     if @describes(text) and cleaned(text, chars).last() is some(c) { last.holds(c) }
@@ -168,7 +172,7 @@ fn PartialText.cleaned_neighbors(self, chars: Alphabet) -> Neighbors {
         or (text[front - 1] == @prefix[front - 1] and not chars.holds(text[front - 1]))
       prove at >= front - 1
       prove every later in at + 1..text.size { gap.holds(text[later]) }
-      alphabet.bridged_across(had.pairs, bridged, kept, gap, text, at, text.size - 1)
+      alphabet.led_across(had.pairs, before_last_gap, gap, text, at)
     }
   }
 

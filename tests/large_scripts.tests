@@ -96,3 +96,12 @@ test "a text of up to 2,000 different characters keeps every pair that removing 
     expect (cleaned.contains("{a}{b}") != :never) == may_meet
   }
 }
+
+test "a loop can remove every other character of a large script" {
+  half = Alphabet.of_chars(ideographs(ideograph_count / 2, 2))
+  settled = settle(between_letters(even_text(100_000)), text => {
+    text.either(text.followed_by(letters()).remove(half).first(200_000))
+  })
+
+  expect settled.has_length(Bounds.at_most(200_000)) == :always
+}
