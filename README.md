@@ -163,6 +163,17 @@ An unknown piece costs the same at any length. Known text is stored and copied, 
 
 Pairs cost by how many different ones there are. A join of 10,000 parts takes about 20 ms, or a second if each unknown piece's alphabet has 700 separate ranges. Known text with a million different pairs takes up to half a second a call once it's joined to an unknown piece, and a loop that wears it away takes 16 seconds. Joining two texts that may each have thousands of scattered characters at the seam can take time and memory as the product of those counts.
 
+To choose among very many alternatives, choose between the two halves of their list, since each `either` goes through all the pairs so far. For 100,000 Chinese words, that takes half a second, where adding one at a time takes over a minute.
+
+```stet
+fn one_of(choices: [PartialText]) -> PartialText {
+  require choices.size > 0
+
+  half = choices.size / 2
+  if half == 0 { choices[0] } else { one_of(choices[..half]).either(one_of(choices[half..])) }
+}
+```
+
 `remove` follows the pairs among the removed characters once for each different character that stays. It may forget which pairs are ruled out, but only of a text that can have more than 2,000 different characters, such as a long one in Chinese or Japanese:
 - A pair that the result has no place for, such as one with a removed character, may be allowed again once more text is joined to it.
 - If the kept characters that a removed one can follow, times the pairs that start with a removed one, come to over a million, all those kept characters may get the same followers.

@@ -1,4 +1,4 @@
-// Removing characters from Chinese or Japanese text, which has thousands of different ones.
+// Chinese or Japanese text, which has thousands of different characters.
 import partly { Alphabet, Bounds, PartialText, join, literal, settle, unknown }
 import random
 
@@ -104,4 +104,22 @@ test "a loop can remove every other character of a large script" {
   })
 
   expect settled.has_length(Bounds.at_most(200_000)) == :always
+}
+
+// README.md's way to choose among many.
+fn one_of(choices: [PartialText]) -> PartialText {
+  require choices.size > 0
+
+  half = choices.size / 2
+  if half == 0 { choices[0] } else { one_of(choices[..half]).either(one_of(choices[half..])) }
+}
+
+test "a choice among a hundred thousand words is quick by halves" {
+  words = uneven_text(300_000, 6000)
+    .replace(" ", "")
+    .char_list()
+    .chunks(3)
+    .map(word => { literal(word.map(c => "{c}").join("")) })
+
+  expect one_of(words).length == Bounds.exactly(3)
 }
