@@ -198,7 +198,7 @@ These hold for every description, and every real text that can fit in memory. Th
 The rules go by what a description knows, which may be less than is true of the real texts:
 - A part is *surely there* if it's within a known end or an inner literal that hasn't been forgotten, or is one character that every alternative has. Knowing that some letter is there, but not which, doesn't count.
 - The known ends are *apart* if the lower limit of the length has room for both. Widening can lower that limit, so ends that can't really overlap may not be apart.
-- Some of the rules on separators and on removing leave out a result that's fully known, since that result is exact.
+- Some of the rules on separators, trimming and removing leave out a result that's fully known, since that result is exact.
 
 **Descriptions and answers are reliable.**
 - Whatever joining, choosing, repeating, slicing, trimming or removing makes of texts that fit their descriptions fits the resulting description. `literal` and `unknown` describe just the texts that they should, and `admits` says exactly which texts fit.
@@ -228,6 +228,7 @@ The rules go by what a description knows, which may be less than is true of the 
 - An unknown piece allows just the first characters, last characters and pairs that its texts have. A join allows just those that its parts do, with the pairs at the seam, allowing for parts that may be empty. A choice allows just those of its two sides. That's proved of `followed_by`, which `join` is made of.
 - Repeating keeps the first and last characters, and only adds the pairs where one copy can meet the next.
 - Cutting and trimming add no pair. `first`, `last`, the drops and the one-sided trims add no character at the end that they don't work on. A trimmed end can't have padding.
+- If `drop_first` or `drop_last` takes one or two characters, and nothing is known of the new end, it only allows what the pairs lead to in that many steps.
 - A cut that can't remove anything changes nothing, and nor does `trim_start` or `trim_end` at an end that can't have padding.
 - `followed_by` keeps all that's surely there, and the literals at its seam as one. Repeating a partly known text at least once keeps what's surely there too. A choice keeps each single character that both sides always contain.
 
@@ -235,6 +236,7 @@ The rules go by what a description knows, which may be less than is true of the 
 - No removed character is possible afterwards, nor one that wasn't possible before. Removing none of `possible_chars()` changes nothing, and removing all of them leaves the empty text.
 - The beginning, the ending and each part that's surely there stay, less the removed characters.
 - A text that surely contains a character that stays can't become empty. That's proved if `uses_only(chars)` says `:never`, as it does when such a character is surely there.
+- Nor can a text that has a place for some other character, if it can't be empty, can't be just one removed character, and has no chain of pairs through them from a first character to a last. The same goes for the three trims and their padding.
 - The upper limit never rises. If a text without one gets one, it's no more than the old lower limit.
 - If the ends are apart, the upper limit drops by at least what they lose, and the lower limit is at least what they keep. If nothing between them can be removed either, both limits drop by just what they lose, except that the lower one may stop at 1.
 
@@ -256,9 +258,8 @@ The tests run generated programs on both descriptions and real strings, and comp
 - That a loop passes a check on its length if it settles within those bounds without it, and keeps as tight an upper limit.
 - That a text built by joining and choosing, or by a loop that only adds text, rules out each first character, last character and pair that no real text has. The proofs cover each step but not the whole. That such a loop keeps each character that's surely there.
 - That a join doesn't bring back a pair that a cut ruled out. That `slice` from 0 adds no first character, and `trim` leaves a text alone if neither end can have padding. That trimming keeps each sure part that has no padding.
-- That a drop of one or two characters only uncovers what the pairs lead to.
-- That removing and trimming only allow the empty text as Cleaning a name says, and that an end which is all padding survives a trim of the other.
-- Which first characters, last characters and pairs `remove` rules out. That a description which doesn't admit the empty text has a lower limit of 1 or more, which `widen` goes by.
+- That an end which is all padding survives a trim of the other, if the result can't be empty.
+- Which first characters, last characters and pairs `remove` rules out, and when it forgets pairs. That a description which doesn't admit the empty text has a lower limit of 1 or more, which `widen` goes by.
 - How much of a falling lower limit `settle` finds.
 - That `covers` is true of each side of an `either` or a `widen`. It's proved never to be true wrongly, and to be exact about a known text.
 - That a huge unknown piece stays cheap, and so does each question about long, ordinary text. The times under Cost were measured by hand.

@@ -10,6 +10,7 @@ fn PartialText.may_be_all(self, chars: Alphabet) -> Bool {
   }
 
   claim if @uses_only(chars) != :maybe { result == (@uses_only(chars) == :always) }
+  claim if @is_never_all(chars) { not result }
 
   answer = @uses_only(chars)
   if answer != :maybe { return answer == :always }
@@ -24,6 +25,18 @@ fn PartialText.may_be_all(self, chars: Alphabet) -> Bool {
     }
   } by {
     alphabet.reached_across(had.pairs, reached, chars, text[1..], text.size - 2)
+  }
+
+  prove every closed: Alphabet {
+    if @stops_chains(closed, chars) {
+      every c: Char { not (reached.holds(c) and chars.holds(c) and @may_end(c)) }
+    }
+  } by {
+    prove every c: Char {
+      if second.holds(c) { closed.holds(c) }
+    }
+
+    prove had.pairs.stay_within(closed, chars)
   }
 
   reached.overlaps(alphabet.common(had.last, chars))
@@ -47,4 +60,22 @@ fn PartialText.may_be_one_of(self, chars: Alphabet) -> Bool {
   edges = alphabet.common(@first_chars(), @last_chars())
   c = alphabet.lowest(alphabet.common(alphabet.common(chars, placed), edges)) else return false
   @admits_chars([c])
+}
+
+// It can have something else, can't be empty, can't be just one of `chars`, and has no chain of
+// pairs through them from a first character to a last.
+pub spec fn PartialText.is_never_all(self, chars: Alphabet) -> Bool {
+  (any c: Char { @may_use(c) and not chars.holds(c) })
+    and @length.min > 0
+    and (every c: Char { not (chars.holds(c) and @describes([c])) })
+    and any reached: Alphabet { @stops_chains(reached, chars) }
+}
+
+// Every chain through `chars` from a first character stays within `reached`, where none can end.
+spec fn PartialText.stops_chains(self, reached: Alphabet, chars: Alphabet) -> Bool {
+  (every a: Char, b: Char {
+    if chars.holds(a) and (@may_start(a) or reached.holds(a)) and @may_pair(a, b) {
+      reached.holds(b)
+    }
+  }) and every c: Char { not (reached.holds(c) and chars.holds(c) and @may_end(c)) }
 }

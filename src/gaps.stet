@@ -17,6 +17,16 @@ pub fn Pairs.reached_from(self, start: Alphabet, gap: Alphabet) -> Alphabet {
     if result.holds(a) and gap.holds(a) and @holds(a, b) { result.holds(b) }
   }
 
+  claim every closed: Alphabet {
+    if (every first: Char {
+      if start.holds(first) { closed.holds(first) }
+    }) and @stay_within(closed, gap) {
+      every c: Char {
+        if result.holds(c) { closed.holds(c) }
+      }
+    }
+  }
+
   claim terminates
 
   // Each alphabet is only followed once, however many characters lead to it.
@@ -35,6 +45,16 @@ pub fn Pairs.reached_from(self, start: Alphabet, gap: Alphabet) -> Alphabet {
     invariant every a: Char, b: Char {
       if spans(found, rank_of(a)) and gap.holds(a) and @holds(a, b) {
         spans(found, rank_of(b)) or newest.holds(b)
+      }
+    }
+
+    invariant every closed: Alphabet, c: Char {
+      if (every first: Char {
+        if start.holds(first) { closed.holds(first) }
+      })
+          and @stay_within(closed, gap)
+          and (spans(found, rank_of(c)) or newest.holds(c)) {
+        closed.holds(c)
       }
     }
 
@@ -64,6 +84,12 @@ fn Pairs.new_followers(self, lefts: Alphabet, edit seen: Set<Size>) -> Alphabet 
     }
   }
 
+  claim every b: Char {
+    if result.holds(b) {
+      any a: Char { lefts.holds(a) and @holds(a, b) }
+    }
+  }
+
   claim (old seen).size + Int(not result.runs.is_empty()) <= seen.size <= @alphabets.size
 
   var found = List<Run>()
@@ -75,6 +101,12 @@ fn Pairs.new_followers(self, lefts: Alphabet, edit seen: Set<Size>) -> Alphabet 
         and ((old seen).has(done) or every c: Char {
           if @alphabets[done].holds(c) { spans(found, rank_of(c)) }
         })
+    }
+
+    invariant every b: Char {
+      if spans(found, rank_of(b)) {
+        any done in places { @alphabets[done].holds(b) }
+      }
     }
 
     invariant (old seen).size + Int(not found.is_empty()) <= seen.size
@@ -95,8 +127,11 @@ fn Pairs.places_of(self, lefts: Alphabet) -> List<Size> {
     }
   }
 
+  claim every place in result { @follows_one_of(place, lefts) }
+
   var places = List<Size>()
   for at, run in lefts.runs {
+    invariant every place in places { @follows_one_of(place, lefts) }
     invariant every place in places { place < @alphabets.size }
     invariant every row in @rows {
       every n: Rank {
@@ -108,6 +143,11 @@ fn Pairs.places_of(self, lefts: Alphabet) -> List<Size> {
 
     from = @rows.partition_point(row => row.run.last < run.first)
     to = @rows.partition_point(row => row.run.first <= run.last)
+    prove every row in @rows[from..to] { @follows_one_of(row.place, lefts) } by {
+      spec a = char_at(max(row.run.first, run.first))
+      prove lefts.holds(a) and row.run.first <= rank_of(a) <= row.run.last
+    }
+
     places.append(@rows[from..to].map(row => row.place))
   }
 
@@ -166,8 +206,8 @@ fn Pairs.with_followers(self, others: [Alphabet]) -> Pairs {
 
 // The characters that can follow one of `lefts`.
 pub fn Pairs.after(self, lefts: Alphabet) -> Alphabet {
-  claim every a: Char, b: Char {
-    if lefts.holds(a) and @holds(a, b) { result.holds(b) }
+  claim every b: Char {
+    result.holds(b) == any a: Char { lefts.holds(a) and @holds(a, b) }
   }
 
   var seen = Set<Size>()
@@ -176,11 +216,19 @@ pub fn Pairs.after(self, lefts: Alphabet) -> Alphabet {
 
 // The characters that one of `rights` can follow.
 pub fn Pairs.before(self, rights: Alphabet) -> Alphabet {
-  claim every a: Char, b: Char {
-    if @holds(a, b) and rights.holds(b) { result.holds(a) }
+  claim every a: Char {
+    result.holds(a) == any b: Char { @holds(a, b) and rights.holds(b) }
   }
 
   leading = @intersection(Pairs.across(Alphabet.everything(), rights))
+  prove every row in leading.rows {
+    every a: Char {
+      if row.run.first <= rank_of(a) <= row.run.last {
+        leading.holds(a, char_at(leading.alphabets[row.place].runs[0].first))
+      }
+    }
+  }
+
   merged(leading.rows.map(row => row.run))
 }
 
@@ -332,6 +380,22 @@ pub proof fn led_across(pairs: Pairs, leading: Alphabet, gap: Alphabet, text: [C
   claim leading.holds(text[from])
 
   if from < text.size - 2 { led_across(pairs, leading, gap, text, from + 1) }
+}
+
+// No pair leads out of `closed` from a character of the gap.
+pub spec fn Pairs.stay_within(self, closed: Alphabet, gap: Alphabet) -> Bool {
+  every a: Char, b: Char {
+    if closed.holds(a) and gap.holds(a) and @holds(a, b) { closed.holds(b) }
+  }
+}
+
+// The alphabet at this place is the followers of one of `lefts`.
+spec fn Pairs.follows_one_of(self, place: Size, lefts: Alphabet) -> Bool {
+  any a: Char {
+    lefts.holds(a) and any row in @rows {
+      row.place == place and row.run.first <= rank_of(a) <= row.run.last
+    }
+  }
 }
 
 // It has each of `pairs` that starts with one of `lefts`, and each that those lead to across a gap.

@@ -99,6 +99,7 @@ fn PartialText.starting_past(take self, dropped: Size, whole: PartialText) -> Pa
   }
 
   claim result.ends_like(old self)
+  claim result.starts_as_led(dropped, whole) or (old self).neighbors is none
   claim if (old self).is_outline() { result == old self }
 
   if dropped is not 1 | 2 or not @prefix.is_empty() { return self }
@@ -123,6 +124,7 @@ fn PartialText.ending_short_of(take self, dropped: Size, whole: PartialText) -> 
   }
 
   claim result.starts_like(old self)
+  claim result.ends_as_led(dropped, whole) or (old self).neighbors is none
 
   if dropped is not 1 | 2 or not @suffix.is_empty() { return self }
   stored = @neighbors else return self
@@ -254,6 +256,38 @@ pub spec fn PartialText.ends_like(self, whole: PartialText) -> Bool {
     or (@has_pairs_of(whole) and every c: Char {
       if @may_end(c) { whole.may_end(c) }
     })
+}
+
+// After one or two characters are dropped from `whole`, it only starts with what the pairs lead to
+// in that many steps. A known beginning needs no such rule.
+pub spec fn PartialText.starts_as_led(self, dropped: Int, whole: PartialText) -> Bool {
+  dropped < 1 or dropped > 2 or @prefix.size > 0 or every c: Char {
+    if @may_start(c) {
+      any a: Char {
+        whole.may_pair(a, c)
+          and if dropped == 1 {
+            whole.may_start(a)
+          } else {
+            any b: Char { whole.may_start(b) and whole.may_pair(b, a) }
+          }
+      }
+    }
+  }
+}
+
+pub spec fn PartialText.ends_as_led(self, dropped: Int, whole: PartialText) -> Bool {
+  dropped < 1 or dropped > 2 or @suffix.size > 0 or every c: Char {
+    if @may_end(c) {
+      any a: Char {
+        whole.may_pair(c, a)
+          and if dropped == 1 {
+            whole.may_end(a)
+          } else {
+            any b: Char { whole.may_pair(a, b) and whole.may_end(b) }
+          }
+      }
+    }
+  }
 }
 
 // It says nothing beyond its ends, its length and its middle's alphabet.

@@ -17,7 +17,7 @@ pub fn PartialText.remove(self, chars: Alphabet) -> PartialText {
 
   claim if not @may_use_any(chars) { result == self }
   claim if @may_use_any(chars) and @uses_only(chars) == :always { result.is_exactly([]) }
-  claim if @uses_only(chars) == :never { not result.describes([]) }
+  claim if @uses_only(chars) == :never or @is_never_all(chars) { not result.describes([]) }
 
   // The ends stay, and so does what's surely between them.
   claim result.prefix.starts_with(cleaned(@prefix, chars))
@@ -72,7 +72,7 @@ fn PartialText.cleaned_outline(self, chars: Alphabet) -> PartialText {
   }
 
   claim if @uses_only(chars) == :always { result.is_exactly([]) }
-  claim if @uses_only(chars) == :never { result.length.min > 0 }
+  claim if @uses_only(chars) == :never or @is_never_all(chars) { result.length.min > 0 }
   claim result.prefix.starts_with(cleaned(@prefix, chars))
   claim if @is_untangled() { result.suffix.ends_with(cleaned(@suffix, chars)) }
   claim result.is_known()

@@ -67,7 +67,7 @@ pub fn PartialText.drop_first(self, n: Size) -> PartialText {
   claim result.suffix == last_of(@suffix, result.length.min)
   claim result.has_length_after(n, @length) and result.uses_chars_of(self)
 
-  claim result.ends_like(self)
+  claim result.ends_like(self) and result.starts_as_led(n, self)
   claim if n == 0 { result == self }
   claim if @is_outline() { result.is_outline() and result.length == @length.minus(n) }
 
@@ -108,7 +108,7 @@ pub fn PartialText.drop_last(self, n: Size) -> PartialText {
   claim result.prefix == first_of(@prefix, result.length.min)
   claim result.has_length_after(n, @length) and result.uses_chars_of(self)
 
-  claim result.starts_like(self)
+  claim result.starts_like(self) and result.ends_as_led(n, self)
   claim if n == 0 { result == self }
 
   if n == 0 { return self }

@@ -21,6 +21,8 @@ pub fn PartialText.trim(self, chars: Alphabet = whitespace) -> PartialText {
     if chars.holds(c) { not result.may_start(c) and not result.may_end(c) }
   }
 
+  claim result.is_known() or not @is_never_all(chars) or result.length.min > 0
+
   if not @may_start_padded(chars) { return @trim_end(chars) }
   if not @may_end_padded(chars) { return @trim_start(chars) }
   @strip(chars).as_trimmed(self, chars, :both)
@@ -46,6 +48,7 @@ pub fn PartialText.trim_start(self, chars: Alphabet = whitespace) -> PartialText
   }
 
   claim if not @may_start_padded(chars) { result == self }
+  claim result.is_known() or not @is_never_all(chars) or result.length.min > 0
 
   if not @may_start_padded(chars) { return self }
   @strip_start(chars).as_trimmed(self, chars, :start)
@@ -69,6 +72,7 @@ pub fn PartialText.trim_end(self, chars: Alphabet = whitespace) -> PartialText {
   }
 
   claim if not @may_end_padded(chars) { result == self }
+  claim result.is_known() or not @is_never_all(chars) or result.length.min > 0
 
   if not @may_end_padded(chars) { return self }
   @strip_end(chars).as_trimmed(self, chars, :end)
@@ -107,6 +111,7 @@ fn PartialText.as_trimmed(self, whole: PartialText, chars: Alphabet, ends: Ends)
   claim result.keeps_ends_of(self, whole, chars, ends)
   claim result.is_no_longer_than(self) and result.uses_chars_of(whole)
   claim if @is_known() { result.is_exactly(@prefix) }
+  claim @is_known() or not whole.is_never_all(chars) or result.length.min > 0
   claim result.is_known() or result.has_pairs_of(whole)
   claim result.is_known() or every c: Char {
     (not result.may_start(c) or if ends == :end { whole.may_start(c) } else { not chars.holds(c) })
@@ -152,6 +157,7 @@ fn PartialText.with_some_left(
 
   claim result.keeps_ends_of(self, whole, chars, ends)
   claim result.is_no_longer_than(self) and result.uses_chars_of(whole) and result.is_outline()
+  claim result.length.min > 0
 
   prove every text: List<Char>, c: Char {
     if text.has(c) and not chars.holds(c) { trimmed_at(text, chars, ends).size > 0 }
