@@ -254,10 +254,6 @@ spec fn PartialText.must_use_inside(
 // So `must_use` is true of just the characters that `contains` says are always there.
 pub proof fn one_char_is_a_part(described: PartialText, c: Char) {
   claim described.must_use(c) == described.is_sure_of([c])
-
-  prove every text: List<Char> { text.has(c) == occurs_in(text, [c]) } by {
-    prove every at in 0..text.size { (text[at] == c) == occurs_at(text, [c], at) }
-  }
 }
 
 // A part of a part is a part.

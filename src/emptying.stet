@@ -27,16 +27,11 @@ fn PartialText.may_be_all(self, chars: Alphabet) -> Bool {
     alphabet.reached_across(had.pairs, reached, chars, text[1..], text.size - 2)
   }
 
+  // The search finds no more than any alphabet that chains can't leave.
   prove every closed: Alphabet {
     if @stops_chains(closed, chars) {
       every c: Char { not (reached.holds(c) and chars.holds(c) and @may_end(c)) }
     }
-  } by {
-    prove every c: Char {
-      if second.holds(c) { closed.holds(c) }
-    }
-
-    prove had.pairs.stay_within(closed, chars)
   }
 
   reached.overlaps(alphabet.common(had.last, chars))

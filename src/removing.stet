@@ -307,10 +307,8 @@ proof fn shape_survives_cleaning(described: PartialText, text: [Char], chars: Al
   spec suffix_start = text.size - described.suffix.size
   prove text[..described.prefix.size] == described.prefix
     and text[suffix_start..] == described.suffix
-  cleaning_splits(text, described.prefix.size, chars)
   if between >= 0 {
     spec middle = text[described.prefix.size..suffix_start]
-    nothing_to_clean(middle, chars)
 
     // The ends don't overlap, so each of the three parts is cleaned by itself.
     prove left == prefix + cleaned(middle, chars) + suffix

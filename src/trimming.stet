@@ -159,10 +159,6 @@ fn PartialText.with_some_left(
   claim result.is_no_longer_than(self) and result.uses_chars_of(whole) and result.is_outline()
   claim result.length.min > 0
 
-  prove every text: List<Char>, c: Char {
-    if text.has(c) and not chars.holds(c) { trimmed_at(text, chars, ends).size > 0 }
-  }
-
   left = PartialText { ..self, length: Bounds { min: max(@length.min, 1), max: @length.max } }
   match ends {
     :start => left.with_padded_ending(whole, chars)
@@ -222,7 +218,6 @@ fn PartialText.strip(self, chars: Alphabet) -> PartialText {
 
   prove if @is_known() { unpadded.is_exactly(trimmed_end(@prefix, chars)) }
   prove unpadded.is_no_longer_than(self) and unpadded.uses_chars_of(self)
-  proof trims_commute(@prefix, chars)
   started = unpadded.strip_start(chars)
   prove if @is_untangled() {
     unpadded.is_untangled()
