@@ -4,7 +4,7 @@ A Stet package for text that's known only by its beginning, ending, length and p
 Add it with `stet add PATH/TO/partly local/partly`.
 
 ```stet
-import local/partly { Alphabet, Bounds, join, literal, settle, unknown }
+import local/partly { Alphabet, Bounds, PartialText, join, literal, settle, unknown }
 
 test "a user's file name is short, and stays in its folder" {
   id = unknown(Bounds.between(1, 8), Alphabet.range('0', '9'))
