@@ -97,6 +97,12 @@ test "a text of up to 2,000 different characters keeps every pair that removing 
   }
 }
 
+test "a join doesn't bring back a removed pair of a text just under 2,000 different characters" {
+  spaced = ideographs(1900, 2).map(c => "{c}").join(" ")
+  longer = join([between_letters(spaced).remove(space), literal(" "), letters()])
+  expect longer.contains("\u{4e00} ") == :never
+}
+
 test "a loop can remove every other character of a large script" {
   half = Alphabet.of_chars(ideographs(ideograph_count / 2, 2))
   settled = settle(between_letters(even_text(100_000)), text => {

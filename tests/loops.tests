@@ -191,6 +191,36 @@ test "a loop passes a check on its lower limit just if no round is too short" {
   expect settle_shortening(3) fails Refused { .. }
 }
 
+fn settle_adding_folders(least: Size) -> PartialText {
+  lowercase = Alphabet.range('a', 'z')
+  folder = unknown(Bounds.between(least, 8), lowercase)
+  settle(unknown(Bounds.between(1, 8), lowercase), text => {
+    if text.contains("//") != :never { fail Refused { length: text.length } }
+    join([text, literal("/"), folder])
+  })
+}
+
+test "a loop passes a check for a double slash just if no folder can be empty" {
+  expect settle_adding_folders(1).length == Bounds.at_least(1)
+  expect settle_adding_folders(0) fails Refused { .. }
+}
+
+test "a loop that outgrows its check fails on the tightest description that's refused" {
+  expect settle(literal("id"), text => numbered(checked(text, Bounds.at_most(8)))) fails Refused {
+    length: Bounds { min: 2, max: 9 },
+  }
+}
+
+data RefusedText { known: Text? }
+
+test "a loop whose start is refused fails on the start itself" {
+  is_cut = each(false, true)
+  expect settle(literal("identifier"), text => {
+    if text.has_length(Bounds.at_most(8)) != :always { fail RefusedText { known: text.known() } }
+    if is_cut { numbered(text).first(8) } else { numbered(text) }
+  }) fails RefusedText { known: "identifier" }
+}
+
 // Generated loops, whose branches are all of the two kinds that are sure to keep a limit.
 
 type Letter = a | b | c

@@ -122,3 +122,23 @@ test "a text that can't be made of removed characters alone can't become empty" 
 
   expect join([dash, letters(others: "-"), dash]).remove(hyphen).equals(literal("")) == :maybe
 }
+
+test "what's removed between the ends isn't counted" {
+  uuid = join([
+    hex(8),
+    literal("-"),
+    hex(4),
+    literal("-"),
+    hex(4),
+    literal("-"),
+    hex(4),
+    literal("-"),
+    hex(12),
+  ])
+  expect "{uuid.remove(hyphen)}" == "[0-9a-f]* (length 1 to 36)"
+}
+
+test "an inner literal's pairs aren't cleaned exactly" {
+  path = join([letters(), literal("/__tests__/"), letters()]).remove(Alphabet.of("_"))
+  expect path.contains("/tests/") == :always and path.contains("//") == :maybe
+}

@@ -203,3 +203,31 @@ test "a drop that the pairs show to leave nothing gives the empty text" {
   expect digits().followed_by(sign).remove(number).drop_first(1) == literal("")
   expect sign.followed_by(digits()).remove(number).drop_last(1) == literal("")
 }
+
+test "an end that's all padding survives a trim of the other, unless nothing may be left" {
+  (name, marks) = (join([literal("(-"), around("-"), literal(")")]), Alphabet.of("(-)"))
+  expect "{name.trim_end(marks)}" == `"(-" [\-a-z]* (length 3 to 19)`
+  expect "{name.trim_start(marks)}" == `[\-a-z]* ")" (length 2 to 18)`
+
+  doubled = join([literal("--"), around("-"), literal("--")])
+  expect doubled.trim_end(Alphabet.of("-")).length == Bounds.at_most(19)
+}
+
+test "a slice from 1 follows the pairs as a drop does" {
+  path = literal("/").followed_by(around("/")).slice(1, 10)
+  expect path.length == Bounds.between(3, 9)
+  expect path.starts_with("/") == :never and path.ends_with("/") == :maybe
+}
+
+test "a drop of three characters doesn't follow the pairs" {
+  list = list_of(letters(), " | ")
+  expect list.drop_last(1).ends_with(" ") == :never
+  expect list.drop_last(3).ends_with("|") == :maybe
+}
+
+test "a choice only keeps a longer literal if both sides have the very same one" {
+  path = between_three("/").trim_end(Alphabet.of("/"))
+  route = around("/api", right: path).either(around("/api", right: digits()))
+  expect route.contains(each("/", "p")) == :always and route.contains("//") == :never
+  expect route.contains("/api") == :maybe
+}
