@@ -8,7 +8,7 @@
 pub module
 
 part src/combining, src/repeating, src/slicing, src/trimming, src/questions, src/places, src/loops
-part src/limits, src/widening, src/outlines, src/contents, src/removing, src/emptying
+part src/refusals, src/limits, src/widening, src/outlines, src/contents, src/removing, src/emptying
 
 // Lengths and positions come from templates, so no size may overflow or reach out of range.
 must only panic explicitly

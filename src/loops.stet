@@ -1,4 +1,6 @@
-// Descriptions of text that a loop keeps changing.
+// Descriptions of text that a loop keeps changing. widening.stet has the operation that each round
+// applies, limits.stet has the searches for a length, and refusals.stet says what it means when a
+// step fails.
 
 part of partly
 
@@ -36,115 +38,122 @@ pub fn settle<E>(
     }
   }
 
-  widened = settle_by_widening(start, step) catch _ { return settle_past_refusals(start, step) }
-  if widened.length.max is not none { return widened }
-  least = start.length.max else return widened
-  limited = find_upper_limit(widened, least, step) catch _ {
-    return limit_past_refusals(widened, least, step) catch _ { widened }
+  first = search(start, step, :rules_out)
+  prove if step(start) never fails and start.covers(step(start)) {
+    first.text.has_ends_and_length_of(start)
   }
 
-  limited else widened
+  if not first.is_ruled_out { return first.text }
+
+  // The start is no guess, so there's no searching past a refusal of it.
+  fail_if_refused(start, step)
+  second = search(start, step, :holds)
+  prove if step(start) never fails and start.covers(step(start)) {
+    second.text.has_ends_and_length_of(start)
+  }
+
+  fail_if_refused(second.text, step)
+  second.text
 }
 
-// Like `settle`, for a step that has refused a description, whose limits may have been guesses.
-//
-// A search tightens each limit until a round passes it. A refused limit is taken to hold, so the
-// search goes on past it, and only ends on one if rounds pass all that are tighter.
-fn settle_past_refusals<E>(
+// The description that a search came to. It's stable, unless a refusal ruled it out.
+data Reached { text: PartialText, is_ruled_out: Bool = false }
+
+fn ruled_out(take text: PartialText) -> Reached { Reached { text, is_ruled_out: true } }
+
+// Widens the start until it's stable, and then looks for an upper limit if widening lost it.
+fn search<E>(
   start: PartialText,
   step: pure fn(PartialText) -> PartialText fails E,
-) -> PartialText fails E {
-  claim if succeeds {
-    every text: List<Char> {
-      if start.describes(text) { result.describes(text) }
+  refusal: Refusal,
+) -> Reached {
+  claim if result.is_ruled_out {
+    refusal == :rules_out
+  } else {
+    result.text.is_stable(step, refusal)
+  }
+
+  claim every text: List<Char> {
+    if start.describes(text) { result.text.describes(text) }
+  }
+
+  claim if step(start) never fails and start.covers(step(start)) {
+    result.text.has_ends_and_length_of(start)
+  }
+
+  claim every limit: Size {
+    if start.is_at_most(limit) and always_keeps_to(limit, step) {
+      not result.is_ruled_out and result.text.is_at_most(limit)
     }
   }
 
-  claim if succeeds { step(result) never fails and result.covers(step(result)) }
-  claim if succeeds and start.covers(step(start)) {
-    result.prefix == start.prefix
-      and result.suffix == start.suffix
-      and result.length == start.length
+  reached = settle_by_widening(start, step, refusal)
+  if reached.is_ruled_out { return reached }
+  least = start.length.max else return reached
+  length = reached.text.length
+
+  // In the second search, a limit may only hold because it's refused, so any that's risen is loose.
+  is_loose = match refusal {
+    :rules_out => length.max is none
+    :holds => length.reaches(least + 1)
   }
 
-  // The start is no guess.
-  _ = step(start)
-  widened = settle_by_widening(start, text => unless_refused(text, step))
-  if start.length.max is some(least) and widened.length.reaches(least + 1) {
-    return limit_past_refusals(widened, least, step)
+  if not is_loose { return reached }
+  unlimited = PartialText { ..reached.text, length: Bounds.at_least(length.min) }
+  limited = match find_upper_limit(unlimited, least, step, refusal) {
+    :stable(found) => found
+    :broken => return reached
+    :refused => find_limit_below_refusal(unlimited, least, step) else return reached
   }
 
-  _ = step(widened)
-  widened
+  Reached { text: limited }
 }
 
-// Gives `widened` the tightest upper limit that's found, and fails if the step refuses the result.
-fn limit_past_refusals<E>(
-  widened: PartialText,
-  least: Size,
-  step: pure fn(PartialText) -> PartialText fails E,
-) -> PartialText fails E {
-  proved require widened.length.min <= least and widened.length.reaches(least + 1)
-  proved require widened.covers(unless_refused(widened, step))
-  claim if succeeds {
-    step(result) never fails and result.covers(step(result)) and result.has_texts_of(widened, least)
-  }
-
-  unlimited = PartialText { ..widened, length: Bounds.at_least(widened.length.min) }
-  settled = find_upper_limit(unlimited, least, text => unless_refused(text, step)) else widened
-  _ = step(settled)
-  settled
-}
-
-// A round that leaves the text alone if the step fails on it.
-fn unless_refused<E>(
-  text: PartialText,
-  step: pure fn(PartialText) -> PartialText fails E,
-) -> PartialText {
-  step(text) catch _ { text }
-}
-
-// Like `settle`, but a text that grows only keeps an upper limit if every branch enforces one.
+// Like `search`, but a text that grows only keeps an upper limit if every branch enforces one.
 fn settle_by_widening<E>(
   start: PartialText,
   step: pure fn(PartialText) -> PartialText fails E,
-) -> PartialText fails E {
-  claim if succeeds {
-    every text: List<Char> {
-      if start.describes(text) { result.describes(text) }
-    }
+  refusal: Refusal,
+) -> Reached {
+  claim if result.is_ruled_out {
+    refusal == :rules_out
+  } else {
+    result.text.is_stable(step, refusal)
   }
 
-  claim if succeeds { step(result) never fails and result.covers(step(result)) }
-  claim if succeeds { result.length.min <= start.length.min }
-  claim if succeeds and start.covers(step(start)) {
-    result.prefix == start.prefix
-      and result.suffix == start.suffix
-      and result.length == start.length
+  claim every text: List<Char> {
+    if start.describes(text) { result.text.describes(text) }
+  }
+
+  claim result.text.length.min <= start.length.min
+  claim if step(start) never fails and start.covers(step(start)) {
+    result.text.has_ends_and_length_of(start)
   }
 
   claim if start.length.max is some(most) and always_keeps_to(most, step) {
-    succeeds and result.length.max == most
+    result.text.length.max == most
   }
 
   claim every limit: Size {
     if always_keeps_to(limit, step) {
-      succeeds and if start.is_at_most(limit) and result.length.max is some(most) { most <= limit }
+      not result.is_ruled_out
+        and if start.is_at_most(limit) and result.text.length.max is some(most) { most <= limit }
     }
   }
 
-  var stable = copy start, next = step(start), patience = patient_rounds
+  var stable = copy start, patience = patient_rounds
+  var next = try_round(start, step, refusal) else return ruled_out(start)
   while not stable.covers(next) {
     // Each round only adds texts, and gives up at least one of a finite number of facts.
     invariant every text: List<Char> {
       if start.describes(text) { stable.describes(text) }
     }
 
-    invariant if start.covers(step(start)) {
+    invariant if step(start) never fails and start.covers(step(start)) {
       identical(stable, start) and identical(next, step(start))
     }
 
-    invariant identical(next, step(stable))
+    invariant try_round(stable, step, refusal) is some(same) and identical(same, next)
     invariant stable.length.min <= start.length.min
     invariant stable.length.max == start.length.max or stable.length.max is none
     invariant if start.length.max is some(most) and always_keeps_to(most, step) {
@@ -153,22 +162,22 @@ fn settle_by_widening<E>(
 
     decreases stable.facts_left()
 
-    proof round_keeps_to_limits(stable, next, step)
-    wider = widen_for_step(stable, next, step)
+    wider = widen_for_step(stable, next, step, refusal)
     stable = if patience > 0 { wider } else { wider.halve_ends_shorter_than(stable) }
     if patience > 0 { patience -= 1 }
-    next = step(stable)
+    next = try_round(stable, step, refusal) else return ruled_out(stable)
   }
 
   // Widening gives up limits that the loop itself may enforce, as when it cuts the text short. One
   // more round brings those back.
   tighter = start.either(next)
-  proof round_keeps_to_limits(stable, next, step)
+  prove if start.covers(next) { tighter.has_ends_and_length_of(start) }
   prove if start.length.max is some(most) and always_keeps_to(most, step) {
     next.is_at_most(most) and tighter.length.max == most
   }
 
-  if tighter.covers(step(tighter)) { tighter } else { stable }
+  after = try_round(tighter, step, refusal) else return ruled_out(tighter)
+  Reached { text: if tighter.covers(after) { tighter } else { stable } }
 }
 
 // Like `widen`, but a lower limit that's passed gives way to a smaller one if the step keeps to
@@ -177,6 +186,7 @@ fn widen_for_step<E>(
   stable: PartialText,
   next: PartialText,
   step: pure fn(PartialText) -> PartialText fails E,
+  refusal: Refusal,
 ) -> PartialText {
   claim every text: List<Char> {
     if stable.describes(text) { result.describes(text) }
@@ -191,8 +201,11 @@ fn widen_for_step<E>(
 
   // Even the 1 that `widen` leaves is a guess here, which the step may refuse.
   lowered = wider.with_lower_limit(max(wider.prefix.size, wider.suffix.size))
-  raised = wider.with_lower_limit(find_lower_limit(lowered, next.length.min, step))
-  raised
+  wider.with_lower_limit(find_lower_limit(lowered, next.length.min, step, refusal))
+}
+
+spec fn PartialText.has_ends_and_length_of(self, other: PartialText) -> Bool {
+  @prefix == other.prefix and @suffix == other.suffix and @length == other.length
 }
 
 // `history` is a text before a loop, and after each of its rounds so far. Each round that began
