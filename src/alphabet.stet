@@ -131,6 +131,10 @@ pub fn Alphabet.overlaps(self, other: Alphabet) -> Bool {
   not @complement().covers(other)
 }
 
+// `common` and `lowest` aren't methods, since the package exports Alphabet with every `pub` method,
+// and these are only for its own use. `internal` would hide them from partly.stet and its parts
+// too.
+
 // The characters that are in both. It's quick if either is small, however large the other is.
 pub fn common(a: Alphabet, b: Alphabet) -> Alphabet {
   claim every c: Char { result.holds(c) == (a.holds(c) and b.holds(c)) }

@@ -93,7 +93,7 @@ fn Contents.are_in(self, text: [Char]) -> Bool {
   // A text that fits usually has the pieces in order, so each search starts at the last find.
   var from = 0
   for piece in @pieces {
-    from = find_part(text, piece.value, from) else find_part(text, piece.value, 0) else return false
+    from = find_part(text, piece.value, from) else find_part(text, piece.value) else return false
   }
 
   @chars.is_empty() or Alphabet.of_chars(text).covers(@chars)
@@ -115,7 +115,7 @@ fn PartialText.surely_has(self, part: [Char]) -> Bool {
   }
 
   @has_in_an_end(part)
-    or @contents.pieces.any(piece => has_part(piece.value, part))
+    or @contents.pieces.any(piece => find_part(piece.value, part) is not none)
     or (part.size == 1 and @contents.chars.has(part[0]))
 }
 
@@ -174,20 +174,6 @@ fn PartialText.sure_chars_inside(self, front: Size, back: Size, kept: Set<Piece>
   }
 
   Alphabet.of_chars(found).union(@contents.chars)
-}
-
-// The first position of the part that's `from` or later.
-fn find_part(text: [Char], part: [Char], from: Size) -> Size? {
-  claim if result is some(at) { occurs_at(text, part, at) }
-  claim if result is none {
-    every at in from..=text.size { not occurs_at(text, part, at) }
-  }
-
-  for at in from..text.size - part.size + 1 {
-    if text[at..at + part.size] == part { return at }
-  }
-
-  none
 }
 
 spec fn Contents.hold_for(self, text: [Char]) -> Bool {

@@ -302,13 +302,21 @@ fn PartialText.has_in_an_end(self, part: [Char]) -> Bool {
     }
   }
 
-  has_part(@prefix, part) or has_part(@suffix, part)
+  find_part(@prefix, part) is not none or find_part(@suffix, part) is not none
 }
 
-fn has_part(text: [Char], part: [Char]) -> Bool {
-  claim result == occurs_in(text, part)
+// The first position of the part that's `from` or later.
+fn find_part(text: [Char], part: [Char], from: Size = 0) -> Size? {
+  claim if result is some(at) { occurs_at(text, part, at) }
+  claim if result is none {
+    every at in from..=text.size { not occurs_at(text, part, at) }
+  }
 
-  any at in 0..text.size - part.size + 1 { text[at..at + part.size] == part }
+  for at in from..text.size - part.size + 1 {
+    if text[at..at + part.size] == part { return at }
+  }
+
+  none
 }
 
 fn PartialText.starts_with_chars(self, part: [Char]) -> Answer {

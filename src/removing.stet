@@ -29,7 +29,8 @@ pub fn PartialText.remove(self, chars: Alphabet) -> PartialText {
     if @is_sure_of(part) { result.is_sure_of(cleaned(part, chars)) }
   }
 
-  claim result.is_no_longer_than(self) and keeps_to(0, self, result)
+  // The upper limit never rises, so a loop that removes characters keeps its own.
+  claim keeps_to(0, self, result)
   claim @is_known() or @shortens_to(result.length, chars)
 
   proof ends_are_clean_unless_used(self, chars)
