@@ -8,7 +8,8 @@
 pub module
 
 part src/combining, src/repeating, src/slicing, src/trimming, src/questions, src/places, src/loops
-part src/refusals, src/limits, src/widening, src/outlines, src/contents, src/removing, src/emptying
+part src/refusals, src/limits, src/widening, src/outlines, src/neighboring, src/cut_neighbors
+part src/contents, src/removing, src/emptying
 
 // Lengths and positions come from templates, so no size may overflow or reach out of range.
 must only panic explicitly
@@ -224,25 +225,6 @@ fn PartialText.with_length_in(self, limits: Bounds) -> PartialText {
   }
 
   PartialText { ..outline, neighbors, contents: @contents }
-}
-
-// Builds an outline, and notices if its two ends leave nothing unknown.
-fn shaped(prefix: [Char], suffix: [Char], length: Bounds, middle: Alphabet) -> PartialText {
-  proved require prefix.size <= length.min and suffix.size <= length.min
-  claim every text: List<Char> {
-    if has_shape(text, prefix, suffix, length, middle) { result.describes(text) }
-  }
-
-  claim result.length == length and result.is_outline()
-  claim if length.max == length.min and prefix.size + suffix.size >= length.min {
-    result.is_exactly(prefix + suffix[prefix.size + suffix.size - length.min..])
-  } else {
-    result.prefix == prefix and result.suffix == suffix and result.middle == middle
-  }
-
-  overlap = prefix.size + suffix.size - length.min
-  if length.max == length.min and overlap >= 0 { return spelled(prefix + suffix[overlap..]) }
-  PartialText { prefix, suffix, length, middle }
 }
 
 fn spelled(take text: List<Char>) -> PartialText {

@@ -115,25 +115,6 @@ pub fn PartialText.drop_last(self, n: Size) -> PartialText {
   @reversed().drop_first(n).reversed().as_start_of(self).ending_short_of(n, self)
 }
 
-// The outline's mirror image, which lets each operation on the beginning serve for the ending too.
-fn PartialText.reversed(self) -> PartialText {
-  claim every text: List<Char> {
-    if @describes(text) { result.describes(text.reversed()) }
-  }
-
-  claim if @is_known() { result.is_exactly(@prefix.reversed()) }
-  claim every c: Char { result.may_use(c) == @may_use(c) }
-
-  claim result.is_outline()
-
-  PartialText {
-    prefix: @suffix.reversed(),
-    suffix: @prefix.reversed(),
-    length: @length,
-    middle: @middle,
-  }
-}
-
 // At some length, the character can stand at one of the positions in from..to.
 pub spec fn PartialText.may_use_within(self, c: Char, from: Int, to: Int) -> Bool {
   in_prefix = any at in 0..@prefix.size { @prefix[at] == c and from <= at < to }
