@@ -13,22 +13,30 @@ fn PartialText.all_neighbors(self) -> Neighbors {
   claim every c: Char { result.last.holds(c) == @may_end(c) }
   claim every a: Char, b: Char { result.pairs.holds(a, b) == @may_pair(a, b) }
 
-  if @neighbors is some(stored) { return stored }
-  if @is_known() { Neighbors.of_chars(@prefix) } else { Neighbors.any() }
+  @read_neighbors(all => all, text => Neighbors.of_chars(text))
 }
 
 fn PartialText.first_chars(self) -> Alphabet {
   claim every c: Char { result.holds(c) == @may_start(c) }
 
-  if @neighbors is some(stored) { return stored.first }
-  if @is_known() { Alphabet.of_chars(@prefix.first_items(1)) } else { Alphabet.everything() }
+  @read_neighbors(all => all.first, text => Alphabet.of_chars(text.first_items(1)))
 }
 
 fn PartialText.last_chars(self) -> Alphabet {
   claim every c: Char { result.holds(c) == @may_end(c) }
 
-  if @neighbors is some(stored) { return stored.last }
-  if @is_known() { Alphabet.of_chars(@suffix.last_items(1)) } else { Alphabet.everything() }
+  @read_neighbors(all => all.last, text => Alphabet.of_chars(text.last_items(1)))
+}
+
+// Reads some of the neighbors. An outline rules none out. A known text doesn't store them, and
+// `of_text` works out just what's wanted, since listing its pairs takes as long as the text is.
+fn PartialText.read_neighbors<T: Owned>(
+  self,
+  pick: pure fn(Neighbors) -> T,
+  of_text: pure fn([Char]) -> T,
+) -> T {
+  if @neighbors is some(stored) { return pick(stored) }
+  if @is_known() { of_text(@prefix) } else { pick(Neighbors.any()) }
 }
 
 // Those of `pairs` that the outline has a place for. If the others were kept, the next join could

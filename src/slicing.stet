@@ -53,7 +53,7 @@ pub fn PartialText.first(self, n: Size) -> PartialText {
   length = Bounds { min: min(@length.min, n), max: n }
   middle = @chars_inside(prefix.size, least_cut + kept)
 
-  shaped(prefix, suffix, length, middle).as_start_of(self)
+  shaped(prefix, suffix, length, middle).with_neighbors_of(self, :end)
 }
 
 // What follows the first n characters.
@@ -77,7 +77,8 @@ pub fn PartialText.drop_first(self, n: Size) -> PartialText {
   suffix = @suffix.last_items(length.min)
   middle = @chars_inside(n + prefix.size, suffix.size)
 
-  shaped(prefix, suffix, length, middle).as_end_of(self).starting_past(n, self)
+  rest = shaped(prefix, suffix, length, middle).with_neighbors_of(self, :start)
+  rest.narrowed_or_known_after_drop(n, self, :start)
 }
 
 // The last n characters, or all of them if there are fewer.
@@ -94,7 +95,7 @@ pub fn PartialText.last(self, n: Size) -> PartialText {
   claim if not @length.reaches(n + 1) { result == self }
 
   if not @length.reaches(n + 1) { return self }
-  @reversed().first(n).reversed().as_end_of(self)
+  @reversed().first(n).reversed().with_neighbors_of(self, :start)
 }
 
 // What comes before the last n characters.
@@ -112,7 +113,8 @@ pub fn PartialText.drop_last(self, n: Size) -> PartialText {
   claim if n == 0 { result == self }
 
   if n == 0 { return self }
-  @reversed().drop_first(n).reversed().as_start_of(self).ending_short_of(n, self)
+  rest = @reversed().drop_first(n).reversed().with_neighbors_of(self, :end)
+  rest.narrowed_or_known_after_drop(n, self, :end)
 }
 
 // At some length, the character can stand at one of the positions in from..to.
