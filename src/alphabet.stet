@@ -1,12 +1,12 @@
 // Sets of characters. One is kept as runs of neighbors, so a large one costs no more than a small.
 
-part pairs, gaps
+part pairs, followers, gaps
 
-// A character's rank is its place among all characters. That's its code point, less the gap that
-// Unicode leaves for surrogates, so every rank belongs to a character and no run can be hollow.
-const gap_start = 0xd800
-const gap_size = 0x800
-const rank_count = 0x11_0000 - gap_size
+// A character's rank is its place among all characters. That's its code point, less the surrogates
+// below it, so every rank belongs to a character and no run can be hollow.
+const first_surrogate = 0xd800
+const surrogate_count = 0x800
+const rank_count = 0x11_0000 - surrogate_count
 
 type Rank = Int where 0 <= it < rank_count
 
@@ -96,17 +96,17 @@ pub fn Alphabet.union(self, other: Alphabet) -> Alphabet {
 pub fn Alphabet.complement(self) -> Alphabet {
   claim every c: Char { result.holds(c) == not @holds(c) }
 
-  var gaps = List<Run>(), next = 0
+  var missing = List<Run>(), next = 0
   for at, run in @runs {
     invariant next == if at == 0 { 0 } else { @runs[at - 1].last + 1 }
-    invariant every n: Rank { spans(gaps, n) == (n < next and not spans(@runs, n)) }
+    invariant every n: Rank { spans(missing, n) == (n < next and not spans(@runs, n)) }
 
-    if next < run.first { gaps.push(Run { first: next, last: run.first - 1 }) }
+    if next < run.first { missing.push(Run { first: next, last: run.first - 1 }) }
     next = run.last + 1
   }
 
-  if next < rank_count { gaps.push(Run { first: next, last: rank_count - 1 }) }
-  Alphabet { runs: gaps }
+  if next < rank_count { missing.push(Run { first: next, last: rank_count - 1 }) }
+  Alphabet { runs: missing }
 }
 
 pub fn Alphabet.without(self, other: Alphabet) -> Alphabet {
@@ -200,13 +200,13 @@ fn merged(take runs: List<Run>) -> Alphabet {
 }
 
 fn rank_of(c: Char) -> Rank {
-  if Int(c) < gap_start { Int(c) } else { Int(c) - gap_size }
+  if Int(c) < first_surrogate { Int(c) } else { Int(c) - surrogate_count }
 }
 
 fn char_at(rank: Rank) -> Char {
   claim rank_of(result) == rank
 
-  code = if rank < gap_start { rank } else { rank + gap_size }
+  code = if rank < first_surrogate { rank } else { rank + surrogate_count }
   Char.of(u32(code)) else panic("every rank belongs to a character")
 }
 
@@ -252,7 +252,7 @@ spec fn spans(runs: [Run], rank: Int) -> Bool {
   any run in runs { run.first <= rank <= run.last }
 }
 
-// The runs are in order, with a gap between each two, so equal alphabets have equal runs.
+// The runs are in order and no two touch, so equal alphabets have equal runs.
 spec fn are_apart(runs: [Run]) -> Bool {
   every j in 0..runs.size {
     every i in 0..j { runs[i].last + 1 < runs[j].first }
