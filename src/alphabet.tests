@@ -102,7 +102,7 @@ fn Recipe.plain_bridged(self, gap: Word) -> Set<(Letter, Letter)> {
 test "pairs lead across a gap as plain sets do" (recipe: Recipe, word: Word, gap: Word) {
   (pairs, plain) = (recipe.pairs(), recipe.plain_bridged(gap))
   (chars, gap_chars) = (Alphabet.of_chars(chars_of(word)), Alphabet.of_chars(chars_of(gap)))
-  bridged = pairs.bridged(chars, gap_chars)
+  bridged = pairs.bridged(pairs.starting_with(chars), gap_chars)
   expect bridged.intersection(bridged) == bridged
   for a in Letter.all {
     expect pairs.before(chars).has(a.char) == word.any(b => recipe.plain().has((a, b)))

@@ -8,11 +8,6 @@
 
 part of alphabet
 
-// README.md gives these two limits under Cost. A row has at least one character, and a run of
-// followers at least one pair.
-const most_small_rows = 2000
-const most_bridging_steps = 1_000_000
-
 // The characters of `start`, and each that can follow a gap that begins with one of them.
 pub fn Pairs.reached_from(self, start: Alphabet, gap: Alphabet) -> Alphabet {
   claim every c: Char {
@@ -74,31 +69,34 @@ pub fn Pairs.reached_from(self, start: Alphabet, gap: Alphabet) -> Alphabet {
   merged(found)
 }
 
-// Each of `lefts`, and what can follow it either at once or after a gap. If that's too costly to
-// find, all those that a gap can follow get the same followers.
-pub fn Pairs.bridged(self, lefts: Alphabet, gap: Alphabet) -> Pairs {
-  claim result.bridges(self, lefts, gap)
+// Adds to the pairs of `direct` those that they lead to across a gap.
+pub fn Pairs.bridged(self, direct: Pairs, gap: Alphabet) -> Pairs {
+  claim result.bridges(self, direct, gap)
 
-  direct = @intersection(Pairs.across(lefts, Alphabet.everything()))
-  if not @is_costly_to_bridge(direct, gap) {
-    return direct.with_followers(direct.alphabets.map(followers => @reached_from(followers, gap)))
-  }
+  direct.with_followers(direct.alphabets.map(followers => @reached_from(followers, gap)))
+}
+
+// Like `bridged`, but with no search. All the characters that a gap can follow get the same
+// followers, so it may add pairs that no chain leads to.
+pub fn Pairs.bridged_roughly(self, direct: Pairs, gap: Alphabet) -> Pairs {
+  proved require direct.are_among(self)
+  claim result.bridges(self, direct, gap)
 
   before_gap = direct.before(gap)
-  others = direct.intersection(Pairs.across(before_gap.complement(), Alphabet.everything()))
+  others = direct.starting_with(before_gap.complement())
   others.union(Pairs.across(before_gap, @after(before_gap.union(gap))))
 }
 
-// Whether it has thousands of different characters, so that a removal may forget some of its pairs.
-pub fn Pairs.is_large(self) -> Bool { @rows.size > most_small_rows }
+// How many searches `bridged` has to make. It's one for each alphabet that leads into the gap.
+pub fn Pairs.count_entries(self, gap: Alphabet) -> Size {
+  @alphabets.count(followers => not common(followers, gap).is_empty())
+}
 
-// Each alphabet of `direct` that leads into the gap may have to follow all the pairs from there.
-fn Pairs.is_costly_to_bridge(self, direct: Pairs, gap: Alphabet) -> Bool {
-  if not @is_large() { return false }
-  entries = direct.alphabets.count(followers => not common(followers, gap).is_empty())
+// The most steps that one of those takes. It's one for each run of the gap's followers.
+pub fn Pairs.count_steps_across(self, gap: Alphabet) -> i128 {
   var steps: i128 = 0
   for place in Set.of(@places_of(gap)) { steps += @alphabets[place].runs.size }
-  entries > 0 and steps > most_bridging_steps / entries
+  steps
 }
 
 // The same rows, with each alphabet replaced by the one at its place in `others`.
@@ -244,19 +242,19 @@ pub proof fn reached_across(pairs: Pairs, reached: Alphabet, gap: Alphabet, text
 pub proof fn bridged_across(
   pairs: Pairs,
   bridged: Pairs,
-  lefts: Alphabet,
+  direct: Pairs,
   gap: Alphabet,
   text: [Char],
   from: Int,
   to: Int,
 ) {
-  require 0 <= from < to < text.size, pairs.hold_for(text), lefts.holds(text[from])
+  require 0 <= from < to < text.size, pairs.hold_for(text), direct.holds(text[from], text[from + 1])
   require every at in from + 1..to { gap.holds(text[at]) }
-  require bridged.bridges(pairs, lefts, gap)
+  require bridged.bridges(pairs, direct, gap)
   claim bridged.holds(text[from], text[to])
 
   if to > from + 1 {
-    bridged_across(pairs, bridged, lefts, gap, text, from, to - 1)
+    bridged_across(pairs, bridged, direct, gap, text, from, to - 1)
   }
 }
 
@@ -280,12 +278,9 @@ pub spec fn Pairs.stay_within(self, closed: Alphabet, gap: Alphabet) -> Bool {
   }
 }
 
-// It has each of `pairs` that starts with one of `lefts`, and each that those lead to across a gap.
-pub spec fn Pairs.bridges(self, pairs: Pairs, lefts: Alphabet, gap: Alphabet) -> Bool {
-  (every a: Char, b: Char {
-    if lefts.holds(a) and pairs.holds(a, b) { @holds(a, b) }
-  })
-    and every a: Char, between: Char, b: Char {
-      if @holds(a, between) and gap.holds(between) and pairs.holds(between, b) { @holds(a, b) }
-    }
+// It has each pair of `direct`, and each that `pairs` lead to from those across a gap.
+pub spec fn Pairs.bridges(self, pairs: Pairs, direct: Pairs, gap: Alphabet) -> Bool {
+  direct.are_among(self) and every a: Char, between: Char, b: Char {
+    if @holds(a, between) and gap.holds(between) and pairs.holds(between, b) { @holds(a, b) }
+  }
 }

@@ -89,6 +89,15 @@ pub fn Pairs.intersection(self, other: Pairs) -> Pairs {
   @combined(other, :intersection)
 }
 
+// The pairs whose first character is one of `lefts`.
+pub fn Pairs.starting_with(self, lefts: Alphabet) -> Pairs {
+  claim every a: Char, b: Char { result.holds(a, b) == (@holds(a, b) and lefts.holds(a)) }
+
+  @intersection(Pairs.across(lefts, Alphabet.everything()))
+}
+
+pub fn Pairs.count_rows(self) -> Size { @rows.size }
+
 // Whether it has every pair that `other` has.
 pub fn Pairs.covers(self, other: Pairs) -> Bool {
   claim result == every a: Char, b: Char {
@@ -249,6 +258,12 @@ pub spec fn Pairs.holds(self, a: Char, b: Char) -> Bool {
 // It has each pair of the text.
 pub spec fn Pairs.hold_for(self, text: [Char]) -> Bool {
   every at in 1..text.size { @holds(text[at - 1], text[at]) }
+}
+
+pub spec fn Pairs.are_among(self, other: Pairs) -> Bool {
+  every a: Char, b: Char {
+    if @holds(a, b) { other.holds(a, b) }
+  }
 }
 
 // Somewhere in the text, b comes straight after a.

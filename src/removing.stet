@@ -39,14 +39,10 @@ pub fn PartialText.remove(self, chars: Alphabet) -> PartialText {
   outline = @cleaned_outline(chars)
   if outline.is_known() { return outline }
   left = @cleaned_neighbors(chars)
-
-  // A large text's followers keep the removed characters. A choice with the uncleaned text would
-  // otherwise add a different few to each row's copy of thousands.
-  is_large = @all_neighbors().pairs.is_large()
   neighbors = Neighbors {
     first: alphabet.common(left.first, outline.placed_first()),
     last: alphabet.common(left.last, outline.placed_last()),
-    pairs: if is_large { copy left.pairs } else { outline.placed_pairs(left.pairs) },
+    pairs: outline.placed_affordably(left.pairs, @all_neighbors().pairs),
   }
 
   prove every part: List<Char> {
@@ -121,13 +117,14 @@ fn PartialText.cleaned_neighbors(self, chars: Alphabet) -> Neighbors {
   (had, kept) = (@all_neighbors(), chars.complement())
   in_ends = Pairs.of_chars(prefix).union(Pairs.of_chars(suffix))
   middle_gap = alphabet.common(chars, @middle)
-  in_middle = had.pairs.bridged(kept, middle_gap)
+  direct = had.pairs.starting_with(kept)
+  in_middle = bridged_affordably(had.pairs, direct, middle_gap)
 
   // What an end loses beside the middle only brings new neighbors to the nearest that it keeps.
   front = without_padding(@prefix, chars, :end).size
   back = without_padding(@suffix, chars, :start).size
   gap = alphabet.common(chars, @chars_inside(front, back))
-  bridged = if gap == middle_gap { in_middle } else { had.pairs.bridged(kept, gap) }
+  bridged = if gap == middle_gap { in_middle } else { bridged_affordably(had.pairs, direct, gap) }
   after_prefix = Pairs.across(Alphabet.of_chars(prefix.last_items(1)), kept)
   before_suffix = Pairs.across(kept, Alphabet.of_chars(suffix.first_items(1)))
   pairs = in_ends.union(in_middle).union(bridged.intersection(after_prefix.union(before_suffix)))
@@ -141,9 +138,9 @@ fn PartialText.cleaned_neighbors(self, chars: Alphabet) -> Neighbors {
     } by {
       where_they_meet(self, text, chars, i, j)
       if @prefix.size <= i and j < text.size - @suffix.size {
-        alphabet.bridged_across(had.pairs, in_middle, kept, middle_gap, text, i, j)
+        alphabet.bridged_across(had.pairs, in_middle, direct, middle_gap, text, i, j)
       } else if @prefix.size <= j and i < text.size - @suffix.size {
-        alphabet.bridged_across(had.pairs, bridged, kept, gap, text, i, j)
+        alphabet.bridged_across(had.pairs, bridged, direct, gap, text, i, j)
       }
     }
 
