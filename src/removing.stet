@@ -38,13 +38,7 @@ pub fn PartialText.remove(self, chars: Alphabet) -> PartialText {
   if @is_known() { return spelled(clean(@prefix, chars)) }
   outline = @cleaned_outline(chars)
   if outline.is_known() { return outline }
-  left = @cleaned_neighbors(chars)
-  neighbors = Neighbors {
-    first: alphabet.common(left.first, outline.placed_first()),
-    last: alphabet.common(left.last, outline.placed_last()),
-    pairs: outline.placed_affordably(left.pairs, @all_neighbors().pairs),
-  }
-
+  neighbors = @cleaned_neighbors(chars, outline)
   prove every part: List<Char> {
     (not occurs_in(@prefix, part) or occurs_in(outline.prefix, cleaned(part, chars)))
       and (not occurs_in(@suffix, part) or occurs_in(outline.suffix, cleaned(part, chars)))
@@ -72,8 +66,7 @@ fn PartialText.cleaned_outline(self, chars: Alphabet) -> PartialText {
   claim if @uses_only(chars) == :never or @is_never_all(chars) { result.length.min > 0 }
   claim result.prefix.starts_with(cleaned(@prefix, chars))
   claim if @is_untangled() { result.suffix.ends_with(cleaned(@suffix, chars)) }
-  claim result.is_known()
-    or (result.prefix == cleaned(@prefix, chars) and result.suffix == cleaned(@suffix, chars))
+  claim result.is_known() or result.has_cleaned_ends_of(self, chars)
   claim keeps_to(0, self, result) and @shortens_to(result.length, chars) and result.is_outline()
 
   (prefix, suffix) = (clean(@prefix, chars), clean(@suffix, chars))
@@ -105,76 +98,6 @@ fn PartialText.cleaned_outline(self, chars: Alphabet) -> PartialText {
   }
 
   shaped(prefix, suffix, length, middle)
-}
-
-// The neighbors of what's left, which may still name removed characters.
-fn PartialText.cleaned_neighbors(self, chars: Alphabet) -> Neighbors {
-  claim every text: List<Char> {
-    if @describes(text) { result.hold_for(cleaned(text, chars)) }
-  }
-
-  (prefix, suffix) = (clean(@prefix, chars), clean(@suffix, chars))
-  (had, kept) = (@all_neighbors(), chars.complement())
-  in_ends = Pairs.of_chars(prefix).union(Pairs.of_chars(suffix))
-  middle_gap = alphabet.common(chars, @middle)
-  direct = had.pairs.starting_with(kept)
-  in_middle = bridged_affordably(had.pairs, direct, middle_gap)
-
-  // What an end loses beside the middle only brings new neighbors to the nearest that it keeps.
-  front = without_padding(@prefix, chars, :end).size
-  back = without_padding(@suffix, chars, :start).size
-  gap = alphabet.common(chars, @chars_inside(front, back))
-  bridged = if gap == middle_gap { in_middle } else { bridged_affordably(had.pairs, direct, gap) }
-  after_prefix = Pairs.across(Alphabet.of_chars(prefix.last_items(1)), kept)
-  before_suffix = Pairs.across(kept, Alphabet.of_chars(suffix.first_items(1)))
-  pairs = in_ends.union(in_middle).union(bridged.intersection(after_prefix.union(before_suffix)))
-  prove every text: List<Char> {
-    if @describes(text) { pairs.hold_for(cleaned(text, chars)) }
-  } by {
-    prove every i in 0..text.size {
-      every j in i + 1..text.size {
-        if will_meet(text, chars, i, j) { pairs.holds(text[i], text[j]) }
-      }
-    } by {
-      where_they_meet(self, text, chars, i, j)
-      if @prefix.size <= i and j < text.size - @suffix.size {
-        alphabet.bridged_across(had.pairs, in_middle, direct, middle_gap, text, i, j)
-      } else if @prefix.size <= j and i < text.size - @suffix.size {
-        alphabet.bridged_across(had.pairs, bridged, direct, gap, text, i, j)
-      }
-    }
-
-    pairs_come_from_meetings(text, chars, pairs)
-  }
-
-  first = had.pairs.reached_from(had.first, chars)
-  prove every text: List<Char> {
-    if @describes(text) and cleaned(text, chars).first() is some(c) { first.holds(c) }
-  } by {
-    edges_of_cleaned(text, chars)
-    alphabet.reached_across(had.pairs, first, chars, text, leading(text, chars))
-  }
-
-  before_last_gap = had.pairs.leading_to(alphabet.common(had.last, gap), gap)
-  last = had.last.union(before_last_gap).union(Alphabet.of_chars(suffix.last_items(1)))
-  prove every text: List<Char> {
-    if @describes(text) and cleaned(text, chars).last() is some(c) { last.holds(c) }
-  } by {
-    edges_of_cleaned(text, chars)
-    shape_survives_cleaning(self, text, chars)
-    edges_of_cleaned(@suffix, chars)
-    spec at = trimmed_end(text, chars).size - 1
-    if suffix.is_empty() and at < text.size - 1 {
-      prove back == 0
-      prove front == 0
-        or (text[front - 1] == @prefix[front - 1] and not chars.holds(text[front - 1]))
-      prove at >= front - 1
-      prove every later in at + 1..text.size { gap.holds(text[later]) }
-      alphabet.led_across(had.pairs, before_last_gap, gap, text, at)
-    }
-  }
-
-  Neighbors { first, last, pairs }
 }
 
 // What's sure to be left once these characters are gone.
@@ -254,14 +177,6 @@ pub spec fn PartialText.shortens_to(self, length: Bounds, chars: Alphabet) -> Bo
       })
 }
 
-// The characters at these two positions stay, and all those between them are removed.
-spec fn will_meet(text: [Char], chars: Alphabet, i: Int, j: Int) -> Bool {
-  0 <= i < j < text.size
-    and not chars.holds(text[i])
-    and not chars.holds(text[j])
-    and every at in i + 1..j { chars.holds(text[at]) }
-}
-
 proof fn cleaning_splits(text: [Char], at: Int, chars: Alphabet) {
   require 0 <= at <= text.size
   claim cleaned(text, chars) == cleaned(text[..at], chars) + cleaned(text[at..], chars)
@@ -311,74 +226,5 @@ proof fn shape_survives_cleaning(described: PartialText, text: [Char], chars: Al
     // The ends don't overlap, so each of the three parts is cleaned by itself.
     prove left == prefix + cleaned(middle, chars) + suffix
     prove every c in cleaned(middle, chars) { described.middle.holds(c) and not chars.holds(c) }
-  }
-}
-
-// A cleaned text starts and ends as a trimmed one does.
-proof fn edges_of_cleaned(text: [Char], chars: Alphabet) {
-  claim cleaned(text, chars).first() == trimmed_start(text, chars).first()
-  claim cleaned(text, chars).last() == trimmed_end(text, chars).last()
-
-  spec start = leading(text, chars)
-  spec end = trimmed_end(text, chars).size
-  cleaning_splits(text, start, chars)
-  nothing_to_clean(text[..start], chars)
-  cleaning_splits(text, end, chars)
-  nothing_to_clean(text[end..], chars)
-  if start < text.size { cleaning_splits(text[start..], 1, chars) }
-  if end > 0 { cleaning_splits(text[..end], end - 1, chars) }
-}
-
-proof fn meeting_is_a_pair(text: [Char], chars: Alphabet, i: Int, j: Int) {
-  require will_meet(text, chars, i, j)
-  claim alphabet.has_pair(cleaned(text, chars), text[i], text[j])
-
-  edges_of_cleaned(text[..j], chars)
-  edges_of_cleaned(text[j..], chars)
-}
-
-proof fn pairs_come_from_meetings(text: [Char], chars: Alphabet, pairs: Pairs) {
-  require every i in 0..text.size {
-    every j in i + 1..text.size {
-      if will_meet(text, chars, i, j) { pairs.holds(text[i], text[j]) }
-    }
-  }
-
-  claim pairs.hold_for(cleaned(text, chars))
-
-  if text.size > 0 {
-    spec j = text.size - 1
-
-    pairs_come_from_meetings(text[..j], chars, pairs)
-    edges_of_cleaned(text[..j], chars)
-    spec i = trimmed_end(text[..j], chars).size - 1
-    prove i < 0 or chars.holds(text[j]) or will_meet(text, chars, i, j)
-  }
-}
-
-// Two characters meet within an end, or else past all that the ends keep apart from those two.
-proof fn where_they_meet(described: PartialText, text: [Char], chars: Alphabet, i: Int, j: Int) {
-  require described.outlines(text), will_meet(text, chars, i, j)
-
-  spec prefix = described.prefix
-  spec suffix = described.suffix
-  spec suffix_start = text.size - suffix.size
-  claim if j < prefix.size {
-    alphabet.has_pair(cleaned(prefix, chars), text[i], text[j])
-  } else {
-    i + 1 >= trimmed_end(prefix, chars).size
-      and (i >= prefix.size or cleaned(prefix, chars).last() == text[i])
-  }
-
-  claim if i >= suffix_start {
-    alphabet.has_pair(cleaned(suffix, chars), text[i], text[j])
-  } else {
-    j <= text.size - trimmed_start(suffix, chars).size
-      and (j < suffix_start or cleaned(suffix, chars).first() == text[j])
-  }
-
-  if j < prefix.size { meeting_is_a_pair(prefix, chars, i, j) }
-  if i >= suffix_start {
-    meeting_is_a_pair(suffix, chars, i - suffix_start, j - suffix_start)
   }
 }
