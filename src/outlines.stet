@@ -60,3 +60,19 @@ spec fn PartialText.has_outline_of(self, other: PartialText) -> Bool {
     and @length == other.length
     and @middle == other.middle
 }
+
+// The lower limit has room for both ends, so they can't overlap. README.md calls that "apart".
+pub spec fn PartialText.has_ends_apart(self) -> Bool { @prefix.size + @suffix.size <= @length.min }
+
+// Its ends are apart, or else it's fully known, and so each end is the whole text.
+pub spec fn PartialText.is_untangled(self) -> Bool { @is_exactly(@prefix) or @has_ends_apart() }
+
+// Its ends are apart, and there's a character to put between them. That's so of any unknown piece
+// between two literals.
+pub spec fn PartialText.has_separate_ends(self) -> Bool {
+  @has_ends_apart() and not @middle.is_empty()
+}
+
+pub spec fn PartialText.is_no_longer_than(self, other: PartialText) -> Bool {
+  if other.length.max is some(limit) { @length.max is some(most) and most <= limit } else { true }
+}

@@ -75,12 +75,6 @@ proof fn places_mirrored(described: PartialText, mirror: PartialText, part: [Cha
   }
 }
 
-// The two ends can't overlap, and there's a character to put between them. That's so of any unknown
-// piece between two literals.
-pub spec fn PartialText.has_separate_ends(self) -> Bool {
-  @prefix.size + @suffix.size <= @length.min and not @middle.is_empty()
-}
-
 // A text of any length, even one that's too long for a List.
 pub spec data Example { text: [Char] }
 

@@ -156,7 +156,7 @@ pub spec fn PartialText.may_use_any(self, chars: Alphabet) -> Bool {
   any c: Char { @may_use(c) and chars.holds(c) }
 }
 
-// If the ends can't overlap, the upper limit drops by at least what they lose, and the lower limit
+// If the ends are apart, the upper limit drops by at least what they lose, and the lower limit
 // is at least what they keep. If nothing between them is removed, both drop by just what they lose,
 // though a text that can't become empty keeps a lower limit of 1.
 pub spec fn PartialText.shortens_to(self, length: Bounds, chars: Alphabet) -> Bool {
@@ -165,7 +165,7 @@ pub spec fn PartialText.shortens_to(self, length: Bounds, chars: Alphabet) -> Bo
   lost = ends - kept
   is_middle_kept = (any c: Char { @middle.holds(c) })
     and every c: Char { not (@middle.holds(c) and chars.holds(c)) }
-  ends > @length.min
+  not @has_ends_apart()
     or (length.min >= kept
       and (not is_middle_kept or @length.min - lost <= length.min <= max(@length.min - lost, 1))
       and if @length.max is some(before) {

@@ -327,11 +327,6 @@ fn count_leading(text: [Char], chars: Alphabet) -> Size {
   text.find_where(c => not chars.has(c)) else text.size
 }
 
-// It's fully known, or else its two ends can't overlap.
-pub spec fn PartialText.is_untangled(self) -> Bool {
-  @is_exactly(@prefix) or @prefix.size + @suffix.size <= @length.min
-}
-
 // It has the ends of `stripped`, unless it has put back one of `whole` that's all padding.
 spec fn PartialText.keeps_ends_of(
   self,
@@ -351,10 +346,6 @@ spec fn PartialText.keeps_ends_of(
     or (ends == :end
       and @suffix.ends_with(stripped.suffix)
       and trimmed_end(whole.prefix, chars).is_empty())
-}
-
-pub spec fn PartialText.is_no_longer_than(self, other: PartialText) -> Bool {
-  if other.length.max is some(limit) { @length.max is some(most) and most <= limit } else { true }
 }
 
 // The same operations on real text.
