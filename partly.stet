@@ -7,9 +7,10 @@
 
 pub module
 
-part src/combining, src/repeating, src/slicing, src/trimming, src/questions, src/places, src/loops
-part src/refusals, src/limits, src/widening, src/outlines, src/neighboring, src/cut_neighbors
-part src/contents, src/removing, src/cleaned_neighbors, src/large_text, src/emptying
+part src/outlines, src/neighboring, src/contents, src/combining, src/repeating
+part src/slicing, src/cut_neighbors, src/trimming, src/trimmed_outlines
+part src/removing, src/cleaned_neighbors, src/large_text, src/emptying
+part src/questions, src/places, src/loops, src/refusals, src/limits, src/widening
 
 // Lengths and positions come from templates, so no size may overflow or reach out of range.
 must only panic explicitly

@@ -46,46 +46,6 @@ fn PartialText.joined_contents(self, next: PartialText) -> Contents {
   Contents { pieces, chars: @contents.chars.union(next.contents.chars) }
 }
 
-// What's sure to be left once the padding is off these ends. A piece may be at either one.
-fn Contents.trimmed(self, padding: Alphabet, ends: Ends) -> Contents {
-  claim every text: List<Char> {
-    if @hold_for(text) { result.hold_for(trimmed_at(text, padding, ends)) }
-  }
-
-  var pieces = Set<Piece>()
-  for piece in @pieces {
-    invariant every left in pieces {
-      any whole in @pieces { left.value == trimmed_at(whole.value, padding, ends) }
-    }
-
-    kept = without_padding(piece.value, padding, ends)
-    if not kept.is_empty() { pieces.put(Frozen.of(copy kept)) }
-  }
-
-  prove every text: List<Char> {
-    every piece in @pieces {
-      if occurs_in(text, piece.value) {
-        occurs_in(trimmed_at(text, padding, ends), trimmed_at(piece.value, padding, ends))
-      }
-    }
-  } by {
-    part_survives_trim(text, piece.value, padding, ends)
-  }
-
-  prove every text: List<Char>, c: Char {
-    if text.has(c) and not padding.holds(c) { trimmed_at(text, padding, ends).has(c) }
-  }
-
-  Contents { pieces, chars: @chars.without(padding) }
-}
-
-fn without_padding(text: [Char], padding: Alphabet, ends: Ends) -> [Char] {
-  claim result == trimmed_at(text, padding, ends)
-
-  rest = if ends == :end { text } else { text[count_leading(text, padding)..] }
-  if ends == :start { rest } else { rest[..rest.size - count_leading(rest.reversed(), padding)] }
-}
-
 // Whether a real text has all of these.
 fn Contents.are_in(self, text: [Char]) -> Bool {
   claim result == @hold_for(text)
@@ -263,37 +223,6 @@ proof fn contents_survive_adding(contents: Contents, text: [Char], longer: [Char
   } by {
     occurs_within(longer, text, piece.value)
   }
-}
-
-proof fn part_survives_trim(text: [Char], part: [Char], padding: Alphabet, ends: Ends) {
-  require occurs_in(text, part)
-  claim occurs_in(trimmed_at(text, padding, ends), trimmed_at(part, padding, ends))
-
-  part_survives_trim_start(text, part, padding)
-  part_survives_trim_end(text, part, padding)
-
-  // Trimming both ends is trimming one and then the other.
-  part_survives_trim_end(trimmed_start(text, padding), trimmed_start(part, padding), padding)
-}
-
-proof fn part_survives_trim_start(text: [Char], part: [Char], padding: Alphabet) {
-  require occurs_in(text, part)
-  claim occurs_in(trimmed_start(text, padding), trimmed_start(part, padding))
-
-  prove every at in 0..=text.size {
-    if occurs_at(text, part, at) {
-      occurs_at(
-        trimmed_start(text, padding),
-        trimmed_start(part, padding),
-        max(at + leading(part, padding) - leading(text, padding), 0),
-      )
-    }
-  }
-}
-
-proof fn part_survives_trim_end(text: [Char], part: [Char], padding: Alphabet) {
-  require occurs_in(text, part)
-  claim occurs_in(trimmed_end(text, padding), trimmed_end(part, padding))
 }
 
 proof fn parts_survive_adding(a: [Char], b: [Char], part: [Char]) {

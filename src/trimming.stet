@@ -25,7 +25,7 @@ pub fn PartialText.trim(self, chars: Alphabet = whitespace) -> PartialText {
 
   if not @may_start_padded(chars) { return @trim_end(chars) }
   if not @may_end_padded(chars) { return @trim_start(chars) }
-  @strip(chars).as_trimmed(self, chars, :both)
+  @trimmed_outline(chars).as_trimmed(self, chars, :both)
 }
 
 pub fn PartialText.trim_start(self, chars: Alphabet = whitespace) -> PartialText {
@@ -51,7 +51,7 @@ pub fn PartialText.trim_start(self, chars: Alphabet = whitespace) -> PartialText
   claim result.is_known() or not @is_never_all(chars) or result.length.min > 0
 
   if not @may_start_padded(chars) { return self }
-  @strip_start(chars).as_trimmed(self, chars, :start)
+  @start_trimmed_outline(chars).as_trimmed(self, chars, :start)
 }
 
 pub fn PartialText.trim_end(self, chars: Alphabet = whitespace) -> PartialText {
@@ -75,7 +75,7 @@ pub fn PartialText.trim_end(self, chars: Alphabet = whitespace) -> PartialText {
   claim result.is_known() or not @is_never_all(chars) or result.length.min > 0
 
   if not @may_end_padded(chars) { return self }
-  @strip_end(chars).as_trimmed(self, chars, :end)
+  @end_trimmed_outline(chars).as_trimmed(self, chars, :end)
 }
 
 fn PartialText.may_start_padded(self, chars: Alphabet) -> Bool {
@@ -188,137 +188,44 @@ fn PartialText.with_padded_ending(self, whole: PartialText, chars: Alphabet) -> 
   shaped(@prefix, whole.suffix, length, middle)
 }
 
-// The outline of `trim`.
-fn PartialText.strip(self, chars: Alphabet) -> PartialText {
+// What's sure to be left once the padding is off these ends. A piece may be at either one.
+fn Contents.trimmed(self, padding: Alphabet, ends: Ends) -> Contents {
   claim every text: List<Char> {
-    if @describes(text) { result.describes(trimmed(text, chars)) }
+    if @hold_for(text) { result.hold_for(trimmed_at(text, padding, ends)) }
   }
 
-  claim if @is_known() { result.is_exactly(trimmed(@prefix, chars)) }
-  claim result.is_no_longer_than(self) and result.uses_chars_of(self)
-  claim if @is_untangled() {
-    result.prefix.starts_with(trimmed(@prefix, chars))
-      and result.suffix.ends_with(trimmed(@suffix, chars))
-  }
-
-  claim result.is_outline()
-
-  // Known padding comes off the end first, or trimming the start could mix it into the middle.
-  padding = count_leading(@suffix.reversed(), chars)
-  prove every text: List<Char> {
-    if @describes(text) {
-      trimmed(without_last(text, padding), chars) == trimmed(text, chars)
+  var pieces = Set<Piece>()
+  for piece in @pieces {
+    invariant every left in pieces {
+      any whole in @pieces { left.value == trimmed_at(whole.value, padding, ends) }
     }
+
+    kept = without_padding(piece.value, padding, ends)
+    if not kept.is_empty() { pieces.put(Frozen.of(copy kept)) }
   }
 
-  unpadded = @reversed().with_room_for_padding(chars).drop_first(padding).reversed()
   prove every text: List<Char> {
-    if @describes(text) { unpadded.describes(without_last(text, padding)) }
+    every piece in @pieces {
+      if occurs_in(text, piece.value) {
+        occurs_in(trimmed_at(text, padding, ends), trimmed_at(piece.value, padding, ends))
+      }
+    }
+  } by {
+    part_survives_trim(text, piece.value, padding, ends)
   }
 
-  prove if @is_known() { unpadded.is_exactly(trimmed_end(@prefix, chars)) }
-  prove unpadded.is_no_longer_than(self) and unpadded.uses_chars_of(self)
-  started = unpadded.strip_start(chars)
-  prove if @is_untangled() {
-    unpadded.is_untangled()
-      and unpadded.suffix.ends_with(trimmed_end(@suffix, chars))
-      and unpadded.prefix.starts_with(trimmed_end(@prefix, chars))
+  prove every text: List<Char>, c: Char {
+    if text.has(c) and not padding.holds(c) { trimmed_at(text, padding, ends).has(c) }
   }
 
-  proof end_survives_trim(@prefix, unpadded.prefix, started.prefix, chars)
-  proof end_survives_trim(@suffix, unpadded.suffix, started.suffix, chars)
-  started.strip_end(chars)
+  Contents { pieces, chars: @chars.without(padding) }
 }
 
-// The outline of `trim_start`.
-fn PartialText.strip_start(self, chars: Alphabet) -> PartialText {
-  claim every text: List<Char> {
-    if @describes(text) { result.describes(trimmed_start(text, chars)) }
-  }
+fn without_padding(text: [Char], padding: Alphabet, ends: Ends) -> [Char] {
+  claim result == trimmed_at(text, padding, ends)
 
-  claim if @is_known() { result.is_exactly(trimmed_start(@prefix, chars)) }
-  claim result.is_no_longer_than(self) and result.uses_chars_of(self)
-  claim result.prefix.starts_with(trimmed_start(@prefix, chars))
-  claim if @is_untangled() {
-    result.is_untangled() and result.suffix.ends_with(trimmed_start(@suffix, chars))
-  }
-
-  claim if @has_room_for_middle() { result.suffix.ends_with(trimmed_start(@suffix, chars)) }
-  claim if @is_untangled() and result.prefix.size > 0 {
-    result.is_known() or result.suffix == @suffix
-  }
-
-  claim result.is_outline()
-
-  padding = count_leading(@prefix, chars)
-  rest = @outline().with_room_for_padding(chars).drop_first(padding)
-
-  prove rest.prefix.starts_with(trimmed_start(@prefix, chars))
-  if not rest.may_start_with_any(chars) { return rest }
-  rest.trim_unknown_start(chars)
-}
-
-// The outline of `trim_end`.
-fn PartialText.strip_end(self, chars: Alphabet) -> PartialText {
-  claim every text: List<Char> {
-    if @describes(text) { result.describes(trimmed_end(text, chars)) }
-  }
-
-  claim if @is_known() { result.is_exactly(trimmed_end(@prefix, chars)) }
-  claim result.is_no_longer_than(self) and result.uses_chars_of(self)
-  claim result.suffix.ends_with(trimmed_end(@suffix, chars))
-  claim if @is_untangled() or @has_room_for_middle() {
-    result.prefix.starts_with(trimmed_end(@prefix, chars))
-  }
-
-  claim result.is_outline()
-
-  @reversed().strip_start(chars).reversed()
-}
-
-// The same texts, with a lower limit that keeps the prefix's padding clear of what a trim leaves of
-// the suffix. Those can't overlap, but widening may have lowered the limit as if they could.
-fn PartialText.with_room_for_padding(self, chars: Alphabet) -> PartialText {
-  proved require @is_outline()
-  claim every text: List<Char> {
-    if @describes(text) { result.describes(text) }
-  }
-
-  claim result.is_outline()
-  claim if @is_untangled() { result.has_outline_of(self) }
-
-  kept = @suffix.size - count_leading(@suffix, chars)
-  @with_length_in(Bounds.at_least(count_leading(@prefix, chars) + kept))
-}
-
-fn PartialText.may_start_with_any(self, chars: Alphabet) -> Bool {
-  claim every text: List<Char> {
-    if @describes(text) and text.size > 0 and chars.holds(text[0]) { result }
-  }
-
-  claim if @is_known() { result == (@prefix.size > 0 and chars.holds(@prefix[0])) }
-
-  if @prefix.first() is some(c) { return chars.has(c) }
-  @length.reaches(1) and @first(1).possible_chars().overlaps(chars)
-}
-
-// Any amount may be trimmed, up to the first character of the suffix that isn't one of `chars`.
-fn PartialText.trim_unknown_start(self, chars: Alphabet) -> PartialText {
-  claim every text: List<Char> {
-    if @describes(text) { result.describes(trimmed_start(text, chars)) }
-  }
-
-  claim result.is_no_longer_than(self) and result.uses_chars_of(self)
-  claim result.suffix == trimmed_start(@suffix, chars)
-
-  claim result.is_outline()
-
-  suffix = @suffix[count_leading(@suffix, chars)..]
-  middle = @chars_inside(0, suffix.size)
-  most = if chars.covers(middle) { suffix.size } else { @length.max }
-  length = Bounds { min: suffix.size, max: most }
-
-  shaped([], suffix, length, middle)
+  rest = if ends == :end { text } else { text[count_leading(text, padding)..] }
+  if ends == :start { rest } else { rest[..rest.size - count_leading(rest.reversed(), padding)] }
 }
 
 fn count_leading(text: [Char], chars: Alphabet) -> Size {
@@ -377,50 +284,33 @@ spec fn leading(text: [Char], chars: Alphabet) -> Int {
   text.find_where(c => not chars.holds(c)) else text.size
 }
 
-// Follows one known end through the three stages of `strip`.
-proof fn end_survives_trim(
-  end: List<Char>,
-  unpadded: List<Char>,
-  started: List<Char>,
-  chars: Alphabet,
-) {
-  claim if unpadded.starts_with(trimmed_end(end, chars))
-      and started.starts_with(trimmed_start(unpadded, chars)) {
-    trimmed_end(started, chars).starts_with(trimmed(end, chars))
-  }
+proof fn part_survives_trim(text: [Char], part: [Char], padding: Alphabet, ends: Ends) {
+  require occurs_in(text, part)
+  claim occurs_in(trimmed_at(text, padding, ends), trimmed_at(part, padding, ends))
 
-  claim if unpadded.ends_with(trimmed_end(end, chars))
-      and started.ends_with(trimmed_start(unpadded, chars)) {
-    trimmed_end(started, chars).ends_with(trimmed(end, chars))
-  }
+  part_survives_trim_start(text, part, padding)
+  part_survives_trim_end(text, part, padding)
 
-  trims_commute(end, chars)
-
-  // The second stage, and then the third. The proof is much slower without the first of these.
-  trimming_keeps_order(trimmed_end(end, chars), unpadded, chars)
-  trimming_keeps_order(trimmed(end, chars), started, chars)
+  // Trimming both ends is trimming one and then the other.
+  part_survives_trim_end(trimmed_start(text, padding), trimmed_start(part, padding), padding)
 }
 
-proof fn trimming_keeps_order(part: [Char], whole: [Char], chars: Alphabet) {
-  require fits_in_memory(part), fits_in_memory(whole)
-  claim if whole.starts_with(part) {
-    trimmed_start(whole, chars).starts_with(trimmed_start(part, chars))
-  }
+proof fn part_survives_trim_start(text: [Char], part: [Char], padding: Alphabet) {
+  require occurs_in(text, part)
+  claim occurs_in(trimmed_start(text, padding), trimmed_start(part, padding))
 
-  claim if whole.starts_with(part) {
-    trimmed_end(whole, chars).starts_with(trimmed_end(part, chars))
-  }
-
-  claim if whole.ends_with(part) {
-    trimmed_start(whole, chars).ends_with(trimmed_start(part, chars))
-  }
-
-  claim if whole.ends_with(part) {
-    trimmed_end(whole, chars).ends_with(trimmed_end(part, chars))
+  prove every at in 0..=text.size {
+    if occurs_at(text, part, at) {
+      occurs_at(
+        trimmed_start(text, padding),
+        trimmed_start(part, padding),
+        max(at + leading(part, padding) - leading(text, padding), 0),
+      )
+    }
   }
 }
 
-proof fn trims_commute(text: [Char], chars: Alphabet) {
-  claim trimmed_start(trimmed_end(text, chars), chars) == trimmed(text, chars)
-  claim trimmed_end(trimmed(text, chars), chars) == trimmed(text, chars)
+proof fn part_survives_trim_end(text: [Char], part: [Char], padding: Alphabet) {
+  require occurs_in(text, part)
+  claim occurs_in(trimmed_end(text, padding), trimmed_end(part, padding))
 }
