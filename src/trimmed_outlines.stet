@@ -18,14 +18,14 @@ fn PartialText.trimmed_outline(self, chars: Alphabet) -> PartialText {
   claim result.is_outline()
 
   // Known padding comes off the end first, or trimming the start could mix it into the middle.
-  padding = count_leading(@suffix.reversed(), chars)
+  spec padding = leading(@suffix.reversed(), chars)
   prove every text: List<Char> {
     if @describes(text) {
       trimmed(without_last(text, padding), chars) == trimmed(text, chars)
     }
   }
 
-  unpadded = @reversed().with_room_for_padding(chars).drop_first(padding).reversed()
+  unpadded = @reversed().outline_past_known_padding(chars).reversed()
   prove every text: List<Char> {
     if @describes(text) { unpadded.describes(without_last(text, padding)) }
   }
@@ -44,10 +44,16 @@ fn PartialText.trimmed_outline(self, chars: Alphabet) -> PartialText {
   started.end_trimmed_outline(chars)
 }
 
-// The outline of `trim_start`.
-fn PartialText.start_trimmed_outline(self, chars: Alphabet) -> PartialText {
+// The outline of `trim_start`. `has_some_left` says that the text isn't all padding.
+fn PartialText.start_trimmed_outline(
+  self,
+  chars: Alphabet,
+  has_some_left: Bool = false,
+) -> PartialText {
   claim every text: List<Char> {
-    if @describes(text) { result.describes(trimmed_start(text, chars)) }
+    if @describes(text) and not (has_some_left and is_all_padding(text, chars)) {
+      result.describes(trimmed_start(text, chars))
+    }
   }
 
   claim if @is_known() { result.is_exactly(trimmed_start(@prefix, chars)) }
@@ -64,18 +70,101 @@ fn PartialText.start_trimmed_outline(self, chars: Alphabet) -> PartialText {
 
   claim result.is_outline()
 
-  padding = count_leading(@prefix, chars)
-  rest = @outline().with_room_for_padding(chars).drop_first(padding)
+  rest = @outline_past_known_padding(chars)
 
-  prove rest.prefix.starts_with(trimmed_start(@prefix, chars))
-  if not rest.may_start_with_any(chars) { return rest }
-  rest.outline_past_unknown_padding(chars)
+  // If the whole prefix was padding, there may be more behind it.
+  may_go_on = rest.prefix.is_empty() and rest.placed_first().overlaps(chars)
+  if has_some_left and @outline_before_padded_ending(rest, chars, may_go_on) is some(outline) {
+    return outline
+  }
+
+  if may_go_on { rest.outline_past_unknown_padding(chars) } else { rest }
+}
+
+// What follows the padding in the prefix.
+fn PartialText.outline_past_known_padding(self, chars: Alphabet) -> PartialText {
+  claim every text: List<Char> {
+    if @describes(text) { result.describes(text[leading(@prefix, chars)..]) }
+  }
+
+  claim if @is_known() { result.is_exactly(trimmed_start(@prefix, chars)) }
+  claim result.is_no_longer_than(self) and result.uses_chars_of(self) and result.is_outline()
+  claim result.prefix.starts_with(trimmed_start(@prefix, chars))
+  claim result.prefix.is_empty() or result.is_known() or not chars.holds(result.prefix[0])
+  claim if @has_ends_apart() and not @is_known() {
+    result.has_ends_apart() and result.suffix == @suffix
+  }
+
+  claim if @has_room_for_middle() { result.suffix.ends_with(trimmed_start(@suffix, chars)) }
+
+  padding = count_leading(@prefix, chars)
+  if @prefix.size + @suffix.size <= @length.min { return @outline().drop_first(padding) }
+
+  // Even if the ends may overlap, that padding can't overlap what a trim leaves of the suffix. But
+  // widening may have lowered the length's limit as if it could.
+  kept = @suffix.size - count_leading(@suffix, chars)
+  roomy = @outline().with_length_in(Bounds.at_least(padding + kept))
+  prove if @is_untangled() { roomy.has_outline_of(self) }
+  prove every text: List<Char> {
+    if @describes(text) { roomy.describes(text) }
+  }
+
+  roomy.drop_first(padding)
+}
+
+// A trim of the start that leaves something has to stop before an ending that's all padding. This
+// is the outline with that ending whole, or none if it's safe anyway. It's at risk if the trim may
+// go on past the prefix, or if the ends may overlap, so that `rest` can be shorter than it.
+fn PartialText.outline_before_padded_ending(
+  self,
+  rest: PartialText,
+  chars: Alphabet,
+  may_go_on: Bool,
+) -> PartialText? {
+  proved require rest.uses_chars_of(self) and (rest.prefix.is_empty() or not may_go_on)
+  claim every text: List<Char>, from: Size {
+    if result is some(outline)
+        and @describes(text)
+        and not is_all_padding(text, chars)
+        and from <= leading(text, chars)
+        and (may_go_on or from == leading(text, chars))
+        and rest.describes(text[from..]) {
+      outline.describes(trimmed_start(text, chars))
+    }
+  }
+
+  claim if result is some(outline) {
+    outline.is_no_longer_than(rest) and outline.uses_chars_of(self) and outline.is_outline()
+  }
+
+  // The ends stay apart if they were, since then it's only used for a trim that may go on.
+  claim if result is some(outline) {
+    trimmed_start(@suffix, chars).is_empty()
+      and rest.length.reaches(@suffix.size + 1)
+      and outline.prefix.starts_with(rest.prefix)
+      and (rest.length.min < @suffix.size
+        or (outline.prefix.is_empty() and outline.has_ends_apart()))
+  }
+
+  size = @suffix.size
+  is_at_risk = size > 0 and (may_go_on or rest.length.min < size)
+  if not is_at_risk or count_leading(@suffix, chars) < size { return none }
+  if not rest.length.reaches(size + 1) { return none }
+  remaining = if may_go_on { rest.possible_chars() } else { copy rest.middle }
+  middle = alphabet.common(remaining, @chars_inside(0, size))
+  shaped(rest.prefix, @suffix, Bounds { min: size + 1, max: rest.length.max }, middle)
 }
 
 // The outline of `trim_end`.
-fn PartialText.end_trimmed_outline(self, chars: Alphabet) -> PartialText {
+fn PartialText.end_trimmed_outline(
+  self,
+  chars: Alphabet,
+  has_some_left: Bool = false,
+) -> PartialText {
   claim every text: List<Char> {
-    if @describes(text) { result.describes(trimmed_end(text, chars)) }
+    if @describes(text) and not (has_some_left and is_all_padding(text, chars)) {
+      result.describes(trimmed_end(text, chars))
+    }
   }
 
   claim if @is_known() { result.is_exactly(trimmed_end(@prefix, chars)) }
@@ -87,33 +176,7 @@ fn PartialText.end_trimmed_outline(self, chars: Alphabet) -> PartialText {
 
   claim result.is_outline()
 
-  @reversed().start_trimmed_outline(chars).reversed()
-}
-
-// The same texts, with a lower limit that keeps the prefix's padding clear of what a trim leaves of
-// the suffix. Those can't overlap, but widening may have lowered the limit as if they could.
-fn PartialText.with_room_for_padding(self, chars: Alphabet) -> PartialText {
-  proved require @is_outline()
-  claim every text: List<Char> {
-    if @describes(text) { result.describes(text) }
-  }
-
-  claim result.is_outline()
-  claim if @is_untangled() { result.has_outline_of(self) }
-
-  kept = @suffix.size - count_leading(@suffix, chars)
-  @with_length_in(Bounds.at_least(count_leading(@prefix, chars) + kept))
-}
-
-fn PartialText.may_start_with_any(self, chars: Alphabet) -> Bool {
-  claim every text: List<Char> {
-    if @describes(text) and text.size > 0 and chars.holds(text[0]) { result }
-  }
-
-  claim if @is_known() { result == (@prefix.size > 0 and chars.holds(@prefix[0])) }
-
-  if @prefix.first() is some(c) { return chars.has(c) }
-  @length.reaches(1) and @first(1).possible_chars().overlaps(chars)
+  @reversed().start_trimmed_outline(chars, has_some_left).reversed()
 }
 
 // Any amount may be trimmed, up to the first character of the suffix that isn't one of `chars`.
@@ -135,7 +198,18 @@ fn PartialText.outline_past_unknown_padding(self, chars: Alphabet) -> PartialTex
   shaped([], suffix, length, middle)
 }
 
-// Follows one known end through the three stages of `trimmed_outline`.
+// The same outline, without the empty text.
+fn PartialText.never_empty(take self) -> PartialText {
+  proved require not @is_known()
+
+  PartialText { ..self, length: Bounds { min: max(@length.min, 1), max: @length.max } }
+}
+
+spec fn is_all_padding(text: [Char], chars: Alphabet) -> Bool {
+  every c in text { chars.holds(c) }
+}
+
+// Follows one known end through the three steps of `trimmed_outline`.
 proof fn end_survives_trim(
   end: List<Char>,
   unpadded: List<Char>,
@@ -154,7 +228,7 @@ proof fn end_survives_trim(
 
   trims_commute(end, chars)
 
-  // The second stage, and then the third. The proof is much slower without the first of these.
+  // The second step, and then the third. The proof is much slower without the first of these.
   trimming_keeps_order(trimmed_end(end, chars), unpadded, chars)
   trimming_keeps_order(trimmed(end, chars), started, chars)
 }

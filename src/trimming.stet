@@ -1,3 +1,7 @@
+// Taking padding off the ends of a text. A trim leaves an end alone if it can't have padding.
+// Otherwise `trim_at` goes through three stages: the outline, which is in trimmed_outlines.stet,
+// the neighbors and the contents.
+
 part of partly
 
 // What the trims remove by default, which is what Str.trim does.
@@ -25,7 +29,7 @@ pub fn PartialText.trim(self, chars: Alphabet = whitespace) -> PartialText {
 
   if not @may_start_padded(chars) { return @trim_end(chars) }
   if not @may_end_padded(chars) { return @trim_start(chars) }
-  @trimmed_outline(chars).as_trimmed(self, chars, :both)
+  @trim_at(chars, :both)
 }
 
 pub fn PartialText.trim_start(self, chars: Alphabet = whitespace) -> PartialText {
@@ -51,7 +55,7 @@ pub fn PartialText.trim_start(self, chars: Alphabet = whitespace) -> PartialText
   claim result.is_known() or not @is_never_all(chars) or result.length.min > 0
 
   if not @may_start_padded(chars) { return self }
-  @start_trimmed_outline(chars).as_trimmed(self, chars, :start)
+  @trim_at(chars, :start)
 }
 
 pub fn PartialText.trim_end(self, chars: Alphabet = whitespace) -> PartialText {
@@ -75,9 +79,10 @@ pub fn PartialText.trim_end(self, chars: Alphabet = whitespace) -> PartialText {
   claim result.is_known() or not @is_never_all(chars) or result.length.min > 0
 
   if not @may_end_padded(chars) { return self }
-  @end_trimmed_outline(chars).as_trimmed(self, chars, :end)
+  @trim_at(chars, :end)
 }
 
+// Whether a trim of the start has anything to do.
 fn PartialText.may_start_padded(self, chars: Alphabet) -> Bool {
   claim result == any c: Char { chars.holds(c) and (@may_start(c) or @prefix.first() == c) }
   claim every text: List<Char> {
@@ -99,32 +104,50 @@ fn PartialText.may_end_padded(self, chars: Alphabet) -> Bool {
 // Which ends a trim works on.
 type Ends = start | end | both
 
-// Adds to the outline of what trimming left of `whole`.
-fn PartialText.as_trimmed(self, whole: PartialText, chars: Alphabet, ends: Ends) -> PartialText {
-  proved require @is_outline() and @uses_chars_of(whole)
+fn PartialText.trim_at(self, chars: Alphabet, ends: Ends) -> PartialText {
   claim every text: List<Char> {
-    if whole.describes(text) and @describes(trimmed_at(text, chars, ends)) {
-      result.describes(trimmed_at(text, chars, ends))
+    if @describes(text) { result.describes(trimmed_at(text, chars, ends)) }
+  }
+
+  // A known text is trimmed exactly, so it's spared this question.
+  has_some_left = not @is_known() and not @may_be_all(chars)
+  var outline = match ends {
+    :start => @start_trimmed_outline(chars, has_some_left)
+    :end => @end_trimmed_outline(chars, has_some_left)
+    :both => @trimmed_outline(chars)
+  }
+
+  if outline.is_known() { return outline }
+  if has_some_left { outline = outline.never_empty() }
+  neighbors = @trimmed_neighbors(chars, ends, outline)
+  PartialText { ..outline, neighbors, contents: @contents.trimmed(chars, ends) }
+}
+
+// The neighbors of the trimmed text, which has this outline.
+fn PartialText.trimmed_neighbors(
+  self,
+  chars: Alphabet,
+  ends: Ends,
+  outline: PartialText,
+) -> Neighbors {
+  claim every text: List<Char> {
+    if @describes(text) and outline.describes(trimmed_at(text, chars, ends)) {
+      result.hold_for(trimmed_at(text, chars, ends))
     }
   }
 
-  claim result.keeps_ends_of(self, whole, chars, ends)
-  claim result.is_no_longer_than(self) and result.uses_chars_of(whole)
-  claim if @is_known() { result.is_exactly(@prefix) }
-  claim @is_known() or not whole.is_never_all(chars) or result.length.min > 0
-  claim result.is_known() or result.has_pairs_of(whole)
-  claim result.is_known() or every c: Char {
-    (not result.may_start(c) or if ends == :end { whole.may_start(c) } else { not chars.holds(c) })
-      and (not result.may_end(c)
-        or if ends == :start { whole.may_end(c) } else { not chars.holds(c) })
+  claim every a: Char, b: Char {
+    if result.pairs.holds(a, b) { @may_pair(a, b) }
   }
 
-  if @is_known() { return self }
-  outline = if whole.may_be_all(chars) { copy self } else { @with_some_left(whole, chars, ends) }
-  if outline.is_known() { return outline }
+  claim every c: Char {
+    (not result.first.holds(c) or if ends == :end { @may_start(c) } else { not chars.holds(c) })
+      and (not result.last.holds(c)
+        or if ends == :start { @may_end(c) } else { not chars.holds(c) })
+  }
 
-  had = whole.all_neighbors()
-  neighbors = Neighbors {
+  had = @all_neighbors()
+  Neighbors {
     first: alphabet.common(
       outline.placed_first(),
       if ends == :end { had.first } else { chars.complement() },
@@ -135,57 +158,6 @@ fn PartialText.as_trimmed(self, whole: PartialText, chars: Alphabet, ends: Ends)
     ),
     pairs: outline.placed_pairs(had.pairs),
   }
-
-  PartialText { ..outline, neighbors, contents: whole.contents.trimmed(chars, ends) }
-}
-
-// Adds to the outline of what trimming left of `whole` that it wasn't all padding.
-fn PartialText.with_some_left(
-  self,
-  whole: PartialText,
-  chars: Alphabet,
-  ends: Ends,
-) -> PartialText {
-  proved require @is_outline() and not @is_known() and @uses_chars_of(whole)
-  claim every text: List<Char> {
-    if whole.describes(text)
-        and @describes(trimmed_at(text, chars, ends))
-        and any c in text { not chars.holds(c) } {
-      result.describes(trimmed_at(text, chars, ends))
-    }
-  }
-
-  claim result.keeps_ends_of(self, whole, chars, ends)
-  claim result.is_no_longer_than(self) and result.uses_chars_of(whole) and result.is_outline()
-  claim result.length.min > 0
-
-  left = PartialText { ..self, length: Bounds { min: max(@length.min, 1), max: @length.max } }
-  match ends {
-    :start => left.with_padded_ending(whole, chars)
-    :end => left.reversed().with_padded_ending(whole.reversed(), chars).reversed()
-    :both => left
-  }
-}
-
-// Puts back an ending that's all padding. A trim of the start stops before it, if it stops at all.
-fn PartialText.with_padded_ending(self, whole: PartialText, chars: Alphabet) -> PartialText {
-  proved require @is_outline() and @uses_chars_of(whole)
-  claim every text: List<Char> {
-    if whole.describes(text)
-        and @describes(trimmed_start(text, chars))
-        and any c in text { not chars.holds(c) } {
-      result.describes(trimmed_start(text, chars))
-    }
-  }
-
-  claim result.keeps_ends_of(self, whole, chars, :start)
-  claim result.is_no_longer_than(self) and result.uses_chars_of(whole) and result.is_outline()
-
-  size = whole.suffix.size
-  if @suffix.size >= size or count_leading(whole.suffix, chars) < size { return self }
-  length = @length.intersection(Bounds.at_least(size + 1)) else return self
-  middle = alphabet.common(@middle, whole.chars_inside(0, size))
-  shaped(@prefix, whole.suffix, length, middle)
 }
 
 // What's sure to be left once the padding is off these ends. A piece may be at either one.
@@ -232,27 +204,6 @@ fn count_leading(text: [Char], chars: Alphabet) -> Size {
   claim result == leading(text, chars)
 
   text.find_where(c => not chars.has(c)) else text.size
-}
-
-// It has the ends of `stripped`, unless it has put back one of `whole` that's all padding.
-spec fn PartialText.keeps_ends_of(
-  self,
-  stripped: PartialText,
-  whole: PartialText,
-  chars: Alphabet,
-  ends: Ends,
-) -> Bool {
-  (@prefix == stripped.prefix
-      and @suffix == stripped.suffix
-      and (@is_untangled() or not stripped.is_untangled()))
-    or (ends == :start
-      and @prefix.starts_with(stripped.prefix)
-      and trimmed_start(whole.suffix, chars).is_empty()
-      and stripped.suffix.size < whole.suffix.size
-      and (@is_untangled() or stripped.prefix.size > 0))
-    or (ends == :end
-      and @suffix.ends_with(stripped.suffix)
-      and trimmed_end(whole.prefix, chars).is_empty())
 }
 
 // The same operations on real text.
