@@ -1,4 +1,4 @@
-fn digits() -> Alphabet { Alphabet.of("0123456789") }
+import ./tests/helpers { decimal, digits, letters, user_file }
 
 test "a literal is known, and admits only itself" (text: Text, other: Text) {
   described = literal(text)
@@ -10,10 +10,10 @@ test "a literal is known, and admits only itself" (text: Text, other: Text) {
 }
 
 test "an unknown piece admits any text of its length and alphabet" {
-  id = unknown(Bounds.between(2, 3), digits())
+  id = unknown(Bounds.between(2, 3), decimal())
   expect id.admits("07") and id.admits("123")
   expect not id.admits("7") and not id.admits("1234") and not id.admits("1a")
-  expect id.known() is none and id.beginning() == "" and id.possible_chars() == digits()
+  expect id.known() is none and id.beginning() == "" and id.possible_chars() == decimal()
 }
 
 test "a length counts characters and not bytes" {
@@ -23,7 +23,7 @@ test "a length counts characters and not bytes" {
 
 test "a name that fits a limit and uses only ASCII fits it in bytes" {
   ascii = Alphabet.range('\u{0}', '\u{7f}')
-  name = unknown(Bounds.between(1, 255), Alphabet.range('a', 'z'))
+  name = letters(1, 255)
   expect name.has_length(Bounds.at_most(255)) == :always and name.uses_only(ascii) == :always
 
   title = unknown(Bounds.between(1, 255))
@@ -40,25 +40,22 @@ test "a piece with no room or no characters is the empty text" {
 
 test "a description can be printed" {
   expect "{literal(`a"\`)}" == `"a\"\\"`
-  expect "{unknown(Bounds.between(1, 8), digits())}" == "[0-9]* (length 1 to 8)"
+  expect "{unknown(Bounds.between(1, 8), decimal())}" == "[0-9]* (length 1 to 8)"
 }
 
-// A run of min to max digits.
-fn number(min: Size, max: Size) -> PartialText { unknown(Bounds.between(min, max), digits()) }
-
 test "joining keeps the outer ends and adds the lengths" {
-  name = join([literal("user"), literal("-"), number(1, 8), literal("."), literal("log")])
+  name = join([literal("user"), literal("-"), digits(1, 8), literal("."), literal("log")])
   expect "{name}" == `"user-" [0-9]* ".log" (length 10 to 17)`
   expect join([]) == literal("")
 }
 
 test "known text can be added and cut off again" (before: Text, after: Text) {
   name = literal(before).followed_by(user_file()).followed_by(literal(after))
-  expect name.drop_first(before.char_count() + 6).drop_last(after.char_count() + 5) == number(1, 8)
+  expect name.drop_first(before.char_count() + 6).drop_last(after.char_count() + 5) == digits(1, 8)
 }
 
 test "text between two unknown pieces goes into the middle" {
-  expect "{join([number(1, 2), literal("/"), number(1, 2)])}" == "[/-9]* (length 3 to 5)"
+  expect "{join([digits(1, 2), literal("/"), digits(1, 2)])}" == "[/-9]* (length 3 to 5)"
 }
 
 test "alternatives keep their common beginning and ending" {
@@ -98,7 +95,7 @@ test "a known text keeps the copies that are certain" {
 }
 
 test "a partly known text keeps its ends, unless it may be left out" {
-  folder = join([literal("/v"), number(1, 2), literal(".")])
+  folder = join([literal("/v"), digits(1, 2), literal(".")])
   expect "{folder.repeat(Bounds.at_least(1))}" == `"/v" [.-9v]* "." (length 4 or more)`
   expect "{folder.repeat(Bounds.at_most(2))}" == "[.-9v]* (length 0 to 10)"
   expect folder.repeat(Bounds.exactly(1)) == folder
@@ -108,8 +105,8 @@ test "a partly known text keeps its ends, unless it may be left out" {
 test "a huge count costs nothing unless it spells text out" {
   huge = Bounds.exactly(1 << 50)
   expect literal("").repeat(huge) == literal("")
-  expect number(1, 1).repeat(huge).length == huge
-  expect number(1, 1).repeat(huge).repeat(huge).length.max is none
+  expect digits(1, 1).repeat(huge).length == huge
+  expect digits(1, 1).repeat(huge).repeat(huge).length.max is none
   expect literal("ab").repeat(Bounds.at_most(1 << 50)).length.max == 1 << 51
   expect literal("ab").repeat(huge) fails TooLong { .. }
 }
@@ -120,9 +117,6 @@ test "a caller can limit what a repeat spells out" {
   expect "{TooLong { limit: 5 }}" == "the repeated text is longer than the limit of 5 characters"
 }
 
-// "users/", one to eight digits, and ".json".
-fn user_file() -> PartialText { join([literal("users/"), number(1, 8), literal(".json")]) }
-
 test "a slice within a known end is known" {
   expect user_file().slice(1, 5) == literal("sers")
   expect user_file().last(4) == literal("json")
@@ -130,7 +124,7 @@ test "a slice within a known end is known" {
 }
 
 test "cutting off the known ends leaves the unknown piece" {
-  expect user_file().drop_first(6).drop_last(5) == number(1, 8)
+  expect user_file().drop_first(6).drop_last(5) == digits(1, 8)
 }
 
 test "a cut that may fall in the ending takes only the characters that it can reach" {
@@ -140,13 +134,13 @@ test "a cut that may fall in the ending takes only the characters that it can re
 }
 
 test "a slice that starts past a slash doesn't contain it" {
-  page = number(1, 2).followed_by(literal("/index"))
+  page = digits(1, 2).followed_by(literal("/index"))
   expect page.slice(3, 6).contains("/") == :never
   expect "{page.slice(3, 6)}" == "[dein]* (length 3)"
 }
 
 test "a fixed length says where the ending is" {
-  date = join([number(4, 4), literal("-01-01")])
+  date = join([digits(4, 4), literal("-01-01")])
   expect "{date.first(7)}" == `[0-9]* "-01" (length 7)`
   expect date.slice(5, 7) == literal("01")
 }
@@ -171,7 +165,7 @@ test "the default whitespace is just what Str.trim removes" {
 }
 
 test "trimming takes known padding off an unknown piece" {
-  piece = number(each(0, 1), 4)
+  piece = digits(each(0, 1), 4)
   expect join([literal("  "), piece, literal("\n")]).trim() == piece
   expect user_file().trim() == user_file()
 }
@@ -184,10 +178,10 @@ test "trimming takes unknown padding off a known text" {
 
 test "trimming an unknown piece may leave nothing of it" {
   zeros = Alphabet.of("0")
-  trimmed = number(3, 5).trim_start(zeros)
-  expect trimmed.outline() == number(0, 5).outline()
+  trimmed = digits(3, 5).trim_start(zeros)
+  expect trimmed.outline() == digits(0, 5).outline()
   expect trimmed.starts_with("0") == :never and trimmed.admits("") and trimmed.admits("10000")
-  expect "{number(3, 5).followed_by(literal("05")).trim_start(zeros)}"
+  expect "{digits(3, 5).followed_by(literal("05")).trim_start(zeros)}"
     == `[0-9]* "5" (length 1 to 7)`
 }
 
@@ -208,8 +202,8 @@ test "which characters does a name use" {
   expect user_file().uses_only(Alphabet.of(" ").complement()) == :always
   expect user_file().uses_only(Alphabet.of("7").complement()) == :maybe
   expect user_file().uses_only(Alphabet.of("/").complement()) == :never
-  expect user_file().uses_only(digits().complement()) == :never
-  expect number(0, 3).uses_only(digits().complement()) == :maybe
+  expect user_file().uses_only(decimal().complement()) == :never
+  expect digits(0, 3).uses_only(decimal().complement()) == :maybe
 }
 
 test "how does a name start" {
@@ -232,7 +226,7 @@ test "what does a name contain" {
 }
 
 test "a huge length doesn't slow a question down" {
-  name = join([literal("a"), number(1 << 50, 1 << 55), literal("z")])
+  name = join([literal("a"), digits(1 << 50, 1 << 55), literal("z")])
   expect name.contains("a1") == :maybe and name.contains("a1z") == :never
   expect name.starts_with("a1z") == :never and name.equals(name) == :maybe
 }
@@ -250,25 +244,24 @@ test "a huge piece of one character is never spelled out" {
 }
 
 test "can two names collide" {
-  letters = unknown(Bounds.between(1, 8), Alphabet.range('a', 'z'))
   expect literal("a").equals(literal("a")) == :always
   expect literal("a").equals(literal("b")) == :never
   expect user_file().equals(literal("users/7.json")) == :maybe
   expect user_file().equals(literal("users/x.json")) == :never
-  expect user_file().equals(join([literal("users/"), letters, literal(".json")])) == :never
+  expect user_file().equals(join([literal("users/"), letters(), literal(".json")])) == :never
   expect user_file().equals(literal("groups/").followed_by(unknown(Bounds.at_least(0)))) == :never
-  expect number(1, 3).equals(number(3, 5)) == :maybe and number(1, 3).equals(number(4, 5)) == :never
+  expect digits(1, 3).equals(digits(3, 5)) == :maybe and digits(1, 3).equals(digits(4, 5)) == :never
 }
 
 test "one end is enough to tell two partly known names apart" {
-  id = each(number(1, 8), unknown(Bounds.at_least(0)))
+  id = each(digits(1, 8), unknown(Bounds.at_least(0)))
   expect id.followed_by(literal(".json")).equals(id.followed_by(literal(".yaml"))) == :never
   expect literal("dev-").followed_by(id).equals(literal("ops-").followed_by(id)) == :never
   expect id.followed_by(literal(".json")).equals(id.followed_by(literal(".json"))) == :maybe
 }
 
 test "text that grows in a loop settles" {
-  path = settle(literal("/srv"), path => join([path, literal("/d"), number(1, 2)]))
+  path = settle(literal("/srv"), path => join([path, literal("/d"), digits(1, 2)]))
   expect "{path}" == `"/srv" [/-9d]* (length 4 or more)`
   nested = settle(literal("(x)"), inner => join([literal("("), inner, literal(")")]))
   expect "{nested}" == `"(" [()x]* ")" (length 3 or more)`
@@ -280,12 +273,12 @@ test "a loop that changes nothing keeps its text known" {
 }
 
 test "a loop that cuts its text short keeps that limit" {
-  name = settle(literal("id-"), name => name.followed_by(number(1, 1)).first(12))
+  name = settle(literal("id-"), name => name.followed_by(digits(1, 1)).first(12))
   expect "{name}" == `"id-" [0-9]* (length 3 to 12)`
 }
 
 test "a loop that shrinks a huge text settles too" {
-  expect settle(number(1 << 50, 1 << 50), text => text.drop_last(1)) == number(0, 1 << 50)
+  expect settle(digits(1 << 50, 1 << 50), text => text.drop_last(1)) == digits(0, 1 << 50)
 }
 
 test "a loop that wears a long text away doesn't take a round for each character" {
@@ -305,7 +298,7 @@ test "an end that wears away is followed exactly for 64 rounds, and then halved"
 }
 
 test "halving an end that wears away leaves the other end alone" {
-  start = join([literal("log/"), number(1, 1), literal("a".repeat(200))])
+  start = join([literal("log/"), digits(1, 1), literal("a".repeat(200))])
   settled = settle(start, text => literal("log/").followed_by(text.drop_first(5)))
   expect "{settled}" == `"log/" [0-9a]* (length 4 to 205)`
 

@@ -1,6 +1,7 @@
 // The README's promises about cost, at sizes where a slower kind of growth runs out of time.
 import partly { Alphabet, Answer, Bounds, PartialText, join, literal, unknown }
 import random
+import ./helpers { letters, lowercase }
 
 // Text with no pattern to it.
 fn prose(size: Size, seed: u64) -> Text {
@@ -32,8 +33,7 @@ fn shapes(before: Str, after: Str, chars: Alphabet) -> List<PartialText> {
 test "no question takes quadratic time on ordinary text" {
   size = 100_000
   (before, after, filling) = (prose(size, 1), prose(size, 2), prose(size, 3))
-  letters = Alphabet.range('a', 'z')
-  all = shapes(before, after, letters)
+  all = shapes(before, after, lowercase())
   described = all[each(0..9)]
 
   // The filling fits the piece, and the digit fits nowhere, wherever the search comes to it.
@@ -47,7 +47,7 @@ test "no question takes quadratic time on ordinary text" {
   expect described.ends_with("{filling}{ending}") == :maybe
   expect described.ends_with("0{filling}{ending}") == :never
   expect described.equals(literal("{beginning}{filling}{ending}")) == :maybe
-  expect described.uses_only(letters) == :always
+  expect described.uses_only(lowercase()) == :always
   for other in all {
     expected: Answer = if described.has_length(other.length) == :never { :never } else { :maybe }
     expect described.equals(other) == expected
@@ -60,14 +60,10 @@ test "a padded field can be searched for a padded word" {
   expect field.contains("{padding}x{padding}") == :never
 }
 
-fn word(most: Size = 8) -> PartialText {
-  unknown(Bounds.between(1, most), Alphabet.range('a', 'z'))
-}
-
 test "a template of ten thousand parts knows each of its separators" {
   var parts = List<PartialText>(), real = ""
   for n in 1..=5000 {
-    parts.extend([word(), literal("/{n}/")])
+    parts.extend([letters(), literal("/{n}/")])
     real.add("abc/{n}/")
   }
 
@@ -77,36 +73,35 @@ test "a template of ten thousand parts knows each of its separators" {
 }
 
 test "a million known characters can stand between two unknown pieces" {
-  text = join([word(), literal("0123456789".repeat(100_000)), word()])
+  text = join([letters(), literal("0123456789".repeat(100_000)), letters()])
   expect text.contains("8901") == :always and text.contains("09") == :never
 }
 
 test "a separator is known between huge pieces" {
-  name = join([word(1_000_000_000), literal("."), word(1_000_000_000)])
+  name = join([letters(1, 1_000_000_000), literal("."), letters(1, 1_000_000_000)])
   expect name.contains(".") == :always and name.contains("..") == :never
 }
 
 test "a text that doubles keeps each literal once" {
-  var text = join([word(), literal("/"), word()])
+  var text = join([letters(), literal("/"), letters()])
   for _ in 0..50 { text = text.followed_by(text) }
   expect text.contains("/") == :always and text.contains("//") == :never
 }
 
 test "a template of ten thousand parts can be cleaned" {
-  parts = List.filled_by(2500, i => [word(), literal("-"), word(), literal("/{i + 1}/")])
+  parts = List.filled_by(2500, i => [letters(), literal("-"), letters(), literal("/{i + 1}/")])
   path = join(parts.flat_map(four => four)).remove(Alphabet.of("-"))
   expect path.contains("/2499/") == :always and path.contains("//") == :never
 }
 
 test "a million known characters between two unknown pieces can be cleaned" {
-  text = join([word(), literal("ab-".repeat(300_000)), word()]).remove(Alphabet.of("-"))
+  text = join([letters(), literal("ab-".repeat(300_000)), letters()]).remove(Alphabet.of("-"))
   expect text.contains("abab") == :always and text.contains("-") == :never
 }
 
 test "a huge piece can be cleaned" {
-  letters = Alphabet.range('a', 'z')
-  name = unknown(Bounds.between(1, 1_000_000_000), letters.union(Alphabet.of("-")))
-  expect name.remove(Alphabet.of("-")).uses_only(letters) == :always
+  name = letters(1, 1_000_000_000, "-")
+  expect name.remove(Alphabet.of("-")).uses_only(lowercase()) == :always
 }
 
 test "a long stretch of different characters can be removed" {
@@ -115,6 +110,6 @@ test "a long stretch of different characters can be removed" {
     stretch.push_char(Char.of(u32(0x1_0000 + 2 * (n * 7919 % 50_000))) else panic("it's in range"))
   }
 
-  text = join([word(), literal("/{stretch}."), word()]).remove(Alphabet.of(stretch))
+  text = join([letters(), literal("/{stretch}."), letters()]).remove(Alphabet.of(stretch))
   expect text.contains("/.") == :always and text.contains("/a") == :never
 }

@@ -1,6 +1,7 @@
 // Chinese or Japanese text, which has thousands of different characters.
 import partly { Alphabet, Bounds, PartialText, join, literal, settle, unknown }
 import random
+import ./helpers { around, letters }
 
 const space: Alphabet = Alphabet.of(" ")
 
@@ -12,9 +13,6 @@ fn ideograph(n: Int) -> Char { Char.of(u32(0x4e00 + n)) else panic("it's in rang
 fn ideographs(count: Size, step: Size = 1) -> List<Char> {
   List.filled_by(count, n => ideograph(n * step))
 }
-
-fn letters() -> PartialText { unknown(Bounds.between(1, 8), Alphabet.range('a', 'z')) }
-fn between_letters(text: Str) -> PartialText { join([letters(), literal(text), letters()]) }
 
 // Every character is as common as the others, and one in five has a space before it.
 fn even_text(size: Size, chars: [Char] = ideographs(ideograph_count)) -> Text {
@@ -43,18 +41,18 @@ fn uneven_text(size: Size, variety: Size) -> Text {
 }
 
 test "the spaces can be removed from a large text" {
-  cleaned = between_letters(even_text(100_000)).remove(space)
+  cleaned = around(even_text(100_000)).remove(space)
   expect cleaned.contains(" ") == :never and cleaned.equals(literal("")) == :never
 }
 
 test "half of the characters can be removed from a large text" {
   half = Alphabet.of_chars(ideographs(ideograph_count / 2, each(1, 2)))
-  cleaned = between_letters(even_text(100_000)).remove(half)
+  cleaned = around(even_text(100_000)).remove(half)
   expect cleaned.contains("\u{4e00}") == :never and cleaned.contains(" ") == :always
 }
 
 test "a loop can remove the spaces from a large text" {
-  settled = settle(between_letters(uneven_text(100_000, 6000)), text => {
+  settled = settle(around(uneven_text(100_000, 6000)), text => {
     text.either(join([text, literal(" "), letters()]).remove(space).first(200_000))
   })
 
@@ -63,7 +61,7 @@ test "a loop can remove the spaces from a large text" {
 
 test "a text of hundreds of different characters keeps its pairs" {
   spaced = ideographs(500).map(c => "{c}").join(" ")
-  expect between_letters("/{spaced}/").remove(space).contains("//") == :never
+  expect around("/{spaced}/").remove(space).contains("//") == :never
 }
 
 test "removing stays quick and knows both ends, whatever share of a large script goes" {
@@ -88,7 +86,7 @@ test "removing stays quick and knows both ends, whatever share of a large script
 test "a text of up to 2,000 different characters keeps every pair that removing rules out" {
   chars = ideographs(1990)
   text = even_text(20_000, chars)
-  (whole, kept) = (between_letters(text), text.replace(" ", "").char_list())
+  (whole, kept) = (around(text), text.replace(" ", "").char_list())
   cleaned = whole.remove(space)
   for at in 0..300 {
     (a, b) = (kept[at], kept[at + 7])
@@ -99,13 +97,13 @@ test "a text of up to 2,000 different characters keeps every pair that removing 
 
 test "a join doesn't bring back a removed pair of a text just under 2,000 different characters" {
   spaced = ideographs(1900, 2).map(c => "{c}").join(" ")
-  longer = join([between_letters(spaced).remove(space), literal(" "), letters()])
+  longer = join([around(spaced).remove(space), literal(" "), letters()])
   expect longer.contains("\u{4e00} ") == :never
 }
 
 test "a loop can remove every other character of a large script" {
   half = Alphabet.of_chars(ideographs(ideograph_count / 2, 2))
-  settled = settle(between_letters(even_text(100_000)), text => {
+  settled = settle(around(even_text(100_000)), text => {
     text.either(text.followed_by(letters()).remove(half).first(200_000))
   })
 

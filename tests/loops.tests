@@ -1,11 +1,8 @@
 // Which upper limits a loop keeps.
 import partly { Alphabet, Bounds, PartialText, join, literal, settle, unknown }
+import ./helpers { around, digits, letters }
 
-fn number(min: Size, max: Size) -> PartialText {
-  unknown(Bounds.between(min, max), Alphabet.range('0', '9'))
-}
-
-fn numbered(name: PartialText) -> PartialText { join([name, literal("-"), number(1, 3)]) }
+fn numbered(name: PartialText) -> PartialText { around("-", name, digits()) }
 fn maybe_numbered(name: PartialText) -> PartialText { name.either(numbered(name).first(12)) }
 
 test "a branch that leaves the text alone doesn't lose the limit" {
@@ -16,9 +13,8 @@ test "a branch that leaves the text alone doesn't lose the limit" {
 }
 
 test "a branch that trims the text doesn't lose the limit" {
-  word = unknown(Bounds.between(1, 10), Alphabet.range('a', 'z'))
   name = settle(literal("app"), text => {
-    join([text, literal("-"), word]).first(63).either(text.trim_end(Alphabet.of("-")))
+    around("-", text, letters(1, 10)).first(63).either(text.trim_end(Alphabet.of("-")))
   })
 
   expect name.starts_with("app") == :always
@@ -28,7 +24,7 @@ test "a branch that trims the text doesn't lose the limit" {
 
 test "what's added after a cut counts toward the limit" {
   name = settle(literal("id"), text => {
-    text.either(join([text.first(60), literal("-"), number(2, 2)]))
+    text.either(join([text.first(60), literal("-"), digits(2, 2)]))
   })
 
   expect name.length == Bounds.between(2, 63)
@@ -53,7 +49,7 @@ test "one branch that grows with no cut leaves no limit" {
 }
 
 fn maybe_rotated(text: PartialText) -> PartialText {
-  text.either(text.followed_by(number(1, 3)).last(20))
+  text.either(text.followed_by(digits()).last(20))
 }
 
 test "the limit is the start's if that's larger than the cut" {
@@ -73,7 +69,7 @@ test "a loop inside a loop keeps its limit" {
 
 test "a branch that adds characters and drops as many keeps the limit" {
   name = settle(literal("id"), text => {
-    maybe_numbered(text).either(text.followed_by(number(2, 2)).drop_first(2))
+    maybe_numbered(text).either(text.followed_by(digits(2, 2)).drop_first(2))
   })
 
   expect name.length == Bounds.between(2, 12)
@@ -81,9 +77,9 @@ test "a branch that adds characters and drops as many keeps the limit" {
 
 test "keeping a limit doesn't cost a trimmed text its beginning" {
   slash = literal("/")
-  folder = settle(join([literal("app"), number(1, 2), slash]), text => {
+  folder = settle(join([literal("app"), digits(1, 2), slash]), text => {
     tidied = text.first(60).trim_end(Alphabet.of("/")).followed_by(slash)
-    text.either(tidied).either(join([literal("app"), number(0, 4), slash]))
+    text.either(tidied).either(join([literal("app"), digits(0, 4), slash]))
   })
 
   expect folder.beginning() == "app" and folder.ending() == "/" and folder.length.max == 8
@@ -106,27 +102,26 @@ test "a limit is kept even if the step does something new once it has one" {
   expect name.length == Bounds.between(2, 12) and name.admits("id-7") and name.admits("it")
 }
 
-// Trimming used to forget the length of a text like this, and leave a lower limit that no round
-// passed.
+// A trim keeps this text's lower limit, which is high enough for a round to pass.
 fn two_numbers(size: Size) -> PartialText {
-  join([number(size, size), literal(" "), number(1, 1)]).trim()
+  join([digits(size, size), literal(" "), digits(1, 1)]).trim()
 }
 
 test "knowing more of the start's length doesn't cost a loop its lower limit" {
-  start = number(3, 3).followed_by(two_numbers(each(1, 1_000_000_000)))
-  expect settle(start, text => text.either(number(3, 3))).length.min == 3
-  expect settle(start, text => text.either(number(3, 3).followed_by(text.drop_first(4)))).length.min
+  start = digits(3, 3).followed_by(two_numbers(each(1, 1_000_000_000)))
+  expect settle(start, text => text.either(digits(3, 3))).length.min == 3
+  expect settle(start, text => text.either(digits(3, 3).followed_by(text.drop_first(4)))).length.min
     == 3
   expect settle(start, text => text.drop_last(1)).length.min == 0
 }
 
 test "a step that refuses a guessed lower limit doesn't fail the loop" {
-  shortened = settle(number(9, 9), text => {
+  shortened = settle(digits(9, 9), text => {
     if text.length.min > 0 { _ = Bounds.between(9, text.length.min) }
     text.drop_last(1)
   })
 
-  expect shortened == number(0, 9)
+  expect shortened == digits(0, 9)
 }
 
 // Steps that check the length, as a template checker's do.
@@ -181,8 +176,8 @@ test "a step that only refuses large limits keeps its small one" {
 }
 
 fn settle_shortening(least: Size) -> PartialText {
-  settle(unknown(Bounds.exactly(10), Alphabet.range('a', 'z')), text => {
-    checked(text, Bounds.at_least(least)).drop_last(5).followed_by(number(2, 2))
+  settle(letters(10, 10), text => {
+    checked(text, Bounds.at_least(least)).drop_last(5).followed_by(digits(2, 2))
   })
 }
 
@@ -192,11 +187,9 @@ test "a loop passes a check on its lower limit just if no round is too short" {
 }
 
 fn settle_adding_folders(least: Size) -> PartialText {
-  lowercase = Alphabet.range('a', 'z')
-  folder = unknown(Bounds.between(least, 8), lowercase)
-  settle(unknown(Bounds.between(1, 8), lowercase), text => {
+  settle(letters(), text => {
     if text.contains("//") != :never { fail Refused { length: text.length } }
-    join([text, literal("/"), folder])
+    around("/", text, letters(least))
   })
 }
 
@@ -249,7 +242,7 @@ type Branches = List<Branch> where 1 <= it.size <= 3
 fn spell(word: Word) -> Text { word.map(letter => letter.name).join("") }
 
 fn Piece.described(self) -> PartialText {
-  join([literal(spell(@before)), number(@least, @least + @extra), literal(spell(@after))])
+  join([literal(spell(@before)), digits(@least, @least + @extra), literal(spell(@after))])
 }
 
 fn Piece.longest(self) -> Int { @before.size + @least + @extra + @after.size }

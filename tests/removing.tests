@@ -1,16 +1,8 @@
 // Names that are cleaned by removing characters.
 import partly { Alphabet, Bounds, PartialText, join, literal, settle, unknown }
+import ./helpers { decimal, digits, letters, lowercase }
 
 const hyphen: Alphabet = Alphabet.of("-")
-
-fn lowercase() -> Alphabet { Alphabet.range('a', 'z') }
-
-// One or more of a to z, and of `others`.
-fn letters(most: Size = 8, others: Str = "") -> PartialText {
-  unknown(Bounds.between(1, most), lowercase().union(Alphabet.of(others)))
-}
-
-fn digits() -> PartialText { unknown(Bounds.between(1, 3), Alphabet.range('0', '9')) }
 
 test "a known text is cleaned as usual, and one with nothing to keep becomes empty" {
   marks = Alphabet.of("-_")
@@ -25,7 +17,7 @@ test "a known text is cleaned as usual, and one with nothing to keep becomes emp
 }
 
 test "the known ends stay, less what's removed" {
-  name = join([literal("st-"), letters(20, "-"), literal("-prod")]).remove(hyphen)
+  name = join([literal("st-"), letters(1, 20, "-"), literal("-prod")]).remove(hyphen)
   expect name.uses_only(lowercase()) == :always
   expect name.starts_with("st") == :always and name.ends_with("prod") == :always
   expect name.has_length(Bounds.between(6, 26)) == :always
@@ -40,7 +32,7 @@ test "if only the ends can lose characters, both limits drop by just that" {
 
 test "removing what a text can't have changes nothing" {
   name = join([letters(), literal("-"), letters()])
-  expect name.remove(each(Alphabet.range('0', '9'), Alphabet.empty())) == name
+  expect name.remove(each(decimal(), Alphabet.empty())) == name
 }
 
 test "ends that may overlap lose a character once" {

@@ -1,19 +1,6 @@
 // Templates with several unknown pieces, and what's known to stand between them.
 import partly { Alphabet, Bounds, PartialText, join, literal, settle, unknown }
-
-fn letters(min: Size = 1, max: Size = 8) -> PartialText {
-  unknown(Bounds.between(min, max), Alphabet.range('a', 'z'))
-}
-
-fn digits() -> PartialText { unknown(Bounds.between(1, 3), Alphabet.range('0', '9')) }
-
-fn around(
-  separator: Str,
-  left: PartialText = letters(),
-  right: PartialText = letters(),
-) -> PartialText {
-  join([left, literal(separator), right])
-}
+import ./helpers { around, decimal, digits, letters, lowercase }
 
 test "a file name can't climb out of its folder" {
   path = literal("up/").followed_by(around("."))
@@ -67,7 +54,7 @@ test "a loop that cuts and trims keeps its limit, and has no stray hyphen" {
 
 test "alternatives keep what both say about a separator" {
   address = around("@").either(literal("root@localhost"))
-  expect address.contains("@") == :always and address.uses_only(Alphabet.range('a', 'z')) == :never
+  expect address.contains("@") == :always and address.uses_only(lowercase()) == :never
   expect address.contains("@@") == :never and address.starts_with("@") == :never
 
   user = around("@").either(literal("root"))
@@ -142,7 +129,7 @@ test "a trimmed text has no padding at its ends" {
   expect around(" ").trim().has_length(Bounds.between(3, 17)) == :always
   expect around(" ").trim().contains(" ") == :always
 
-  title = unknown(Bounds.at_most(8), Alphabet.range('a', 'z').union(Alphabet.of(" "))).trim()
+  title = letters(0, 8, " ").trim()
   expect title.starts_with(" ") == :never and title.ends_with(" ") == :never
   expect title.contains(" ") == :maybe
 
@@ -199,9 +186,9 @@ test "a path without its first slash doesn't start with one" {
 }
 
 test "a drop that the pairs show to leave nothing gives the empty text" {
-  (number, sign) = (Alphabet.range('0', '9'), literal("-").repeat(Bounds.at_most(1)))
-  expect digits().followed_by(sign).remove(number).drop_first(1) == literal("")
-  expect sign.followed_by(digits()).remove(number).drop_last(1) == literal("")
+  sign = literal("-").repeat(Bounds.at_most(1))
+  expect digits().followed_by(sign).remove(decimal()).drop_first(1) == literal("")
+  expect sign.followed_by(digits()).remove(decimal()).drop_last(1) == literal("")
 }
 
 test "an end that's all padding survives a trim of the other, unless nothing may be left" {
