@@ -259,77 +259,3 @@ test "one end is enough to tell two partly known names apart" {
   expect literal("dev-").followed_by(id).equals(literal("ops-").followed_by(id)) == :never
   expect id.followed_by(literal(".json")).equals(id.followed_by(literal(".json"))) == :maybe
 }
-
-test "text that grows in a loop settles" {
-  path = settle(literal("/srv"), path => join([path, literal("/d"), digits(1, 2)]))
-  expect "{path}" == `"/srv" [/-9d]* (length 4 or more)`
-  nested = settle(literal("(x)"), inner => join([literal("("), inner, literal(")")]))
-  expect "{nested}" == `"(" [()x]* ")" (length 3 or more)`
-  expect settle(literal("ab"), text => text.followed_by(text)).contains("c") == :never
-}
-
-test "a loop that changes nothing keeps its text known" {
-  expect settle(literal("a b"), text => text.trim()) == literal("a b")
-}
-
-test "a loop that cuts its text short keeps that limit" {
-  name = settle(literal("id-"), name => name.followed_by(digits(1, 1)).first(12))
-  expect "{name}" == `"id-" [0-9]* (length 3 to 12)`
-}
-
-test "a loop that shrinks a huge text settles too" {
-  expect settle(digits(1 << 50, 1 << 50), text => text.drop_last(1)) == digits(0, 1 << 50)
-}
-
-test "a loop that wears a long text away doesn't take a round for each character" {
-  long = literal("ab".repeat(50_000) + ".log")
-  expect "{settle(long, text => text.drop_last(5).followed_by(literal(".log")))}"
-    == `[ab]* ".log" (length 4 to 100004)`
-  expect "{settle(long.reversed(), text => text.drop_first(1))}" == "[.abglo]* (length 0 to 100004)"
-}
-
-test "an end that wears away is followed exactly for 64 rounds, and then halved" {
-  (rounds, kept) = each((1, 100), (64, 100), (65, 50))
-  settled = settle(literal("a".repeat(100 + rounds)), text => {
-    if text.length.min > 100 { text.drop_last(1) } else { text }
-  })
-
-  expect settled.beginning() == "a".repeat(kept) and settled.ending() == "a".repeat(kept)
-}
-
-test "halving an end that wears away leaves the other end alone" {
-  start = join([literal("log/"), digits(1, 1), literal("a".repeat(200))])
-  settled = settle(start, text => literal("log/").followed_by(text.drop_first(5)))
-  expect "{settled}" == `"log/" [0-9a]* (length 4 to 205)`
-
-  // This step looks at its description, so it can't put back a beginning that was forgotten.
-  shrunk = settle(start, text => if text.length.min > 5 { text.drop_last(1) } else { text })
-  expect shrunk.beginning() == "log/" and shrunk.drop_first(4).contains("/") == :never
-}
-
-test "a step's failure ends the loop" {
-  expect settle(literal("ab"), text => text.repeat(Bounds.exactly(9), limit: 5)) fails TooLong {
-    ..,
-  }
-}
-
-test "a loop with two texts can be widened by hand" {
-  var a = literal("a"), b = literal("ab")
-  while not (a.covers(b) and b.covers(b.followed_by(a))) {
-    (a, b) = (a.widen(b), b.widen(b.followed_by(a)))
-  }
-
-  expect "{a}" == `"a" [ab]* (length 1 or more)` and "{b}" == `"ab" [ab]* (length 2 or more)`
-}
-
-test "widening changes nothing that's already covered" {
-  expect user_file().widen(literal("users/42.json")) == user_file()
-}
-
-test "a tighter description is only used if it's stable too" {
-  settled = settle(literal("a"), text => {
-    if text.length.max is none { literal("a") } else { text.followed_by(literal("b")) }
-  })
-
-  expect "{settled}" == `"a" [b]* (length 1 or more)`
-}

@@ -25,3 +25,22 @@ pub fn around(
 
 // "users/", one to eight digits, and ".json".
 pub fn user_file() -> PartialText { join([literal("users/"), digits(1, 8), literal(".json")]) }
+
+// A name with a hyphen and a number after it.
+pub fn numbered(name: PartialText) -> PartialText { around("-", name, digits()) }
+
+// The name as it is, or else numbered and cut to 12 characters.
+pub fn maybe_numbered(name: PartialText) -> PartialText { name.either(numbered(name).first(12)) }
+
+// How a loop's step checks the length, as a template checker's does.
+pub data Refused { length: Bounds }
+
+pub fn checked(text: PartialText, allowed: Bounds) -> PartialText fails Refused {
+  if text.has_length(allowed) != :always { fail Refused { length: text.length } }
+  text
+}
+
+// This check lets a text with no upper limit through.
+pub fn checked_if_limited(text: PartialText, most: Size) -> PartialText fails Refused {
+  if text.length.max is none { text } else { checked(text, Bounds.at_most(most)) }
+}

@@ -36,13 +36,6 @@ test "a loop that adds folders has no empty one, unless a folder's name can be e
   expect loose.starts_with("/") == :never
 }
 
-test "a widened folder name can't be empty, unless one of the two can" {
-  folder = letters(3, 8).widen(letters(2, 8))
-  expect folder.has_length(Bounds.between(1, 8)) == :always
-  expect join([literal("/"), folder, literal("/")]).contains("//") == :never
-  expect letters(3, 8).widen(letters(0, 8)).equals(literal("")) == :maybe
-}
-
 test "a loop that cuts and trims keeps its limit, and has no stray hyphen" {
   name = settle(literal("id"), text => {
     text.either(around("-", text, digits()).first(12).trim_end(Alphabet.of("-")))
