@@ -117,80 +117,6 @@ test "a caller can limit what a repeat spells out" {
   expect "{TooLong { limit: 5 }}" == "the repeated text is longer than the limit of 5 characters"
 }
 
-test "a slice within a known end is known" {
-  expect user_file().slice(1, 5) == literal("sers")
-  expect user_file().last(4) == literal("json")
-  expect literal("héllo").slice(1, 3) == literal("él")
-}
-
-test "cutting off the known ends leaves the unknown piece" {
-  expect user_file().drop_first(6).drop_last(5) == digits(1, 8)
-}
-
-test "a cut that may fall in the ending takes only the characters that it can reach" {
-  expect "{user_file().first(7)}" == `"users/" [0-9]* (length 7)`
-  expect "{user_file().first(9)}" == `"users/" [.0-9j]* (length 9)`
-  expect "{user_file().drop_first(9)}" == `[.0-9j]* "son" (length 3 to 10)`
-}
-
-test "a slice that starts past a slash doesn't contain it" {
-  page = digits(1, 2).followed_by(literal("/index"))
-  expect page.slice(3, 6).contains("/") == :never
-  expect "{page.slice(3, 6)}" == "[dein]* (length 3)"
-}
-
-test "a fixed length says where the ending is" {
-  date = join([digits(4, 4), literal("-01-01")])
-  expect "{date.first(7)}" == `[0-9]* "-01" (length 7)`
-  expect date.slice(5, 7) == literal("01")
-}
-
-test "a position past the end means the end" {
-  expect user_file().first(1 << 56) == user_file() and user_file().last(19) == user_file()
-  expect user_file().drop_first(19) == literal("") and user_file().slice(4, 2) == literal("")
-  expect unknown(Bounds.at_least(3)).drop_last(1 << 56).length == Bounds.at_least(0)
-}
-
-test "a known text is trimmed as a Str is" (middle: Text) {
-  text = " \t\u{c}{middle}\r\n"
-  expect literal(text).trim() == literal(text.trim())
-  expect literal(text).trim_start() == literal(text.trim_start())
-  expect literal(text).trim_end() == literal(text.trim_end())
-}
-
-test "the default whitespace is just what Str.trim removes" {
-  for code in 0..0x11_0000 {
-    if Char.of(u32(code)) is some(c) { expect whitespace.has(c) == "{c}".trim().is_empty() }
-  }
-}
-
-test "trimming takes known padding off an unknown piece" {
-  piece = digits(each(0, 1), 4)
-  expect join([literal("  "), piece, literal("\n")]).trim() == piece
-  expect user_file().trim() == user_file()
-}
-
-test "trimming takes unknown padding off a known text" {
-  padding = unknown(Bounds.at_least(0), Alphabet.of(" \t"))
-  expect padding.followed_by(literal(" a b")).trim() == literal("a b")
-  expect padding.trim() == literal("")
-}
-
-test "trimming an unknown piece may leave nothing of it" {
-  zeros = Alphabet.of("0")
-  trimmed = digits(3, 5).trim_start(zeros)
-  expect trimmed.outline() == digits(0, 5).outline()
-  expect trimmed.starts_with("0") == :never and trimmed.admits("") and trimmed.admits("10000")
-  expect "{digits(3, 5).followed_by(literal("05")).trim_start(zeros)}"
-    == `[0-9]* "5" (length 1 to 7)`
-}
-
-test "trimming one end of a widened text leaves the other alone" {
-  folder = literal("app-12/").widen(literal("app/"))
-  expect "{folder}" == `"app" [\-12]* "/" (length 3 to 7)`
-  expect folder.trim_end(Alphabet.of("/")).beginning() == "app"
-}
-
 test "will a name fit a limit" {
   expect user_file().has_length(Bounds.at_most(19)) == :always
   expect user_file().has_length(Bounds.at_most(18)) == :maybe

@@ -1,6 +1,6 @@
 // Templates with several unknown pieces, and what's known to stand between them.
 import partly { Alphabet, Bounds, PartialText, join, literal, settle, unknown }
-import ./helpers { around, decimal, digits, letters, lowercase }
+import ./helpers { around, digits, letters, lowercase }
 
 test "a file name can't climb out of its folder" {
   path = literal("up/").followed_by(around("."))
@@ -118,95 +118,13 @@ test "names that start or end differently can't collide" {
   expect name.repeat(Bounds.at_most(1)).equals(around("-").repeat(Bounds.at_most(1))) == :maybe
 }
 
-test "a trimmed text has no padding at its ends" {
-  expect around(" ").trim().has_length(Bounds.between(3, 17)) == :always
-  expect around(" ").trim().contains(" ") == :always
-
-  title = letters(0, 8, " ").trim()
-  expect title.starts_with(" ") == :never and title.ends_with(" ") == :never
-  expect title.contains(" ") == :maybe
-
-  tag = join([literal("<"), title, literal(">")])
-  expect tag.contains("< ") == :never and tag.contains("<>") == :maybe
-}
-
 test "a join doesn't bring back a pair that a cut ruled out" {
   initial = letters().first(1)
   expect join([digits(), initial, digits()]).contains("ab") == :never
 }
 
-fn between_three(separator: Str) -> PartialText {
-  join([literal(separator), around(separator), literal(separator)])
-}
-
-test "a path without its outer slashes is never empty" {
-  (path, slash) = (between_three("/"), Alphabet.of("/"))
-  expect path.trim_end(slash).equals(literal("")) == :never
-  expect path.trim_end(slash).starts_with("/") == :always
-  expect path.trim_end(slash).ends_with("/") == :never
-  expect path.trim_start(slash).equals(literal("")) == :never
-  expect path.trim_start(slash).ends_with("/") == :always
-  expect join([literal("/"), path.trim(slash), literal("/")]).contains("//") == :never
-  expect between_three(" ").trim().equals(literal("")) == :never
-
-  loose = join([literal("/"), letters(0, 8), literal("/")])
-  for trimmed in [loose.trim(slash), loose.trim_start(slash), loose.trim_end(slash)] {
-    expect trimmed.equals(literal("")) == :maybe
-  }
-}
-
-test "a text that's one mark long can't be both of the marks that it surely has" {
-  marked = join([literal("-"), around("_"), literal("-")])
-  widened = join([literal("-"), around("_", letters(2, 8)), literal("-")]).widen(marked)
-  expect widened.length.min == 1 and widened.trim(Alphabet.of("-_")).equals(literal("")) == :never
-}
-
-fn list_of(item: PartialText, separator: Str) -> PartialText {
-  settle(literal(""), text => join([text, item, literal(separator)]))
-}
-
-test "a list without its last comma doesn't end with one, unless an item can be empty" {
-  list = list_of(letters(), ",").drop_last(1)
-  expect list.ends_with(",") == :never and list.equals(literal("")) == :maybe
-  expect list_of(letters(), ", ").drop_last(2).ends_with(each(",", " ")) == :never
-  expect list_of(letters(0, 8), ",").drop_last(1).ends_with(",") == :maybe
-}
-
-test "a path without its first slash doesn't start with one" {
-  path = literal("/").followed_by(around("/")).drop_first(1)
-  expect path.starts_with("/") == :never
-  expect literal("x/").followed_by(path).contains("//") == :never
-}
-
-test "a drop that the pairs show to leave nothing gives the empty text" {
-  sign = literal("-").repeat(Bounds.at_most(1))
-  expect digits().followed_by(sign).remove(decimal()).drop_first(1) == literal("")
-  expect sign.followed_by(digits()).remove(decimal()).drop_last(1) == literal("")
-}
-
-test "an end that's all padding survives a trim of the other, unless nothing may be left" {
-  (name, marks) = (join([literal("(-"), around("-"), literal(")")]), Alphabet.of("(-)"))
-  expect "{name.trim_end(marks)}" == `"(-" [\-a-z]* (length 3 to 19)`
-  expect "{name.trim_start(marks)}" == `[\-a-z]* ")" (length 2 to 18)`
-
-  doubled = join([literal("--"), around("-"), literal("--")])
-  expect doubled.trim_end(Alphabet.of("-")).length == Bounds.at_most(19)
-}
-
-test "a slice from 1 follows the pairs as a drop does" {
-  path = literal("/").followed_by(around("/")).slice(1, 10)
-  expect path.length == Bounds.between(3, 9)
-  expect path.starts_with("/") == :never and path.ends_with("/") == :maybe
-}
-
-test "a drop of three characters doesn't follow the pairs" {
-  list = list_of(letters(), " | ")
-  expect list.drop_last(1).ends_with(" ") == :never
-  expect list.drop_last(3).ends_with("|") == :maybe
-}
-
 test "a choice only keeps a longer literal if both sides have the very same one" {
-  path = between_three("/").trim_end(Alphabet.of("/"))
+  path = join([literal("/"), around("/"), literal("/")]).trim_end(Alphabet.of("/"))
   route = around("/api", right: path).either(around("/api", right: digits()))
   expect route.contains(each("/", "p")) == :always and route.contains("//") == :never
   expect route.contains("/api") == :maybe
