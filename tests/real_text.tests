@@ -17,6 +17,9 @@ table Padding  | text: Str {
   every_letter | "ab é"
 }
 
+fn all_letters() -> List<Text> { Letter.all.map(letter => letter.text) }
+fn Padding.letters(self) -> List<Text> { @text.char_list().map(c => "{c}") }
+
 type Word = List<Letter> where it.size <= 4
 type Few = Int where 0 <= it <= 2
 type Position = Int where 0 <= it <= 10
@@ -64,7 +67,8 @@ fn bounds_of(least: Few, extra: Few?) -> Bounds {
   Bounds { min: least, max: if extra is some(more) { least + more } else { none } }
 }
 
-fn pairs(lefts: [Text], rights: [Text]) -> List<Text> {
+// Each of `lefts`, followed by each of `rights`.
+fn all_joins(lefts: [Text], rights: [Text]) -> List<Text> {
   lefts.flat_map(left => rights.map(right => "{left}{right}"))
 }
 
@@ -108,7 +112,7 @@ fn piece_sample(piece: Piece) -> Sample {
       var texts = List<Text>(), of_size: List<Text> = [""]
       for size in 0..=least + (extra else 3) {
         if size >= least { texts.extend(of_size) }
-        of_size = pairs(of_size, [x.text, y.text])
+        of_size = all_joins(of_size, [x.text, y.text])
       }
 
       sample(partly.unknown(bounds_of(least, extra), Alphabet.of(spell([x, y]))), texts)
@@ -125,7 +129,7 @@ fn operand_sample(operand: Operand) -> Sample {
 }
 
 fn joined(a: Sample, b: Sample) -> Sample {
-  sample(a.described.followed_by(b.described), pairs(a.texts, b.texts))
+  sample(a.described.followed_by(b.described), all_joins(a.texts, b.texts))
 }
 
 fn widened(now: Sample, next: Sample) -> Sample {
@@ -175,6 +179,16 @@ fn after_step(now: Sample, step: Step) -> Sample {
   }
 }
 
+fn after_steps(start: Sample, steps: [Step]) -> Sample {
+  var now = copy start
+  for step in steps { now = after_step(now, step) }
+  now
+}
+
+fn final_sample(start: Operand, steps: Steps) -> Sample {
+  after_steps(operand_sample(start), steps)
+}
+
 fn expect_fit(now: Sample) {
   described = now.described
   possible = described.possible_chars()
@@ -212,12 +226,6 @@ test "known inputs give the ordinary result" (start: Word, steps: Steps) {
     now = after_step(now, step)
     expect now.texts.size == 1 and now.described == partly.literal(now.texts[0])
   }
-}
-
-fn final_sample(start: Operand, steps: Steps) -> Sample {
-  var now = operand_sample(start)
-  for step in steps { now = after_step(now, step) }
-  now
 }
 
 // No real text contradicts the answer, and a known text gets a definite one.
@@ -273,12 +281,6 @@ test "a choice covers both of its sides" (start: Operand, other: Operand, a: Ste
 
 type Body = List<Step> where it.size <= 3
 
-fn after_round(start: Sample, body: [Step]) -> Sample {
-  var now = copy start
-  for step in body { now = after_step(now, step) }
-  now
-}
-
 // Repeats make the texts grow so fast that only the short ones can be followed.
 fn short_ones(described: PartialText, texts: [Text]) -> Sample {
   sample(described, texts.filter(text => text.size <= 100))
@@ -286,17 +288,17 @@ fn short_ones(described: PartialText, texts: [Text]) -> Sample {
 
 test "a settled description holds after every round" (start: Operand, body: Body) {
   var now = operand_sample(start)
-  settled = partly.settle(now.described, text => after_round(sample(text, []), body).described)
-  expect settled.covers(after_round(sample(settled, []), body).described)
+  settled = partly.settle(now.described, text => after_steps(sample(text, []), body).described)
+  expect settled.covers(after_steps(sample(settled, []), body).described)
   for _ in 0..6 {
     expect_fit(sample(settled, now.texts))
-    now = after_round(short_ones(settled, now.texts), body)
+    now = after_steps(short_ones(settled, now.texts), body)
   }
 }
 
 // A round whose body is under an `if`.
 fn after_round_or_not(start: Sample, body: [Step]) -> Sample {
-  changed = after_round(start, body)
+  changed = after_steps(start, body)
   sample(start.described.either(changed.described), start.texts + changed.texts)
 }
 
@@ -314,7 +316,7 @@ test "a limit that a loop keeps holds after every round" (start: Operand, body: 
 
 // Each round makes one text from the other, and the other from both.
 fn after_crossing(a: Sample, b: Sample, first: Body, second: Body) -> (Sample, Sample) {
-  (after_round(b, first), after_round(joined(a, b), second))
+  (after_steps(b, first), after_steps(joined(a, b), second))
 }
 
 test "two texts that are widened by hand hold after every round" (
@@ -342,20 +344,22 @@ test "two texts that are widened by hand hold after every round" (
 data Seen { first: Set<Text>, last: Set<Text>, pairs: Set<Text> }
 
 fn not_ruled_out(described: PartialText) -> Seen {
-  letters: List<Text> = Letter.all.map(letter => letter.text)
+  letters = all_letters()
   Seen {
     first: Set.of(letters.filter(c => described.starts_with(c) != :never)),
     last: Set.of(letters.filter(c => described.ends_with(c) != :never)),
-    pairs: Set.of(pairs(letters, letters).filter(pair => described.contains(pair) != :never)),
+    pairs: Set.of(all_joins(letters, letters).filter(pair => described.contains(pair) != :never)),
   }
 }
 
 fn seen_in(texts: [Text]) -> Seen {
-  letters: List<Text> = Letter.all.map(letter => letter.text)
+  letters = all_letters()
   Seen {
     first: Set.of(letters.filter(c => texts.any(text => text.starts_with(c)))),
     last: Set.of(letters.filter(c => texts.any(text => text.ends_with(c)))),
-    pairs: Set.of(pairs(letters, letters).filter(pair => texts.any(text => text.contains(pair)))),
+    pairs: Set.of(
+      all_joins(letters, letters).filter(pair => texts.any(text => text.contains(pair)))
+    ),
   }
 }
 
@@ -383,7 +387,7 @@ fn linked(now: Sample, link: Link) -> Sample {
     return Sample { described: a.described.either(b.described), texts: a.texts + b.texts }
   }
 
-  texts = pairs(telling_ones(a.texts), telling_ones(b.texts))
+  texts = all_joins(telling_ones(a.texts), telling_ones(b.texts))
   Sample { described: a.described.followed_by(b.described), texts }
 }
 
@@ -414,7 +418,7 @@ test "a loop that only adds text rules out all that no real text has" (start: Pi
 }
 
 fn with_seam(left: Seen, right: Seen) -> Set<Text> {
-  left.pairs.union(right.pairs).union(Set.of(pairs(left.last.keys(), right.first.keys())))
+  left.pairs.union(right.pairs).union(Set.of(all_joins(left.last.keys(), right.first.keys())))
 }
 
 test "a join or a repeat only adds what can meet at the seam" (start: Operand, a: Steps, b: Steps) {
@@ -467,7 +471,7 @@ test "a trimmed end has no padding, and one that had none is left alone" (
 ) {
   whole = final_sample(start, steps).described
   (had, chars) = (not_ruled_out(whole), Alphabet.of(padding.text))
-  padded = Set.of(padding.text.char_list().map(c => "{c}"))
+  padded = Set.of(padding.letters())
   for part in [whole.trim_start(chars), whole.trim(chars)] {
     expect not not_ruled_out(part).first.has_any(padded)
   }
@@ -488,7 +492,7 @@ test "a text with an end that isn't padding is never trimmed to nothing" (
 ) {
   whole = final_sample(start, steps).described
   (had, chars) = (not_ruled_out(whole), Alphabet.of(padding.text))
-  padded = Set.of(padding.text.char_list().map(c => "{c}"))
+  padded = Set.of(padding.letters())
   if whole.length.min > 0 and not (had.first.has_any(padded) and had.last.has_any(padded)) {
     for part in [whole.trim_start(chars), whole.trim_end(chars), whole.trim(chars)] {
       expect part.length.min > 0
@@ -497,9 +501,8 @@ test "a text with an end that isn't padding is never trimmed to nothing" (
 }
 
 fn sure_parts(described: PartialText, size: Size) -> Set<Text> {
-  letters: List<Text> = Letter.all.map(letter => letter.text)
-  var parts = copy letters
-  for _ in 1..size { parts = pairs(parts, letters) }
+  var parts = all_letters()
+  for _ in 1..size { parts = all_joins(parts, all_letters()) }
   Set.of(parts.filter(part => described.contains(part) == :always))
 }
 
@@ -572,14 +575,14 @@ test "a cleaned text keeps all but what's removed" (
 
 // What's left of these once the padding is gone, found by taking its letters out one at a time.
 fn Seen.closed_up(self, padding: Padding) -> Seen {
-  letters: List<Text> = Letter.all.map(letter => letter.text)
+  letters = all_letters()
   var seen = copy self
   for gone in padding.text.chars {
     lefts = letters.filter(c => seen.pairs.has("{c}{gone}"))
     rights = letters.filter(c => seen.pairs.has("{gone}{c}"))
     if seen.first.has("{gone}") { seen.first.extend(rights) }
     if seen.last.has("{gone}") { seen.last.extend(lefts) }
-    seen.pairs.extend(pairs(lefts, rights))
+    seen.pairs.extend(all_joins(lefts, rights))
   }
 
   Seen {
@@ -626,7 +629,7 @@ test "cleaning the ends of a template only adds pairs where they meet its middle
 // Whether it may be empty, may be one letter of the padding, or may go from its first letter to its
 // last through the padding alone.
 fn may_be_all(described: PartialText, padding: Padding) -> Bool {
-  letters: List<Text> = padding.text.char_list().map(c => "{c}")
+  letters = padding.letters()
   if described.admits("") or letters.any(c => described.admits(c)) { return true }
   seen = not_ruled_out(described)
   var reached = letters.filter(c => seen.first.has(c))
@@ -664,7 +667,7 @@ test "only a text that may be all padding is cleaned or trimmed to nothing" (
 
 test "a short drop only uncovers what the pairs lead to" (start: Operand, steps: Steps) {
   whole = final_sample(start, steps).described
-  letters: List<Text> = Letter.all.map(letter => letter.text)
+  letters = all_letters()
   var seen = not_ruled_out(whole)
   for n in 1..=2 {
     seen.first = Set.of(letters.filter(c => seen.first.any(gone => seen.pairs.has("{gone}{c}"))))
