@@ -71,14 +71,11 @@ fn PartialText.cleaned_last(
   } by {
     edges_of_cleaned(text, chars)
     shape_survives_cleaning(self, text, chars)
-    edges_of_cleaned(@suffix, chars)
     spec at = trimmed_end(text, chars).size - 1
     spec front = trimmed_end(@prefix, chars).size
     if outline.suffix.is_empty() and at < text.size - 1 {
-      prove trimmed_start(@suffix, chars).size == 0
       prove front == 0
         or (text[front - 1] == @prefix[front - 1] and not chars.holds(text[front - 1]))
-      prove at >= front - 1
       prove every later in at + 1..text.size { gap.holds(text[later]) }
       alphabet.led_across(had.pairs, before_gap, gap, text, at)
     }

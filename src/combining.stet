@@ -67,8 +67,6 @@ pub fn PartialText.followed_by(self, next: PartialText) -> PartialText {
         or occurs_in(next.suffix, part) {
       occurs_in(prefix, part) or occurs_in(suffix, part) or occurs_in(@suffix + next.prefix, part)
     }
-  } by {
-    parts_survive_adding(@suffix, next.prefix, part)
   }
 
   if outline.is_known() { return outline }

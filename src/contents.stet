@@ -224,7 +224,3 @@ proof fn contents_survive_adding(contents: Contents, text: [Char], longer: [Char
     occurs_within(longer, text, piece.value)
   }
 }
-
-proof fn parts_survive_adding(a: [Char], b: [Char], part: [Char]) {
-  claim if occurs_in(a, part) or occurs_in(b, part) { occurs_in(a + b, part) }
-}

@@ -225,6 +225,5 @@ proof fn shape_survives_cleaning(described: PartialText, text: [Char], chars: Al
 
     // The ends don't overlap, so each of the three parts is cleaned by itself.
     prove left == prefix + cleaned(middle, chars) + suffix
-    prove every c in cleaned(middle, chars) { described.middle.holds(c) and not chars.holds(c) }
   }
 }

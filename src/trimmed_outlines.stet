@@ -31,7 +31,6 @@ fn PartialText.trimmed_outline(self, chars: Alphabet) -> PartialText {
   }
 
   prove if @is_known() { unpadded.is_exactly(trimmed_end(@prefix, chars)) }
-  prove unpadded.is_no_longer_than(self) and unpadded.uses_chars_of(self)
   started = unpadded.start_trimmed_outline(chars)
   prove if @is_untangled() {
     unpadded.is_untangled()
