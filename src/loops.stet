@@ -43,7 +43,11 @@ pub fn settle<E>(
     first.text.has_ends_and_length_of(start)
   }
 
-  if not first.is_ruled_out { return first.text }
+  if not first.is_ruled_out {
+    // Without this step and the like one below, the proof needs a long search.
+    prove step(first.text) never fails and first.text.covers(step(first.text))
+    return first.text
+  }
 
   // The start is no guess, so there's no searching past a refusal of it.
   fail_if_refused(start, step)
@@ -53,6 +57,9 @@ pub fn settle<E>(
   }
 
   fail_if_refused(second.text, step)
+
+  // Now that the step accepts it, being stable means that it covers a real round.
+  prove step(second.text) never fails and second.text.covers(step(second.text))
   second.text
 }
 
